@@ -1,0 +1,22 @@
+# Notes
+
+## Open questions
+- **Is the crew ever short of hands?** The spec only says what each job waits for, so jobs that
+  don't wait for each other run side by side. If one welder has two jobs, the plan has to make one
+  wait for the other, or the forecast is too hopeful.
+- **What is a tie across a day off?** Paint that's dry on Saturday and a frame that's done on Friday
+  evening both leave the next job to start on Monday. We count both as critical, since speeding up
+  only one of them gains nothing.
+- **When is load-in, if the plan gives only its date?** We take the hour at which the shop opens, so
+  that day's shift can't be used for building.
+
+## Rules that must always hold
+1. No job starts before all that it waits for is done, and none waits longer than it has to.
+2. Carpentry only moves while the crew is in the shop. Paint dries through nights and days off.
+3. A job is critical just when it's on a chain of work that finishes last. If chains tie, all count.
+4. A draw that isn't a finite number from 0 to 1 never reaches a forecast, and no job takes less
+   than its best or more than its worst.
+5. Shortening a job is tried on the same draws, so it never makes any build later.
+6. If jobs wait on each other in a circle, I'm told which, and I get no forecast.
+7. The chance is the share of builds that were done by load-in. I'm never shown 100% if one was
+   late, or 0% if one made it.
