@@ -1,0 +1,24 @@
+test "the first and the last minute are written as dates" {
+  expect minute_text(0) == "Mon 0001-01-01 00:00"
+  expect minute_text(last_minute) == "Fri 9999-12-31 23:59"
+}
+
+test "a date reads back, and has its own weekday" (day: Day) {
+  written = day_text(day)[4..]
+  expect parse_day(written) == day
+  expect time.Date.parse(written).map(date => date.weekday()) == day % 7 + 1
+}
+
+expect parse_day("2027-02-29") is none
+expect parse_day("0000-12-31") is none
+
+test parse_minute_of_day {
+  "9:00"  => 540
+  "17:30" => 1050
+  "24:00" => 1440
+  "24:01" => none
+  "9:60"  => none
+  "9:5"   => none
+  "9"     => none
+  "-1:00" => none
+}
