@@ -1,0 +1,119 @@
+// The shop's calendar: when each kind of job moves, and so when a stretch of work is done.
+import ./timeline { Day, Minute, MinuteOfDay, Minutes, last_minute, minutes_per_day }
+
+part proofs/calendar
+
+pub type Kind =
+  | crew    // It only moves while the crew is in the shop.
+  | drying  // It goes on through nights and days off.
+
+pub data Shift { opens: MinuteOfDay, closes: MinuteOfDay } where opens < closes
+pub type Workdays = [Bool; 7] where it.has(true)  // From Monday to Sunday.
+
+pub type Calendar { workdays: Workdays, pub readonly shift: Shift, days_off: List<Day> }
+  // Days off are kept in order, and only if the shop would otherwise be open, so that a binary
+  // search can count the days that are lost.
+  claim every i in 0..@days_off.size {
+    every j in 0..i { @days_off[j] < @days_off[i] }
+  }
+  claim every day in @days_off { @workdays[day % 7] }
+
+pub fn Calendar.new(workdays: Workdays, shift: Shift, days_off: [Day]) -> Calendar {
+  claim result.shift == shift
+  claim every day: Day {
+    result.is_open(day) == (workdays[day % 7] and not days_off.has(day))
+  }
+
+  var lost = days_off.filter(day => workdays[day % 7])
+  lost.sort()
+  lost.dedup()
+  Calendar { workdays, shift, days_off: lost }
+}
+
+pub spec fn Calendar.is_open(self, day: Int) -> Bool {
+  day >= 0 and @workdays[day % 7] and not @days_off.any(day_off => day_off == day)
+}
+
+// Whether a job of this kind moves during this minute.
+pub spec fn Calendar.is_working(self, kind: Kind, minute: Int) -> Bool {
+  match kind {
+    :crew => @is_open(minute / minutes_per_day)
+      and @shift.opens <= minute % minutes_per_day < @shift.closes
+    :drying => true
+  }
+}
+
+// The working minutes before `minute`, counted one at a time.
+pub spec fn Calendar.worked(self, kind: Kind, minute: Int) -> Int {
+  if minute <= 0 { return 0 }
+  @worked(kind, minute - 1) + if @is_working(kind, minute - 1) { 1 } else { 0 }
+}
+
+// Whether `work` minutes of work fit between two times.
+pub spec fn Calendar.fits(self, kind: Kind, work: Int, from: Int, to: Int) -> Bool {
+  from <= to and @worked(kind, to) - @worked(kind, from) >= work
+}
+
+// When work that may begin at `ready` is done, or none if that's after the year 9999.
+pub fn Calendar.finish(self, kind: Kind, work: Minutes, ready: Minute) -> Minute? {
+  claim every to: Minute {
+    @fits(kind, work, ready, to) == (result is some(done) and done <= to)
+  }
+
+  if work == 0 { return ready }
+  Minute.of(@nth_working_minute(kind, @working_minutes_before(kind, ready) + work - 1) + 1)
+}
+
+fn Shift.length(self) -> Int { @closes - @opens }
+
+fn Calendar.working_minutes_before(self, kind: Kind, minute: Minute) -> Size {
+  claim result == @worked(kind, minute)
+
+  proof worked_by_days(self, minute)
+  if kind is :drying { return minute }
+  day = minute / minutes_per_day
+  earlier = @open_days_before(day)
+  is_open_today = @open_days_before(day + 1) > earlier
+  so_far = (minute % minutes_per_day - @shift.opens).clamp(0, @shift.length())
+  earlier * @shift.length() + if is_open_today { so_far } else { 0 }
+}
+
+// The working minute that has `n` others before it.
+fn Calendar.nth_working_minute(self, kind: Kind, n: Size) -> Size {
+  claim @is_working(kind, result) and @worked(kind, result) == n
+
+  if kind is :drying { return n }
+  day = @nth_open_day(n / @shift.length())
+  minute = day * minutes_per_day + @shift.opens + n % @shift.length()
+  proof worked_by_days(self, minute)
+  minute
+}
+
+fn Calendar.workdays_before(self, weekday: Int) -> Int {
+  @workdays[..weekday].count(works => works)
+}
+
+fn Calendar.open_days_before(self, day: Size) -> Size {
+  claim result == @open_days(day)
+
+  lost = @days_off.partition_point(day_off => day_off < day)
+  proof open_days_by_weeks(self, day, lost)
+  day / 7 * @workdays_before(7) + @workdays_before(day % 7) - lost
+}
+
+// The open day that has `n` others before it.
+fn Calendar.nth_open_day(self, n: Size) -> Size {
+  claim @is_open(result) and @open_days(result) == n
+
+  var day = n / @workdays_before(7) * 7  // The answer is in this week, or later after days off.
+  proof open_days_by_weeks(self, day, @days_off.partition_point(day_off => day_off < day))
+  loop {
+    invariant 0 <= day and @open_days(day) <= n
+
+    // Each open day that's still missing takes a day at least, so this can't jump too far.
+    missing = n + 1 - @open_days_before(day + 1)
+    if missing == 0 { return day }
+    proof open_days_grow_slowly(self, day + 1, day + missing)
+    day += missing
+  }
+}

@@ -1,0 +1,36 @@
+import ./shop { Shop, march, nine_to_five }
+
+test "carpentry waits for the crew to return, while paint keeps drying" {
+  calendar = nine_to_five()
+  friday_afternoon = march(5, 15)
+  expect calendar.finish(:crew, 6 * 60, friday_afternoon) == march(8, 13)
+  expect calendar.finish(:drying, 6 * 60, friday_afternoon) == march(5, 21)
+}
+
+test "a day off stops the crew and not the paint" {
+  tuesday = march(2, 0) / minutes_per_day
+  saturday = march(6, 0) / minutes_per_day
+  calendar = nine_to_five([saturday, tuesday, tuesday])
+  expect calendar.finish(:crew, 9 * 60, march(1, 9)) == march(3, 10)
+  expect calendar.finish(:crew, 33 * 60, march(1, 9)) == march(8, 10)
+  expect calendar.finish(:drying, 30 * 60, march(1, 9)) == march(2, 15)
+}
+
+test "work that fills the shift ends at closing, and a minute more takes until morning" {
+  expect nine_to_five().finish(:crew, 480, march(5, 9)) == march(5, 17)
+  expect nine_to_five().finish(:crew, 481, march(5, 9)) == march(8, 9, 1)
+}
+
+test "a job that takes no time doesn't wait for the crew" {
+  expect nine_to_five().finish(:crew, 0, march(6, 12)) == march(6, 12)
+}
+
+test "work that runs past the year 9999 has no finish" {
+  expect nine_to_five().finish(:crew, last_minute, march(1, 9)) is none
+  expect nine_to_five().finish(:drying, 1, last_minute) is none
+}
+
+test "a finish agrees with watching the clock" (shop: Shop, kind: Kind, hours: u8, ready: u8) {
+  expect shop.calendar().finish(kind, Int(hours) * 60, march(1, ready))
+    == march(1, shop.slow_finish(kind, hours, ready))
+}

@@ -1,0 +1,46 @@
+// Why counting by weeks and days gives the same answers as counting one minute at a time.
+part of calendar
+
+spec fn Calendar.open_days(self, day: Int) -> Int {
+  claim result >= 0
+
+  if day <= 0 { return 0 }
+  @open_days(day - 1) + if @is_open(day - 1) { 1 } else { 0 }
+}
+
+proof fn open_days_grow_slowly(calendar: Calendar, from: Int, to: Int) {
+  require from <= to
+  claim calendar.open_days(to) - calendar.open_days(from) <= to - from
+}
+
+// `lost` is the number of days off before `day`.
+proof fn open_days_by_weeks(calendar: Calendar, day: Int, lost: Int) {
+  require 0 <= day, 0 <= lost <= calendar.days_off.size
+  require every i, day_off in calendar.days_off { (i < lost) == (day_off < day) }
+  claim calendar.open_days(day)
+    == day / 7 * calendar.workdays_before(7) + calendar.workdays_before(day % 7) - lost
+  decreases day
+
+  if day > 0 {
+    was_off = lost > 0 and calendar.days_off[lost - 1] == day - 1
+    open_days_by_weeks(calendar, day - 1, if was_off { lost - 1 } else { lost })
+  }
+}
+
+proof fn worked_by_days(calendar: Calendar, minute: Int) {
+  require 0 <= minute
+
+  spec day = minute / minutes_per_day
+  spec length = calendar.shift.closes - calendar.shift.opens
+  spec so_far = min(max(minute % minutes_per_day - calendar.shift.opens, 0), length)
+  claim calendar.worked(:drying, minute) == minute
+  claim calendar.worked(:crew, minute)
+    == calendar.open_days(day) * length + if calendar.is_open(day) { so_far } else { 0 }
+
+  if minute > 0 { worked_by_days(calendar, minute - 1) }
+}
+
+pub proof fn worked_never_falls(calendar: Calendar, kind: Kind, from: Int, to: Int) {
+  about calendar.worked(kind, from), calendar.worked(kind, to)
+  claim if from <= to { calendar.worked(kind, from) <= calendar.worked(kind, to) }
+}

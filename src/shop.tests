@@ -1,0 +1,40 @@
+// What the tests share: a short way to write times, small shops to generate, and a slow model.
+import ./calendar { Calendar, Kind, Shift, Workdays }
+import ./timeline { Day, Minute }
+
+// A time in March 2027, which begins on a Monday.
+pub fn march(day: Int, hour: Int, minute: Int = 0) -> Minute {
+  first = timeline.parse_day("2027-03-01") else panic("that's a date")
+  (first + day - 1) * 1440 + hour * 60 + minute
+}
+
+// Open from nine to five on weekdays.
+pub fn nine_to_five(days_off: [Day] = []) -> Calendar {
+  workdays = [true, true, true, true, true, false, false]
+  Calendar(workdays, Shift { opens: 9 * 60, closes: 17 * 60 }, days_off)
+}
+
+pub type Hour = Int where 0 <= it <= 24
+pub type DayOfMarch = Int where 1 <= it <= 31
+
+// A shop whose shift is whole hours, so that the model can go an hour at a time.
+pub data Shop { workdays: Workdays, opens: Hour, closes: Hour, days_off: List<DayOfMarch> }
+  where opens < closes
+
+pub fn Shop.calendar(self) -> Calendar {
+  shift = Shift { opens: @opens * 60, closes: @closes * 60 }
+  Calendar(@workdays, shift, @days_off.map(day => Day(march(day, 0) / 1440)))
+}
+
+// Watches the clock until the work is done. Times are in hours since March began.
+pub fn Shop.slow_finish(self, kind: Kind, hours: Int, ready: Int) -> Int {
+  var now = ready, left = hours
+  while left > 0 {
+    day = now / 24
+    is_open = @workdays[day % 7] and not @days_off.any(day_off => day_off == day + 1)
+    if kind is :drying or (is_open and @opens <= now % 24 < @closes) { left -= 1 }
+    now += 1
+  }
+
+  now
+}
