@@ -1,0 +1,54 @@
+// The jobs and what each waits for, put in an order in which they could be done.
+import graph { Graph }
+import ./calendar { Kind }
+import ./timeline { Minutes }
+
+pub data Estimate { best: Minutes, likeliest: Minutes, worst: Minutes }
+  where best <= likeliest <= worst
+
+// `waits_for` has positions in the list that the job is in.
+pub data Job { name: Text, kind: Kind, estimate: Estimate, waits_for: List<Size> }
+
+// Each job comes after all that it waits for, so there's no circle.
+pub type Network { pub readonly jobs: List<Job> }
+  where every at, job in jobs {
+    every earlier in job.waits_for { earlier < at }
+  }
+
+// In each circle a job waits for the next one, and the last waits for the first.
+pub data Circles { names: List<List<Text>> }
+
+// Fails with enough circles to name every job that's on one.
+pub fn Network.new(listed: [Job]) -> Network {
+  require every job in listed {
+    every other in job.waits_for { other < listed.size }
+  }
+
+  waits = Graph.of(listed, (edit edges, job) => for other in job.waits_for { edges.add(other) })
+  order = waits.reverse_toposort() catch _ {
+    fail Circles { names: circles(waits).map(circle => circle.map(at => listed[at].name)) }
+  }
+
+  var new_position = List.filled(listed.size, Size(0))
+  for position, at in order { new_position[at] = position }
+  Network {
+    jobs: order.map(at => Job {
+      ..listed[at],
+      waits_for: listed[at].waits_for.map(other => new_position[other]),
+    }),
+  }
+}
+
+// The shortest circle through each job that's on one, unless an earlier circle has that job.
+fn circles(waits: Graph) -> List<List<Int>> {
+  var found = List<List<Int>>(), named = Set<Int>()
+  for job, knot in waits.cycles() {
+    if knot is none or named.has(job) { continue }
+    var circle = waits.shortest_path(job, other => other == job) else panic("it's on a circle")
+    circle.truncate(circle.size - 1)  // The path has the job at both ends.
+    named.extend(circle)
+    found.push(circle)
+  }
+
+  found
+}

@@ -1,0 +1,63 @@
+// Jobs named "0", "1" and so on, which wait for the jobs at these positions.
+fn numbered(waits: [List<Size>]) -> List<Job> {
+  estimate = Estimate { best: 1, likeliest: 2, worst: 3 }
+  List.filled_by(waits.size, at => Job {
+    name: "{at}",
+    kind: :crew,
+    estimate,
+    waits_for: waits[at],
+  })
+}
+
+test "a job may be listed before what it waits for" {
+  jobs = Network(numbered([[2], [], [1]])).jobs
+  expect jobs.map(job => job.name) == ["1", "2", "0"]
+  expect jobs.map(job => job.waits_for) == [[], [0], [1]]
+}
+
+test "a job that waits for itself is a circle" {
+  expect Network(numbered([[], [1]])) fails Circles { names: [["1"]] }
+}
+
+test "every circle is named, and not the jobs that are only stuck behind one" {
+  expect Network(numbered([[1], [2], [3], [1], [5], [4, 0]])) fails Circles {
+    names: [["1", "2", "3"], ["4", "5"]],
+  }
+}
+
+test "circles that share a job are both named" {
+  expect Network(numbered([[1, 2], [0], [0]])) fails Circles { names: [["0", "1"], ["2", "0"]] }
+}
+
+fn leads_to(waits: [List<Size>], from: Int, to: Int, steps: Int) -> Bool {
+  steps > 0 and waits[from].any(next => next == to or leads_to(waits, next, to, steps - 1))
+}
+
+fn number(name: Str) -> Size { Size(name.to_int() else panic("jobs are named by number")) }
+
+test "any four jobs are either ordered with their waits kept, or their circles are named" {
+  for links in 0..1 << 16 {
+    waits = List.filled_by(4, from => {
+      [Size(0), 1, 2, 3].filter(to => ((links >> (from * 4 + to)) & 1) == 1)
+    })
+
+    on_circles = Set.of([0, 1, 2, 3].filter(job => leads_to(waits, job, job, 4)))
+    network = Network(numbered(waits)) catch circles {
+      expect Set.of(circles.names.flat_map(circle => circle.map(name => Int(number(name)))))
+        == on_circles
+      for circle in circles.names {
+        for at, name in circle {
+          expect waits[number(name)].has(number(circle[(at + 1) % circle.size]))
+        }
+      }
+
+      continue
+    }
+
+    expect on_circles.is_empty()
+    expect network.jobs.map(job => number(job.name)).sorted() == [0, 1, 2, 3]
+    for job in network.jobs {
+      expect job.waits_for.map(at => number(network.jobs[at].name)) == waits[number(job.name)]
+    }
+  }
+}
