@@ -1,5 +1,6 @@
 // What the tests share: a short way to write times, small shops to generate, and a slow model.
 import ./calendar { Calendar, Kind, Shift, Workdays }
+import ./network { Estimate, Job }
 import ./timeline { Day, Minute }
 
 // A time in March 2027, which begins on a Monday.
@@ -34,6 +35,47 @@ pub fn Shop.slow_finish(self, kind: Kind, hours: Int, ready: Int) -> Int {
     is_open = @workdays[day % 7] and not @days_off.any(day_off => day_off == day + 1)
     if kind is :drying or (is_open and @opens <= now % 24 < @closes) { left -= 1 }
     now += 1
+  }
+
+  now
+}
+
+// A job that always takes this many hours.
+pub fn fixed_job(name: Str, kind: Kind, hours: Int, waits_for: [Size] = []) -> Job {
+  estimate = Estimate { best: hours * 60, likeliest: hours * 60, worst: hours * 60 }
+  Job { name, kind, estimate, waits_for }
+}
+
+// Few lengths are possible, so that chains often tie.
+pub type Length = Int where 0 <= it <= 5
+pub data Sketch { kind: Kind, length: Length, waits_for: [Bool; 6] }
+pub type Sketches = List<Sketch> where 1 <= it.size <= 7
+
+pub fn sketched_jobs(sketches: Sketches) -> List<Job> {
+  List.filled_by(sketches.size, at => {
+    sketch = sketches[at]
+    earlier = List.filled_by(at, other => Size(other)).filter(other => sketch.waits_for[other])
+    fixed_job("{at}", sketch.kind, [0, 1, 2, 8, 16, 40][sketch.length], earlier)
+  })
+}
+
+// Every run of jobs in which each waits for the one before it.
+pub fn all_chains(jobs: [Job]) -> List<List<Int>> {
+  var chains = List<List<Int>>()
+  for at, job in jobs {
+    longer = chains.filter(chain => job.waits_for.any(earlier => chain.last() == earlier))
+    for chain in longer { chains.push(chain + [at]) }
+    chains.push([at])
+  }
+
+  chains
+}
+
+// When a chain would finish if it were the only work, in hours since March began.
+pub fn Shop.chain_finish(self, jobs: [Job], chain: [Int], start: Int) -> Int {
+  var now = start
+  for at in chain {
+    now = @slow_finish(jobs[at].kind, jobs[at].estimate.best / 60, now)
   }
 
   now

@@ -1,0 +1,74 @@
+// Lays one simulated build onto the calendar. Each list has an item for each job of the network.
+import ./calendar { Calendar }
+import ./network { Job, Network }
+import ./timeline { Minute, Minutes }
+
+// The shop, the jobs and the time at which the first of them can begin.
+pub data Build { calendar: Calendar, start: Minute, network: Network }
+
+pub data PastYear9999 {}
+
+// Whether the jobs could finish at these times: each has room for all of its work after the start,
+// and after each job that it waits for.
+pub spec fn Build.is_workable(self, durations: [Minutes], finishes: [Minute]) -> Bool {
+  durations.size == @network.jobs.size
+    and finishes.size == durations.size
+    and every at in 0..finishes.size { @has_room(at, durations[at], finishes, finishes[at]) }
+}
+
+pub spec fn Build.has_room(self, at: Int, work: Int, finishes: [Minute], finish: Int) -> Bool {
+  require 0 <= at < @network.jobs.size, at <= finishes.size
+
+  job = @network.jobs[at]
+  @calendar.fits(job.kind, work, @start, finish)
+    and every earlier in job.waits_for { @calendar.fits(job.kind, work, finishes[earlier], finish) }
+}
+
+// When each job finishes, if it takes this long and starts as soon as it can.
+pub fn Build.lay_out(self, durations: [Minutes]) -> List<Minute> {
+  require durations.size == @network.jobs.size
+
+  claim if succeeds { @is_workable(durations, result) }
+
+  // No other way to do the work finishes any job sooner.
+  claim every other: List<Minute> {
+    if @is_workable(durations, other) {
+      succeeds and every at in 0..other.size { result[at] <= other[at] }
+    }
+  }
+
+  var finishes = List<Minute>()
+  for at, job in @network.jobs {
+    invariant finishes.size == at
+    invariant every done in 0..at { @has_room(done, durations[done], finishes, finishes[done]) }
+    invariant every other: List<Minute> {
+      if @is_workable(durations, other) {
+        every done in 0..at { finishes[done] <= other[done] }
+      }
+    }
+
+    ready = @ready_time(job, finishes)
+    finishes.push(@calendar.finish(job.kind, durations[at], ready) else fail PastYear9999 {})
+  }
+
+  finishes
+}
+
+fn Build.ready_time(self, job: Job, finishes: [Minute]) -> Minute {
+  require every earlier in job.waits_for { earlier < finishes.size }
+
+  claim @start <= result and every earlier in job.waits_for { finishes[earlier] <= result }
+  claim result == @start or any earlier in job.waits_for { finishes[earlier] == result }
+
+  var ready = @start
+  for earlier in job.waits_for { ready = max(ready, finishes[earlier]) }
+  ready
+}
+
+// When the whole set is finished.
+pub fn Build.end(self, finishes: [Minute]) -> Minute {
+  claim every finish in finishes { finish <= result }
+  claim if finishes.is_empty() { result == @start } else { finishes.has(result) }
+
+  finishes.max() else @start
+}
