@@ -64,6 +64,16 @@ pub fn Calendar.finish(self, kind: Kind, work: Minutes, ready: Minute) -> Minute
   Minute.of(@nth_working_minute(kind, @working_minutes_before(kind, ready) + work - 1) + 1)
 }
 
+// The first time at which it's too late to begin this work and be done before `limit`.
+pub fn Calendar.cutoff(self, kind: Kind, work: Minutes, limit: Minute) -> Minute {
+  claim result <= limit
+  claim every from: Minute { @fits(kind, work, from, limit - 1) == (from < result) }
+
+  if work == 0 or limit == 0 { return limit }
+  spare = @working_minutes_before(kind, limit - 1) - work
+  if spare < 0 { 0 } else { @nth_working_minute(kind, spare) + 1 }
+}
+
 fn Shift.length(self) -> Int { @closes - @opens }
 
 fn Calendar.working_minutes_before(self, kind: Kind, minute: Minute) -> Size {

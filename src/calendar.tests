@@ -34,3 +34,9 @@ test "a finish agrees with watching the clock" (shop: Shop, kind: Kind, hours: u
   expect shop.calendar().finish(kind, Int(hours) * 60, march(1, ready))
     == march(1, shop.slow_finish(kind, hours, ready))
 }
+
+test "the cutoff is a minute after the last start that's soon enough" {
+  expect nine_to_five().cutoff(:crew, 120, march(8, 10)) == march(5, 16)
+  expect nine_to_five().cutoff(:drying, 120, march(8, 10)) == march(8, 8)
+  expect nine_to_five().cutoff(:crew, last_minute, march(8, 10)) == 0
+}

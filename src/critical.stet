@@ -1,0 +1,125 @@
+// Finds the jobs that hold up a build: those on a chain of work that would, by itself, finish as
+// late as the whole build does.
+//
+// Looking for jobs with no slack wouldn't do. Paint that's dry on Saturday has slack until the crew
+// is back on Monday, so the path would break off at that weekend.
+import ./schedule { Build }
+import ./timeline { Minute, Minutes }
+
+// Whether finishing job `at` at `finish` keeps some chain of work from being done before `end`.
+// Either it's that late already, or it leaves a job that waits for it to start too late.
+pub spec fn holds_up(
+  build: Build,
+  durations: [Minutes],
+  end: Minute,
+  at: Int,
+  finish: Int,
+) -> Bool {
+  require durations.size == build.network.jobs.size, 0 <= at < durations.size
+  decreases (durations.size - at, 0)
+
+  finish >= end or any next in at + 1..durations.size {
+    waits(build, next, at) and starts_too_late(build, durations, end, next, finish)
+  }
+}
+
+// Whether job `at` holds up the build wherever its work is put, if it can't begin before `ready`.
+pub spec fn starts_too_late(
+  build: Build,
+  durations: [Minutes],
+  end: Minute,
+  at: Int,
+  ready: Int,
+) -> Bool {
+  require durations.size == build.network.jobs.size, 0 <= at < durations.size
+  decreases (durations.size - at, 1)
+
+  every finish in 0..end {
+    if build.calendar.fits(build.network.jobs[at].kind, durations[at], ready, finish) {
+      holds_up(build, durations, end, at, finish)
+    }
+  }
+}
+
+pub spec fn waits(build: Build, later: Int, earlier: Int) -> Bool {
+  require 0 <= later < build.network.jobs.size
+
+  any other in build.network.jobs[later].waits_for { other == earlier }
+}
+
+// Says of each job whether it's critical, given when `lay_out` had it finish.
+pub fn critical_jobs(build: Build, durations: [Minutes], finishes: [Minute]) -> List<Bool> {
+  require durations.size == build.network.jobs.size, finishes.size == durations.size
+
+  claim result.size == finishes.size
+  claim every at in 0..finishes.size {
+    result[at] == holds_up(build, durations, build.end(finishes), at, finishes[at])
+  }
+
+  // No job that ties for last is left out.
+  claim every at in 0..finishes.size {
+    if finishes.all(finish => finish <= finishes[at]) { result[at] }
+  }
+
+  limits = holding_times(build, durations, build.end(finishes))
+  List.filled_by(finishes.size, at => finishes[at] >= limits[at])
+}
+
+// For each job, the earliest finish with which it holds up a build that ends at `end`.
+fn holding_times(build: Build, durations: [Minutes], end: Minute) -> List<Minute> {
+  require durations.size == build.network.jobs.size
+
+  claim result.size == durations.size
+  claim every at in 0..result.size {
+    every finish: Minute {
+      holds_up(build, durations, end, at, finish) == (finish >= result[at])
+    }
+  }
+
+  jobs = build.network.jobs
+  var limits = List.filled(jobs.size, end)
+  for at, job in reverse jobs {
+    invariant limits.size == jobs.size and every limit in limits { limit <= end }
+    invariant every other in 0..jobs.size {
+      every finish: Minute {
+        (finish >= limits[other])
+          == (finish >= end or any next in at..jobs.size {
+            waits(build, next, other) and starts_too_late(build, durations, end, next, finish)
+          })
+      }
+    }
+
+    cutoff = build.calendar.cutoff(job.kind, durations[at], limits[at])
+    prove every finish: Minute {
+      holds_up(build, durations, end, at, finish) == (finish >= limits[at])
+    }
+
+    prove every ready: Minute {
+      starts_too_late(build, durations, end, at, ready) == (ready >= cutoff)
+    } by {
+      prove if ready < cutoff { not holds_up(build, durations, end, at, limits[at] - 1) }
+    }
+
+    spec before = limits
+    for done, earlier in job.waits_for {
+      invariant limits.size == jobs.size
+      invariant every other in 0..jobs.size {
+        limits[other]
+          == if any i in 0..done { job.waits_for[i] == other } {
+            min(before[other], cutoff)
+          } else {
+            before[other]
+          }
+      }
+
+      limits[earlier] = min(limits[earlier], cutoff)
+    }
+
+    prove every other in 0..jobs.size {
+      limits[other]
+        == if waits(build, at, other) { min(before[other], cutoff) } else { before[other] }
+    }
+  }
+
+  limits
+}
