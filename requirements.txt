@@ -1,0 +1,1 @@
+# The draws need only Python's standard library.

@@ -1,0 +1,62 @@
+// Gets seeded draws from Python, checks them, and scales them to a job's estimate.
+import ./beta { Beta }
+import ./network { Estimate, Job }
+import ./timeline { Minutes }
+
+const billion = 1_000_000_000
+
+type Billionths = Int where 0 <= it <= billion
+
+// How far a job's duration is from its best toward its worst. Only `checked` makes one.
+pub type Draw { billionths: Billionths }
+
+pub type Problem =
+  | not_finite(F64)
+  | out_of_bounds(F64)
+  | wrong_count(Int)
+  | failed(Text)
+  | no_answer
+
+pub fn Draw.checked(fraction: F64) -> Draw {
+  claim succeeds == (fraction.is_finite() and 0.0 <= fraction <= 1.0)
+  claim never panics
+
+  if not fraction.is_finite() { fail Problem.not_finite(fraction) }
+  if fraction < 0.0 or fraction > 1.0 { fail Problem.out_of_bounds(fraction) }
+  Draw { billionths: (fraction * F64(billion)).to_int(0, billion) else panic("it's in bounds") }
+}
+
+// The duration that this draw stands for, to the nearest minute.
+pub fn Draw.scaled_to(self, estimate: Estimate) -> Minutes {
+  claim estimate.best <= result <= estimate.worst
+  claim never panics
+
+  spread = estimate.worst - estimate.best
+  estimate.best + (spread * @billionths + billion / 2) / billion
+}
+
+// The alpha and beta of the PERT distribution, which peaks at the likeliest duration, and whose
+// mean is (best + 4 * likeliest + worst) / 6.
+fn shape(estimate: Estimate) -> (F64, F64) {
+  spread = estimate.worst - estimate.best
+
+  // With no spread, every draw gives the same duration, so any shape will do.
+  peak = if spread == 0 { 0.5 } else { F64(estimate.likeliest - estimate.best) / F64(spread) }
+  (1.0 + 4.0 * peak, 5.0 - 4.0 * peak)
+}
+
+// One batch of a job's draws. Each job has its own stream, which goes by its name, so adding,
+// moving or changing other jobs leaves its luck alone.
+pub fn for_job(job: Job, seed: Int, batch: Int, count: Size) -> List<Draw> {
+  claim if succeeds { result.size == count }
+
+  (alpha, beta) = shape(job.estimate)
+  fractions = match Beta.draw("{seed}/{batch}/{job.name}", alpha, beta, count) {
+    :ok(fractions) => fractions
+    :failed(error) => fail Problem.failed("{error.message}")
+    :timed_out | :canceled | :malformed => fail Problem.no_answer
+  }
+
+  if fractions.size != count { fail Problem.wrong_count(fractions.size) }
+  fractions.map(fraction => Draw.checked(fraction))
+}
