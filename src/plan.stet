@@ -1,0 +1,174 @@
+// Reads a plan: lines of "key: value" that describe the shop and its jobs. README.md has the
+// format.
+import unicode
+import ./calendar { Calendar, Kind, Shift }
+import ./network { Estimate, Job, Network }
+import ./phrases
+import ./schedule { Build }
+import ./timeline { Day, Minute }
+
+pub data Plan { build: Build, load_in: Minute }
+
+// `line` is none if the mistake is that something's missing from the whole plan.
+pub data Mistake { line: Int?, message: Text }
+
+table Key  | word: Str  | is_about_job: Bool | example: Str {
+  start    | "start"    | false              | "2027-03-01"
+  load_in  | "load-in"  | false              | "2027-03-19 08:00"
+  workdays | "workdays" | false              | "Mon, Wed to Sat"
+  hours    | "hours"    | false              | "9:00 to 17:00"
+  days_off | "days off" | false              | "2027-03-08, 2027-03-26 to 2027-03-29"
+  job      | "job"      | true               | "Frame flats"
+  after    | "after"    | true               | "Frame flats, Weld staircase"
+  takes    | "takes"    | true               | "90min 6h 1.5d"
+  dries    | "dries"    | true               | "90min 6h 1.5d"
+}
+
+data Entry { line: Int, key: Key, value: Text }
+
+// A "job" line, and the lines about that job which follow it.
+data Block { heading: Entry, details: List<Entry> = [] }
+
+fn Entry.mistake(self, message: Str) -> Mistake { Mistake { line: @line, message } }
+
+fn Entry.unreadable(self) -> Mistake {
+  @mistake("expected something like \"{@key.word}: {@key.example}\"")
+}
+
+// Fails with the first Mistake that it finds, or with network.Circles.
+pub fn parse(text: Str) -> Plan {
+  entries = read_entries(text)
+  calendar = read_calendar(entries)
+  start = read_moment(entries, :start, calendar.shift)
+  load_in = read_moment(entries, :load_in, calendar.shift)
+  if load_in < start {
+    fail Mistake { line: none, message: "load-in is before the start" }
+  }
+
+  network = Network(read_jobs(job_blocks(entries), calendar.shift))
+  Plan { build: Build { calendar, start, network }, load_in }
+}
+
+fn read_entries(text: Str) -> List<Entry> {
+  var entries = List<Entry>()
+  for index, untrimmed in text.trim_prefix("\u{feff}").lines() {
+    line = unicode.trim(untrimmed)
+    if line.is_empty() or line.starts_with("#") { continue }
+    (word, rest) = line.cut(':')
+    found = Key.all.first_where(key => word.trim().equals_no_case_ascii(key.word))
+    (some(known), some(value)) = (found, rest) else {
+      words = Key.all.map(key => "{key.word}:").join(" ")
+      fail Mistake { line: index + 1, message: "a line has to begin with one of these: {words}" }
+    }
+
+    entries.push(Entry { line: index + 1, key: known, value: unicode.trim(value) })
+  }
+
+  entries
+}
+
+// The entry with this key, for a key that may be given only once.
+fn single(entries: [Entry], key: Key) -> Entry? {
+  found = entries.filter(entry => entry.key == key)
+  if found.get(1) is some(second) { fail second.mistake("\"{key.word}\" is given twice") }
+  found.first()
+}
+
+fn read_calendar(entries: [Entry]) -> Calendar {
+  workdays = match single(entries, :workdays) {
+    some(entry) => phrases.workdays(entry.value) else fail entry.unreadable()
+    none => [true, true, true, true, true, false, false]
+  }
+
+  shift = match single(entries, :hours) {
+    some(entry) => phrases.shift(entry.value) else fail entry.unreadable()
+    none => Shift { opens: 9 * 60, closes: 17 * 60 }
+  }
+
+  var days_off = List<Day>()
+  for entry in entries.filter(entry => entry.key is :days_off) {
+    days_off.append(phrases.days(entry.value) else fail entry.unreadable())
+  }
+
+  Calendar(workdays, shift, days_off)
+}
+
+fn read_moment(entries: [Entry], key: Key, shift: Shift) -> Minute {
+  entry = single(entries, key)
+    else fail Mistake { line: none, message: "it needs a line like \"{key.word}: {key.example}\"" }
+
+  phrases.moment(entry.value, shift) else fail entry.unreadable()
+}
+
+fn job_blocks(entries: [Entry]) -> List<Block> {
+  var blocks = List<Block>()
+  for entry in entries.filter(entry => entry.key.is_about_job) {
+    if entry.key is :job {
+      blocks.push(Block { heading: entry })
+    } else {
+      edit block = blocks.last() else fail entry.mistake("this has to come below a \"job:\" line")
+      block.details.push(entry)
+    }
+  }
+
+  if blocks.is_empty() { fail Mistake { line: none, message: "it has no jobs" } }
+  blocks
+}
+
+fn read_jobs(blocks: [Block], shift: Shift) -> List<Job> {
+  positions = positions_by_name(blocks)
+  blocks.map(block => {
+    (kind, estimate) = read_estimate(block, shift)
+    Job { name: block.heading.value, kind, estimate, waits_for: read_waits(block, positions) }
+  })
+}
+
+fn positions_by_name(blocks: [Block]) -> Map<Text, Size> {
+  var positions = Map<Text, Size>()
+  for at, block in blocks {
+    name = block.heading.value
+    if name.is_empty() { fail block.heading.unreadable() }
+    if name.has(',') or name.char_list().any(char => char.is_unsafe_to_print()) {
+      fail block.heading.mistake("a job's name can't have a comma or a control character")
+    }
+
+    key = unicode.name_key(name)
+    if positions.has(key) {
+      fail block.heading.mistake("there's already a job named \"{name}\"")
+    }
+
+    positions[key] = at
+  }
+
+  positions
+}
+
+fn read_waits(block: Block, positions: Map<Text, Size>) -> List<Size> {
+  var waits_for = List<Size>()
+  for entry in block.details.filter(entry => entry.key is :after) {
+    for name in phrases.items(entry.value) {
+      at = positions.get(unicode.name_key(name))
+        else fail entry.mistake("no job is named \"{name}\"")
+      waits_for.push(at)
+    }
+  }
+
+  waits_for
+}
+
+fn read_estimate(block: Block, shift: Shift) -> (Kind, Estimate) {
+  [entry] = block.details.filter(entry => entry.key is :takes | :dries)
+    else fail block.heading.mistake("this job needs exactly one \"takes:\" or \"dries:\" line")
+
+  kind: Kind = if entry.key is :dries { :drying } else { :crew }
+  durations = entry.value.words().map(word => {
+    phrases.duration(word, kind, shift) else fail entry.unreadable()
+  })
+
+  [best, likeliest, worst] = durations else fail entry.unreadable()
+  if not (best <= likeliest <= worst) {
+    fail entry.mistake("the durations have to be in order: best, likeliest, worst")
+  }
+
+  (kind, Estimate { best, likeliest, worst })
+}

@@ -1,0 +1,72 @@
+import ./shop { march, nine_to_five }
+
+const example: Str = embed "../examples/tempest.plan"
+const dates = "start: 2027-03-01\nload-in: 2027-03-19\n"
+
+test "the example's dates, calendar and jobs are read" {
+  plan = parse(example)
+  expect plan.build.start == march(1, 9) and plan.load_in == march(18, 13)
+  expect plan.build.calendar.finish(:crew, 9 * 60, march(5, 9)) == march(9, 10)
+
+  jobs = plan.build.network.jobs
+  fit = jobs.first_where(job => job.name == "Trial fit") else panic("it's in the example")
+  expect jobs.size == 10
+  expect fit.kind == :crew and fit.estimate == Estimate { best: 240, likeliest: 480, worst: 960 }
+  expect fit.waits_for.map(at => jobs[at].name) == ["Flats dry", "Fit treads", "Floor dries"]
+  expect fit.waits_for.map(at => jobs[at].kind) == [:drying, :crew, :drying]
+}
+
+test "the shop is open from nine to five on weekdays unless the plan says otherwise" {
+  expect parse(dates + "job: a\ntakes: 1d 1d 1d").build.calendar == nine_to_five()
+
+  plan = parse(dates + "job: a\ntakes: 1d 1d 1d\nhours: 18:00 to 22:00\nworkdays: Sun")
+  expect plan.build.network.jobs[0].estimate.best == 240
+  expect plan.build.calendar.finish(:crew, 60, plan.build.start) == march(7, 19)
+}
+
+test "case, line endings and a byte-order mark don't matter" {
+  text =
+    "\u{feff}{dates}JOB: Flat #2\r\nAfter: décor\r\ntakes: 1h 1h 1h\njob: DÉCOR\ndries: 1h 1h 1h"
+  expect parse(text).build.network.jobs.map(job => job.name) == ["DÉCOR", "Flat #2"]
+}
+
+fn mistake_in(text: Str) -> Text {
+  _ = parse(text) catch Mistake(mistake) { return "{mistake.line else 0}: {mistake.message}" }
+  "none"
+}
+
+test "a mistake in the shop's lines is explained" {
+  expect mistake_in("") == `0: it needs a line like "start: 2027-03-01"`
+  expect mistake_in("start: 2027-03-01") == `0: it needs a line like "load-in: 2027-03-19 08:00"`
+  expect mistake_in("start: soon") == `1: expected something like "start: 2027-03-01"`
+  expect mistake_in("start: 2027-03-02\nload-in: 2027-03-01") == "0: load-in is before the start"
+  expect mistake_in(dates + "start: 2027-03-02") == `3: "start" is given twice`
+  expect mistake_in(dates + "hours: 9") == `3: expected something like "hours: 9:00 to 17:00"`
+  expect mistake_in(dates + "workdays:") == `3: expected something like "workdays: Mon, Wed to Sat"`
+  expect mistake_in(dates + "days off: Easter").starts_with(`3: expected something like "days off:`)
+  expect mistake_in(dates + each("crew: 4", "job")).starts_with("3: a line has to begin with one")
+  expect mistake_in(dates) == "0: it has no jobs"
+}
+
+test "a mistake in a job is explained" {
+  job = dates + "job: a\n"
+  expect mistake_in(dates + "after: a") == `3: this has to come below a "job:" line`
+  expect mistake_in(dates + "job:") == `3: expected something like "job: Frame flats"`
+  expect mistake_in(dates + each("job: cut, glue", "job: a\x1b[2J"))
+    == "3: a job's name can't have a comma or a control character"
+  expect mistake_in(job + "job: A") == `4: there's already a job named "A"`
+  expect mistake_in(job + each("", "takes: 1h 1h 1h\ndries: 1h 1h 1h"))
+    == `3: this job needs exactly one "takes:" or "dries:" line`
+  expect mistake_in(job + each("takes: 1h 2h", "takes: 1 2 3", "takes: 1h 2h 3h 4h"))
+    == `4: expected something like "takes: 90min 6h 1.5d"`
+  expect mistake_in(job + each("takes: 2h 1h 3h", "takes: 1h 9h 1d"))
+    == "4: the durations have to be in order: best, likeliest, worst"
+  expect mistake_in(job + "takes: 1h 2h 3h\nafter: b") == `5: no job is named "b"`
+}
+
+test "a damaged plan is read or refused, and never panics" (position: u16, new_byte: u8?) {
+  var damaged = copy example.bytes
+  at = Int(position) % damaged.size
+  if new_byte is some(byte) { damaged[at] = byte } else { damaged.truncate(at) }
+  _ = parse(damaged.utf8_lossy()) catch _ {}
+}
