@@ -49,11 +49,15 @@ test "a forecast that was worked out by hand" {
       80% of builds by  Mon 2027-03-08 15:00
       95% of builds by  Mon 2027-03-08 15:00
 
+    Chance of being finished by the end of the day
+      LOAD-IN ----->   75.0% ███████████████·····
+      Mon 2027-03-08    100% ████████████████████
+
     How often each job was critical
-      Load truck        100%
-      Weld staircase   75.0%
-      Paint floor      50.0%
-      Floor dries      50.0%
+      Load truck        100% ████████████████████
+      Weld staircase   75.0% ███████████████·····
+      Paint floor      50.0% ██████████··········
+      Floor dries      50.0% ██████████··········
 
     """
 }

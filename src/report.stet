@@ -1,11 +1,17 @@
 // Words a forecast for the production manager.
 import unicode
+import ./chart
 import ./forecast { Forecast }
 import ./plan { Plan }
-import ./timeline { minute_text }
+import ./timeline { Minute, day_text, minute_text, minutes_per_day }
 
 pub fn describe(plan: Plan, seed: Int, forecast: Forecast) -> Text {
-  [chance(plan, seed, forecast), finish_times(forecast), critical_jobs(plan, forecast)].join("\n")
+  [
+    chance(plan, seed, forecast),
+    finish_times(forecast),
+    chance_by_day(plan, forecast),
+    critical_jobs(plan, forecast),
+  ].join("\n")
 }
 
 fn chance(plan: Plan, seed: Int, forecast: Forecast) -> Text {
@@ -22,11 +28,28 @@ fn finish_times(forecast: Forecast) -> Text {
   }))
 }
 
+data Deadline { label: Text, minute: Minute }
+
+// Load-in gets a row of its own, since it may fall in the middle of a day.
+fn chance_by_day(plan: Plan, forecast: Forecast) -> Text {
+  days = forecast.ends.map(end => end / minutes_per_day)
+  (some(first), some(last)) = (days.min(), days.max()) else panic("a forecast has a build")
+  var deadlines = chart.days_to_show(first, last).map(day => {
+    Deadline { label: day_text(day), minute: (day + 1) * minutes_per_day - 1 }
+  })
+
+  deadlines.push(Deadline { label: "LOAD-IN ----->", minute: plan.load_in })
+  deadlines.sort_by(deadline => deadline.minute)
+  section("Chance of being finished by the end of the day", deadlines.map(deadline => {
+    [deadline.label, chart.bar(forecast.done_by(deadline.minute))]
+  }))
+}
+
 fn critical_jobs(plan: Plan, forecast: Forecast) -> Text {
   jobs = plan.build.network.jobs
   worst_first = List.filled_by(jobs.size, at => at).sorted_by(at => -forecast.times_critical[at])
   section("How often each job was critical", worst_first.map(at => {
-    [jobs[at].name, forecast.critical_share(at).percent().pad_start(6)]
+    [jobs[at].name, chart.bar(forecast.critical_share(at))]
   }))
 }
 

@@ -1,0 +1,15 @@
+test "a bar is drawn to the nearest eighth of a column" {
+  expect bar(Share { count: 0, total: 16 }) == "    0% ····················"
+  expect bar(Share { count: 3, total: 16 }) == " 18.8% ███▊················"
+  expect bar(Share { count: 16, total: 16 }) == "  100% ████████████████████"
+}
+
+expect days_to_show(10, 10) == [10]
+expect days_to_show(10, 13) == [10, 11, 12, 13]
+expect days_to_show(10, 26) == [10, 12, 14, 16, 18, 20, 22, 24, 26]
+
+test "any span of days fits on a screen, and shows its last day" (one: Day, other: Day) {
+  (first, last) = (min(one, other), max(one, other))
+  days = days_to_show(first, last)
+  expect days.size <= max_days and days.is_sorted() and days[0] >= first and days.last() == last
+}
