@@ -15,7 +15,10 @@ pub type Forecast { pub readonly ends: List<Minute>, pub readonly times_critical
 
 pub fn simulate_builds(build: Build, runs: Runs, seed: Int) -> Forecast {
   var forecast = Forecast(build)
-  for_each_build(build, runs, seed, durations => forecast.add(build, durations))
+  for_each_build(build, runs, seed, durations => {
+    forecast.add(build, durations, build.lay_out(durations))
+  })
+
   forecast
 }
 
@@ -35,13 +38,13 @@ pub fn Forecast.new(build: Build) -> Forecast {
   Forecast { ends: [], times_critical: List.filled(build.network.jobs.size, Size(0)) }
 }
 
-// Adds the build in which the jobs take this long.
-pub fn Forecast.add(edit self, build: Build, durations: [Minutes]) {
+// Adds one simulated build, given what `lay_out` made of its durations.
+pub fn Forecast.add(edit self, build: Build, durations: [Minutes], finishes: [Minute]) {
   require durations.size == build.network.jobs.size, @times_critical.size == durations.size
+  proved require build.is_workable(durations, finishes)
 
-  claim if succeeds { @ends == old @ends + [build.end(build.lay_out(durations))] }
+  claim @ends == old @ends + [build.end(finishes)]
 
-  finishes = build.lay_out(durations)
   @ends.push(build.end(finishes))
   for at, is_critical in critical.critical_jobs(build, durations, finishes) {
     if is_critical { @times_critical[at] += 1 }

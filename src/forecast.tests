@@ -18,7 +18,7 @@ test "ends and critical jobs are counted, and ending right at the deadline is on
   build = from_monday([uncertain_job("frame"), uncertain_job("weld")])
   var forecast = Forecast(build)
   for (frame, weld) in [(240, 60), (60, 120), (60, 60), (180, 0)] {
-    forecast.add(build, [frame, weld])
+    forecast.add(build, [frame, weld], build.lay_out([frame, weld]))
   }
 
   expect forecast.times_critical == [3, 2]

@@ -1,0 +1,37 @@
+import ./network { Estimate, Job, Network }
+import ./shop { fixed_job, march, nine_to_five }
+
+test "a cut takes off minutes or a percentage, and never goes below nothing" {
+  expect Cut.minutes(60).applied_to(200) == 140
+  expect Cut.minutes(60).applied_to(45) == 0
+  expect Cut.percent(25).applied_to(201) == 151
+  expect Cut.percent(100).applied_to(200) == 0
+}
+
+// The welding takes from two to six hours, and the sewing just three.
+fn weld_and_sew() -> Build {
+  estimate = Estimate { best: 120, likeliest: 240, worst: 360 }
+  weld = Job { name: "weld", kind: :crew, estimate, waits_for: [] }
+  network = Network([weld, fixed_job("sew", :crew, 3)])
+  Build { calendar: nine_to_five(), start: march(1, 9), network }
+}
+
+test "both sides use the draws of the plain forecast" {
+  comparison = compare(weld_and_sew(), [:minutes(60), :nothing], 1500, 3)
+  expect comparison.planned == forecast.simulate_builds(weld_and_sew(), 1500, 3)
+  expect comparison.shortened.ends
+    == comparison.planned.ends.map(end => max(end - 60, march(1, 12)))
+  expect comparison.rescued(march(1, 13))
+    == comparison.planned.ends.count(end => march(1, 13) < end <= march(1, 14))
+}
+
+test "shortening a job passes the critical path to the next chain" {
+  comparison = compare(weld_and_sew(), [:percent(60), :nothing], 200, 3)
+  expect comparison.planned.times_critical[0] > 150
+  expect comparison.shortened.times_critical == [0, 200]
+}
+
+test "cutting nothing changes nothing" {
+  comparison = compare(weld_and_sew(), [:percent(0), :minutes(0)], 200, 3)
+  expect comparison.shortened == comparison.planned
+}
