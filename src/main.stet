@@ -1,15 +1,17 @@
-// set-ready PLAN [--runs N] [--seed N]
+// set-ready PLAN [--runs N] [--seed N] [--shorten JOB=AMOUNT]...
 //
 // Simulates a theater's set build many times, and prints the chance of making load-in.
 import cli
 import io
 import system
+import ./comparison
 import ./draws
 import ./forecast { Runs }
 import ./network
 import ./plan
 import ./report
 import ./schedule
+import ./shortening
 
 // Nothing is drawn for a forecast until the whole plan has been accepted.
 claim before draws.for_job(_, _, _, _) { plan.parse returned _ }
@@ -19,14 +21,21 @@ data Options {
   plan: cli.File,       // the shop's calendar and its jobs
   runs: Runs = 10_000,  // how many builds to simulate
   seed: Int = 1,        // the same seed gives the same draws
+  shorten: List<Text>,  // compare the odds with a job cut by 6h, 1.5d or 25%, on the same draws
 }
 
-Options is cli.Cli { plan as "PLAN" }
+Options is cli.Cli { plan as "PLAN", shorten as "--shorten JOB=AMOUNT" }
 
-fn run(options: Options) {
+fn make_report(options: Options) -> Text {
   parsed = plan.parse(io.read_text(options.plan.path()))
-  outlook = forecast.simulate_builds(parsed.build, options.runs, options.seed)
-  io.write_stdout(report.describe(parsed, options.seed, outlook))
+  if options.shorten.is_empty() {
+    planned = forecast.simulate_builds(parsed.build, options.runs, options.seed)
+    return report.of_forecast(parsed, options.seed, planned)
+  }
+
+  changes = shortening.parse(parsed.build, options.shorten)
+  compared = comparison.compare(parsed.build, changes.cuts, options.runs, options.seed)
+  report.of_comparison(parsed, options.seed, changes.summary, compared)
 }
 
 fn circle_text(names: [Text]) -> Text {
@@ -54,7 +63,7 @@ fn refuse(exit_code: u8, messages: [Text]) -> u8 {
 fn main() -> u8 {
   options = cli.read<Options>("set-ready") catch e { return cli.report(e) }
   file = options.plan.text()
-  run(options) catch failure {
+  io.write_stdout(make_report(options)) catch failure {
     return match failure {
       plan.Mistake(mistake) => {
         place = if mistake.line is some(line) { "{file}:{line}" } else { "{file}" }
@@ -63,6 +72,8 @@ fn main() -> u8 {
       network.Circles(circles) =>
         refuse(1, circles.names.map(names => "{file}: {circle_text(names)}"))
       schedule.PastYear9999(_) => refuse(1, ["{file}: the build can run past the year 9999"])
+      shortening.Refused(refused) =>
+        refuse(2, ["--shorten \"{refused.request}\": {refused.reason}"])
       io.Error(error) => refuse(2, ["{error.unquoted()}"])
       draws.Problem(problem) => refuse(3, [draw_problem_text(problem)])
     }

@@ -42,7 +42,7 @@ test "a forecast that was worked out by hand" {
   expect run_with(dates + jobs, ["--runs", "4"]) == 0
   expect Stdout.out == """
     Chance of being ready for load-in on Mon 2027-03-08 12:00 (seed 1)
-      75.0%  3 of 4 builds
+      As planned   75.0% ███████████████·····  3 of 4 builds
 
     When the set is finished
       50% of builds by  Mon 2027-03-08 11:00
@@ -60,6 +60,43 @@ test "a forecast that was worked out by hand" {
       Floor dries      50.0% ██████████··········
 
     """
+}
+
+test "a comparison that was worked out by hand, from one set of draws" {
+  set_four_draws()
+  expect run_with(dates + jobs, ["--runs", "4", "--shorten", "weld staircase=3h"]) == 0
+  expect Beta.draw.calls.size == 4
+  expect Stdout.out == """
+    Shortening Weld staircase by 3h gets 1 more build in on time.
+
+    Chance of being ready for load-in on Mon 2027-03-08 12:00 (seed 1)
+      As planned   75.0% ███████████████·····  3 of 4 builds
+      Shortened     100% ████████████████████  4 of 4 builds
+
+    When the set is finished
+                        As planned            Shortened
+      50% of builds by  Mon 2027-03-08 11:00  Mon 2027-03-08 11:00
+      80% of builds by  Mon 2027-03-08 15:00  Mon 2027-03-08 12:00
+      95% of builds by  Mon 2027-03-08 15:00  Mon 2027-03-08 12:00
+
+    Chance of being finished by the end of the day
+                      As planned                   Shortened
+      LOAD-IN ----->   75.0% ███████████████·····    100% ████████████████████
+      Mon 2027-03-08    100% ████████████████████    100% ████████████████████
+
+    How often each job was critical
+                      As planned                   Shortened
+      Load truck        100% ████████████████████    100% ████████████████████
+      Weld staircase   75.0% ███████████████·····   25.0% █████···············
+      Paint floor      50.0% ██████████··········   75.0% ███████████████·····
+      Floor dries      50.0% ██████████··········   75.0% ███████████████·····
+
+    """
+}
+
+test "shortening a job that isn't in the plan is refused" {
+  expect run_with(dates + jobs, ["--shorten", "Sew=1h"]) == 2 and Stdout.out == ""
+  expect Log.lines == [`set-ready: --shorten "Sew=1h": the plan has no such job`]
 }
 
 test "circles are named, and nothing is drawn or forecast" {

@@ -1,38 +1,60 @@
-// Words a forecast for the production manager.
+// Words a forecast for the production manager. Each table has a column for each forecast.
 import unicode
 import ./chart
+import ./comparison { Comparison }
 import ./forecast { Forecast }
 import ./plan { Plan }
 import ./timeline { Minute, day_text, minute_text, minutes_per_day }
 
-pub fn describe(plan: Plan, seed: Int, forecast: Forecast) -> Text {
+data Column { heading: Str, forecast: read Forecast }
+
+pub fn of_forecast(plan: Plan, seed: Int, forecast: Forecast) -> Text {
+  sections(plan, seed, [Column { heading: "As planned", forecast }])
+}
+
+// `changes` says what was shortened.
+pub fn of_comparison(plan: Plan, seed: Int, changes: [Text], comparison: Comparison) -> Text {
+  columns = [
+    Column { heading: "As planned", forecast: comparison.planned },
+    Column { heading: "Shortened", forecast: comparison.shortened },
+  ]
+
+  gain = comparison.rescued(plan.load_in).with_noun("more build", "more builds")
+  "Shortening {changes.join(" and ")} gets {gain} in on time.\n\n{sections(plan, seed, columns)}"
+}
+
+fn sections(plan: Plan, seed: Int, columns: [Column]) -> Text {
   [
-    chance(plan, seed, forecast),
-    finish_times(forecast),
-    chance_by_day(plan, forecast),
-    critical_jobs(plan, forecast),
+    chance(plan, seed, columns),
+    finish_times(columns),
+    chance_by_day(plan, columns),
+    critical_jobs(plan, columns),
   ].join("\n")
 }
 
-fn chance(plan: Plan, seed: Int, forecast: Forecast) -> Text {
-  ready = forecast.done_by(plan.load_in)
-  counts = "{ready.count.with_commas()} of {ready.total.with_noun("build", "builds")}"
-  section("Chance of being ready for load-in on {minute_text(plan.load_in)} (seed {seed})", [
-    [ready.percent(), counts],
-  ])
+fn chance(plan: Plan, seed: Int, columns: [Column]) -> Text {
+  rows: List<List<Text>> = columns.map(column => {
+    ready = column.forecast.done_by(plan.load_in)
+    counts = "{ready.count.with_commas()} of {ready.total.with_noun("build", "builds")}"
+    [Text(column.heading), chart.bar(ready), counts]
+  })
+
+  section("Chance of being ready for load-in on {minute_text(plan.load_in)} (seed {seed})", rows)
 }
 
-fn finish_times(forecast: Forecast) -> Text {
-  section("When the set is finished", [50, 80, 95].map(percent => {
-    ["{percent}% of builds by", minute_text(forecast.percentile(percent))]
-  }))
+fn finish_times(columns: [Column]) -> Text {
+  rows = [50, 80, 95].map(percent => {
+    row("{percent}% of builds by", columns, forecast => minute_text(forecast.percentile(percent)))
+  })
+
+  section("When the set is finished", with_headings(columns, rows))
 }
 
 data Deadline { label: Text, minute: Minute }
 
 // Load-in gets a row of its own, since it may fall in the middle of a day.
-fn chance_by_day(plan: Plan, forecast: Forecast) -> Text {
-  days = forecast.ends.map(end => end / minutes_per_day)
+fn chance_by_day(plan: Plan, columns: [Column]) -> Text {
+  days = columns.flat_map(column => column.forecast.ends.map(end => end / minutes_per_day))
   (some(first), some(last)) = (days.min(), days.max()) else panic("a forecast has a build")
   var deadlines = chart.days_to_show(first, last).map(day => {
     Deadline { label: day_text(day), minute: (day + 1) * minutes_per_day - 1 }
@@ -40,21 +62,38 @@ fn chance_by_day(plan: Plan, forecast: Forecast) -> Text {
 
   deadlines.push(Deadline { label: "LOAD-IN ----->", minute: plan.load_in })
   deadlines.sort_by(deadline => deadline.minute)
-  section("Chance of being finished by the end of the day", deadlines.map(deadline => {
-    [deadline.label, chart.bar(forecast.done_by(deadline.minute))]
-  }))
+  rows = deadlines.map(deadline => {
+    row(deadline.label, columns, forecast => chart.bar(forecast.done_by(deadline.minute)))
+  })
+
+  section("Chance of being finished by the end of the day", with_headings(columns, rows))
 }
 
-fn critical_jobs(plan: Plan, forecast: Forecast) -> Text {
+fn critical_jobs(plan: Plan, columns: [Column]) -> Text {
   jobs = plan.build.network.jobs
-  worst_first = List.filled_by(jobs.size, at => at).sorted_by(at => -forecast.times_critical[at])
-  section("How often each job was critical", worst_first.map(at => {
-    [jobs[at].name, chart.bar(forecast.critical_share(at))]
-  }))
+  counts = columns[0].forecast.times_critical
+  rows = List.filled_by(jobs.size, at => at).sorted_by(at => -counts[at]).map(at => {
+    row(jobs[at].name, columns, forecast => chart.bar(forecast.critical_share(at)))
+  })
+
+  section("How often each job was critical", with_headings(columns, rows))
+}
+
+fn row(label: Str, columns: [Column], cell: fn(Forecast) -> Text) -> List<Text> {
+  [Text(label)] + columns.map(column => cell(column.forecast))
+}
+
+// A single column needs no heading.
+fn with_headings(columns: [Column], take rows: List<List<Text>>) -> List<List<Text>> {
+  if columns.size > 1 {
+    rows.insert(0, [Text("")] + columns.map(column => Text(column.heading)))
+  }
+
+  rows
 }
 
 // A title above an indented table.
 fn section(title: Str, rows: [List<Text>]) -> Text {
-  lines = unicode.format_table(rows, []).lines().map(line => "  {line.trim_end()}\n")
+  lines = unicode.format_table(rows, []).lines().map(line => "  {line}\n")
   "{title}\n{lines.join("")}"
 }

@@ -1,0 +1,29 @@
+import ./network { Network }
+import ./shop { fixed_job, march, nine_to_five }
+
+fn shorten(requests: [Text]) -> Shortening {
+  jobs = [fixed_job("Weld", :crew, 16), fixed_job("Dry", :drying, 48), fixed_job("E=mc²", :crew, 1)]
+  parse(Build { calendar: nine_to_five(), start: march(1, 9), network: Network(jobs) }, requests)
+}
+
+test "each amount is read in the days of its own job" {
+  shortening = shorten(["dry = 1d", "Weld=1d"])
+  expect shortening.cuts == [:minutes(480), :minutes(1440), :nothing]
+  expect shortening.summary == ["Dry by 1d", "Weld by 1d"]
+  expect shorten(["E=mc²=25%"]).cuts == [:nothing, :nothing, :percent(25)]
+}
+
+fn refusal(requests: [Text]) -> Text {
+  _ = shorten(requests) catch Refused(refused) { return refused.reason }
+  "none"
+}
+
+test "a request that makes no sense is refused" {
+  expect refusal(["Weld"]) == "expected JOB=AMOUNT"
+  expect refusal(["Sew=1h"]) == "the plan has no such job"
+  expect refusal(["Weld=1h", "weld=2h"]) == "that job is already shortened"
+  expect refusal([each("Weld=2", "Weld=-1h", "Weld=101%", "Weld=")])
+    == "expected an amount such as 90min, 6h, 1.5d or 25%"
+  expect refusal(["Weld=17h"]) == "that's more than the job takes at its worst"
+  expect refusal(["Weld=16h"]) == "none"
+}
