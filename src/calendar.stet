@@ -115,15 +115,17 @@ fn Calendar.open_days_before(self, day: Size) -> Size {
 fn Calendar.nth_open_day(self, n: Size) -> Size {
   claim @is_open(result) and @open_days(result) == n
 
-  var day = n / @workdays_before(7) * 7  // The answer is in this week, or later after days off.
-  proof open_days_by_weeks(self, day, @days_off.partition_point(day_off => day_off < day))
-  loop {
-    invariant 0 <= day and @open_days(day) <= n
+  // It's somewhere from its week if there were no days off, to its week if they all came before it.
+  var low = n / @workdays_before(7) * 7
+  var high = ((n + @days_off.size) / @workdays_before(7) + 1) * 7
+  proof open_days_by_weeks(self, low, @days_off.partition_point(day_off => day_off < low))
+  proof open_days_by_weeks(self, high, @days_off.partition_point(day_off => day_off < high))
+  while high - low > 1 {
+    invariant 0 <= low < high and @open_days(low) <= n < @open_days(high)
 
-    // Each open day that's still missing takes a day at least, so this can't jump too far.
-    missing = n + 1 - @open_days_before(day + 1)
-    if missing == 0 { return day }
-    proof open_days_grow_slowly(self, day + 1, day + missing)
-    day += missing
+    middle = (low + high) / 2
+    if @open_days_before(middle) <= n { low = middle } else { high = middle }
   }
+
+  low
 }

@@ -8,11 +8,6 @@ spec fn Calendar.open_days(self, day: Int) -> Int {
   @open_days(day - 1) + if @is_open(day - 1) { 1 } else { 0 }
 }
 
-proof fn open_days_grow_slowly(calendar: Calendar, from: Int, to: Int) {
-  require from <= to
-  claim calendar.open_days(to) - calendar.open_days(from) <= to - from
-}
-
 // `lost` is the number of days off before `day`.
 proof fn open_days_by_weeks(calendar: Calendar, day: Int, lost: Int) {
   require 0 <= day, 0 <= lost <= calendar.days_off.size

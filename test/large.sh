@@ -1,0 +1,27 @@
+#!/bin/sh
+# Runs the built program, $PROGRAM, on plans far larger than a real shop's.
+set -eu
+
+# Two tied chains of 1,000 one-hour jobs, each listed last job first, take 25 weeks.
+awk 'BEGIN {
+  print "start: 2027-03-01\nload-in: 2027-08-20 17:00"
+  for (chain = 1; chain <= 2; chain++) for (job = 1000; job >= 1; job--) {
+    print "job: " chain "." job "\ntakes: 1h 1h 1h"
+    if (job > 1) print "after: " chain "." (job - 1)
+  }
+}' > long
+"$PROGRAM" long --runs 500 --shorten 1.500=1h > out
+grep -q '95% of builds by  Fri 2027-08-20 17:00  Fri 2027-08-20 17:00' out
+test "$(grep -c '^  1\.[0-9]* *100% .* 0% ' out)" = 1000
+test "$(grep -c '^  2\.[0-9]* *100% .* 100% ' out)" = 1000
+
+# A mistyped year closes the shop for centuries, which mustn't be crossed a day at a time.
+cat > closed <<'END'
+start: 2027-03-01
+load-in: 2027-03-19
+days off: 2027-03-02 to 9027-03-04
+job: Weld staircase
+  takes: 481min 481min 481min
+END
+timeout 60 "$PROGRAM" closed > out
+grep -q '95% of builds by .* 9027-03-05 09:01' out
