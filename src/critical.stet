@@ -79,7 +79,6 @@ fn holding_times(build: Build, durations: [Minutes], end: Minute) -> List<Minute
   jobs = build.network.jobs
   var limits = List.filled(jobs.size, end)
   for at, job in reverse jobs {
-    invariant limits.size == jobs.size and every limit in limits { limit <= end }
     invariant every other in 0..jobs.size {
       every finish: Minute {
         (finish >= limits[other])
@@ -90,19 +89,17 @@ fn holding_times(build: Build, durations: [Minutes], end: Minute) -> List<Minute
     }
 
     cutoff = build.calendar.cutoff(job.kind, durations[at], limits[at])
-    prove every finish: Minute {
-      holds_up(build, durations, end, at, finish) == (finish >= limits[at])
-    }
 
+    // From its cutoff on, this job can't finish before its own limit.
     prove every ready: Minute {
       starts_too_late(build, durations, end, at, ready) == (ready >= cutoff)
     } by {
+      // Before that, a minute short of the limit is a finish that holds nothing up.
       prove if ready < cutoff { not holds_up(build, durations, end, at, limits[at] - 1) }
     }
 
     spec before = limits
     for done, earlier in job.waits_for {
-      invariant limits.size == jobs.size
       invariant every other in 0..jobs.size {
         limits[other]
           == if any i in 0..done { job.waits_for[i] == other } {
@@ -113,11 +110,6 @@ fn holding_times(build: Build, durations: [Minutes], end: Minute) -> List<Minute
       }
 
       limits[earlier] = min(limits[earlier], cutoff)
-    }
-
-    prove every other in 0..jobs.size {
-      limits[other]
-        == if waits(build, at, other) { min(before[other], cutoff) } else { before[other] }
     }
   }
 

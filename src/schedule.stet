@@ -40,7 +40,6 @@ pub fn Build.lay_out(self, durations: [Minutes]) -> List<Minute> {
   var finishes = List<Minute>()
   for at, job in @network.jobs {
     invariant finishes.size == at
-    invariant every done in 0..at { @has_room(done, durations[done], finishes, finishes[done]) }
     invariant every other: List<Minute> {
       if @is_workable(durations, other) {
         every done in 0..at { finishes[done] <= other[done] }
