@@ -45,9 +45,15 @@ fn shape(estimate: Estimate) -> (F64, F64) {
   (1.0 + 4.0 * peak, 5.0 - 4.0 * peak)
 }
 
+// Draws are fetched this many at a time, so that no call outlasts its time limit. Changing it
+// changes every seed's draws.
+pub const batch_size = 1000
+
+pub type BatchCount = Int where 0 <= it <= batch_size
+
 // One batch of a job's draws. Each job has its own stream, which goes by its name, so adding,
 // moving or changing other jobs leaves its luck alone.
-pub fn for_job(job: Job, seed: Int, batch: Int, count: Size) -> List<Draw> {
+pub fn for_job(job: Job, seed: Int, batch: Int, count: BatchCount) -> List<Draw> {
   claim if succeeds { result.size == count }
 
   (alpha, beta) = shape(job.estimate)

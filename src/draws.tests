@@ -15,7 +15,11 @@ test "the draws depend on the seed, the batch and the job, and on nothing else" 
 }
 
 test "durations have PERT's mean" {
-  total = for_job(job("weld"), 1, 0, 20_000).sum(draw => draw.scaled_to(skewed))
+  var total = 0
+  for batch in 0..20 {
+    total += for_job(job("weld"), 1, batch, 1000).sum(draw => draw.scaled_to(skewed))
+  }
+
   expect 197 <= total / 20_000 <= 203  // (60 + 4 * 120 + 660) / 6 is 200.
 }
 

@@ -1,12 +1,9 @@
 // Simulates many builds, and keeps when each ended and how often each job was critical.
 import ./critical
-import ./draws
+import ./draws { batch_size }
 import ./schedule { Build }
 import ./share { Share }
 import ./timeline { Minute, Minutes }
-
-// Draws are fetched for this many builds at a time. Changing it changes every seed's draws.
-const batch_size = 1000
 
 pub type Runs = Int where it >= 1, "has to be at least 1"
 
