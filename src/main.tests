@@ -130,6 +130,21 @@ test "one bad draw stops the forecast" {
   expect Log.lines == ["set-ready: {message}"] and Stdout.out == ""
 }
 
+test "there's no forecast if Python fails, is late or gives too few draws" {
+  (answer, message) = each(
+    (Beta.draw("weld", -1.0, 1.0, 1), "set-ready: Python failed: "),
+    (:timed_out, "set-ready: Python gave no answer"),
+    (:ok([0.5]), "set-ready: Python gave the wrong number of draws (1)"),
+  )
+  Beta.draw.answer_next(answer)
+  expect run_with(dates + jobs, ["--runs", "2"]) == 3 and Stdout.out == ""
+  expect Log.lines.size == 1 and Log.lines[0].starts_with(message)
+}
+
+test "a mistake in the whole plan has no line" {
+  expect run_with(dates) == 1 and Log.lines == ["set-ready: plan: it has no jobs"]
+}
+
 test "a missing plan is reported" {
   Env.arguments = ["nowhere"]
   expect main() == 2 and Log.lines == ["set-ready: nowhere: no such file or folder"]
