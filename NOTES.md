@@ -20,3 +20,21 @@
 6. If jobs wait on each other in a circle, I'm told which, and I get no forecast.
 7. The chance is the share of builds that were done by load-in. I'm never shown 100% if one was
    late, or 0% if one made it.
+
+## Other rules
+- Time is counted in whole minutes of the shop's wall clock, and durations are rounded to the nearest
+  one. Two chains tie if they end in the same minute. Daylight saving is ignored.
+- The shop has one unbroken shift a day, which can't cross midnight.
+- A build that ends at the very minute of load-in is on time. Load-in can't be before the start.
+- Drying starts as soon as what it waits for is done, at any hour. A job that takes no time doesn't
+  wait for the crew.
+- Jobs' names are compared without regard to case, and can't have a comma or a control character.
+- Only a plan's first mistake is reported. Circles are reported together, as many as it takes to name
+  every job that's on one, but not a job that's only stuck behind one.
+- A job's draws go by the seed, its name and its own estimate, so editing other jobs leaves them
+  alone, and more builds only add to them. Jobs are drawn independently of each other.
+- `--shorten` cuts each drawn duration, never below nothing. It refuses a cut that's longer than the
+  job's worst, and a second cut to the same job.
+- A share that would round to 100% or 0% without being so is shown as >99.9% or <0.1%.
+- The chart of days has at most 16 of them, evenly spaced, and ends on the last build's day.
+- If a simulated build runs past the year 9999, there's no forecast.
