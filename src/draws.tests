@@ -23,6 +23,43 @@ test "durations have PERT's mean" {
   expect 197 <= total / 20_000 <= 203  // (60 + 4 * 120 + 660) / 6 is 200.
 }
 
+// The chance that a job takes at most each number of minutes, up to its worst. It adds up the
+// textbook's PERT density a minute at a time, and shares nothing with `shape` or with Python.
+fn pert_chances(estimate: Estimate) -> List<F64> {
+  (best, likeliest, worst) = (F64(estimate.best), F64(estimate.likeliest), F64(estimate.worst))
+  var so_far = List.filled(estimate.best + 1, 0.0), total = 0.0
+  for minute in estimate.best..estimate.worst {
+    middle = F64(minute) + 0.5
+    rise = (middle - best).pow(4.0 * (likeliest - best) / (worst - best))
+    fall = (worst - middle).pow(4.0 * (worst - likeliest) / (worst - best))
+    total += rise * fall
+    so_far.push(total)
+  }
+
+  so_far.map(area => area / total)
+}
+
+// Of 20,000 fair draws, the share that's done by some minute is 2 points off for fewer than one
+// seed in a million (the Dvoretzky-Kiefer-Wolfowitz bound).
+test "durations have PERT's whole distribution, and so its spread" {
+  likeliest = each(60, 460, 3060, 4260, 6060)
+  estimate = Estimate { best: 60, likeliest, worst: 6060 }
+  var times_drawn = List.filled(estimate.worst + 1, 0)
+  for batch in 0..20 {
+    for draw in for_job(Job { ..job("weld"), estimate }, 1, batch, 1000) {
+      times_drawn[draw.scaled_to(estimate)] += 1
+    }
+  }
+
+  var done = 0, widest_gap = 0.0
+  for minutes, chance in pert_chances(estimate) {
+    done += times_drawn[minutes]
+    widest_gap = max(widest_gap, (F64(done) / 20_000.0 - chance).abs())
+  }
+
+  expect widest_gap < 0.02
+}
+
 test "the distribution leans toward the likeliest duration" {
   expect shape(Estimate { best: 0, likeliest: 0, worst: 8 }) == (1.0, 5.0)
   expect shape(Estimate { best: 2, likeliest: 3, worst: 6 }) == (2.0, 4.0)
