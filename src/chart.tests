@@ -12,4 +12,14 @@ test "any span of days fits on a screen, and shows its last day" (one: Day, othe
   (first, last) = (min(one, other), max(one, other))
   days = days_to_show(first, last)
   expect days.size <= max_days and days.is_sorted() and days[0] >= first and days.last() == last
+
+  // They're evenly spaced, and there's no room for another before them.
+  step = if days.size > 1 { days[1] - days[0] } else { 1 }
+  expect step > 0 and days[0] - step < first
+  for row in 1..days.size { expect days[row] - days[row - 1] == step }
+}
+
+test "16 days are all shown, and 17 aren't" {
+  expect days_to_show(1, 16).size == 16
+  expect days_to_show(1, 17).size == 9
 }

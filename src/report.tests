@@ -1,0 +1,60 @@
+import ./network { Network }
+import ./schedule { Build }
+import ./shop { fixed_job, march, nine_to_five }
+import ./timeline { Minutes }
+
+// Paint dries at any hour, so this build can be made to end in any minute of March.
+fn drying_only() -> Build {
+  network = Network([fixed_job("dry", :drying, 0)])
+  Build { calendar: nine_to_five(), start: march(1, 0), network }
+}
+
+fn ending_at(ends: [Minute]) -> Forecast {
+  build = drying_only()
+  var forecast = Forecast(build)
+  for end in ends {
+    durations = [Minutes(end - build.start)]
+    forecast.add(build, durations, build.lay_out(durations))
+  }
+
+  forecast
+}
+
+fn column(forecast: Forecast) -> Column { Column { heading: "", forecast } }
+
+test "each finish time is that of its own percentage" {
+  // A hundred builds, which end a minute apart, and come latest first.
+  forecast = ending_at(List.filled_by(100, run => march(1, 0, 100 - run)))
+  expect finish_times([column(forecast)]) == """
+    When the set is finished
+      50% of builds by  Mon 2027-03-01 00:50
+      80% of builds by  Mon 2027-03-01 01:20
+      95% of builds by  Mon 2027-03-01 01:35
+
+    """
+}
+
+test "a day runs from its first minute to its last, and load-in has its place among the days" {
+  forecast = ending_at([march(4, 0), march(1, 23, 59), march(2, 0), march(2, 18), march(2, 18, 1)])
+  plan = Plan { build: drying_only(), load_in: march(2, 18) }
+  expect chance_by_day(plan, [column(forecast)]) == """
+    Chance of being finished by the end of the day
+      Mon 2027-03-01   20.0% ████················
+      LOAD-IN ----->   60.0% ████████████········
+      Tue 2027-03-02   80.0% ████████████████····
+      Wed 2027-03-03   80.0% ████████████████····
+      Thu 2027-03-04    100% ████████████████████
+
+    """
+}
+
+test "the days of a comparison cover both forecasts" {
+  (planned, shortened) = (ending_at([march(3, 12)]), ending_at([march(2, 12)]))
+  plan = Plan { build: drying_only(), load_in: march(19, 9) }
+  rows = chance_by_day(plan, [column(planned), column(shortened)]).lines()
+  expect rows[2..] == [
+    "  Tue 2027-03-02      0% ····················    100% ████████████████████",
+    "  Wed 2027-03-03    100% ████████████████████    100% ████████████████████",
+    "  LOAD-IN ----->    100% ████████████████████    100% ████████████████████",
+  ]
+}
