@@ -27,6 +27,9 @@ data Options {
 Options is cli.Cli { plan as "PLAN", shorten as "--shorten JOB=AMOUNT" }
 
 fn make_report(options: Options) -> Text {
+  // With or without --shorten, every draw is for the seed that was asked for.
+  claim before draws.for_job(_, seed, _, _) { seed == options.seed }
+
   parsed = plan.parse(io.read_text(options.plan.path()))
   if options.shorten.is_empty() {
     planned = forecast.simulate_builds(parsed.build, options.runs, options.seed)

@@ -94,6 +94,21 @@ test "a comparison that was worked out by hand, from one set of draws" {
     """
 }
 
+// The rows of a report's tables, without their headings.
+fn report_rows(options: [Text]) -> List<Text> {
+  Stdout.out.clear()
+  expect run_with(dates + jobs, options) == 0
+  Stdout.out.utf8_lossy().lines().filter(line => line.contains("%")).map(line => Text(line))
+}
+
+test "the planned side of a comparison is the plain forecast for the same seed and runs" {
+  options: List<Text> = ["--runs", "1500", "--seed", each("0", "1", "7")]
+  plain = report_rows(options)
+  compared = report_rows(options + ["--shorten", "Weld staircase=1h"])
+  expect Stdout.out.contains("(seed {options[3]})") and plain[0].ends_with(" of 1,500 builds")
+  for row in plain { expect compared.any(wider => wider.starts_with(row)) }
+}
+
 test "shortening a job that isn't in the plan is refused" {
   expect run_with(dates + jobs, ["--shorten", "Sew=1h"]) == 2 and Stdout.out == ""
   expect Log.lines == [`set-ready: --shorten "Sew=1h": the plan has no such job`]
