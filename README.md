@@ -25,6 +25,15 @@ whole percentage. Both forecasts use the same draws, and are shown side by side.
 
     tmp/main examples/tempest.plan --shorten "Weld staircase=1d" --shorten "Paint flats=25%"
 
+```
+Shortening Weld staircase by 1d and Paint flats by 25% gets 1,673 more builds in on time.
+
+Chance of being ready for load-in on Thu 2027-03-18 13:00 (seed 1)
+  As planned   76.7% ███████████████▍····  7,669 of 10,000 builds
+  Shortened    93.4% ██████████████████▋·  9,342 of 10,000 builds
+…
+```
+
 `--runs N` sets the number of builds, and `--seed N` chooses other draws. At 10,000 builds, the chance
 may be a point or so away from another seed's. The exit code is 1 for a mistake in the plan, 2 for a
 bad option or a failure to read or write, and 3 if Python's draws were missing or bad.

@@ -1,0 +1,49 @@
+#!/bin/sh
+# Runs the examples in README.md, as they're written there, with the built program, $PROGRAM.
+set -eu
+
+project=$(dirname "$0")/..
+readme=$project/README.md
+
+# The commands expect to be at the top of the project.
+mkdir tmp examples
+cp "$project"/examples/*.plan examples
+printf '#!/bin/sh\nexec "$PROGRAM" "$@"\n' > tmp/main
+chmod +x tmp/main
+
+# Runs the README's Nth command, and saves what it prints in the file out.
+run_command() {
+  sed -n 's/^    \(tmp\/main .*\)/\1/p' "$readme" | sed -n "$1p" > command
+  test -s command || { echo "README.md has no command $1"; exit 1; }
+  sh command > out
+}
+
+# Prints the README's Nth fenced block.
+block() {
+  awk -v wanted="$1" '/^```/ { fences++; next } fences == 2 * wanted - 1' "$readme"
+}
+
+# Checks that out is the README's Nth block, in which a line with only "…" stands for any lines.
+expect_block() {
+  block "$1" > shown
+  python3 - <<'END' || { echo "README.md shows:"; cat shown; echo "but got:"; cat out; exit 1; }
+import re, sys
+shown, out = (open(name, encoding="utf-8").read() for name in ("shown", "out"))
+pattern = "(.*\n)*".join(re.escape(part) for part in shown.split("…\n"))
+sys.exit(0 if re.fullmatch(pattern, out) else 1)
+END
+}
+
+run_command 1
+expect_block 1
+
+run_command 2
+expect_block 2
+
+block 3 > sample.plan
+tmp/main sample.plan > out
+grep -q 'load-in on Fri 2027-03-12 13:00' out
+
+# An example that's added to the README has to be added here too.
+test "$(grep -c '^    tmp/main ' "$readme")" = 2
+test "$(grep -c '^```' "$readme")" = 6
