@@ -28,6 +28,10 @@ pub type Comparison { pub readonly planned: Forecast, pub readonly shortened: Fo
 pub fn compare(build: Build, cuts: [Cut], runs: Runs, seed: Int) -> Comparison {
   require cuts.size == build.network.jobs.size
 
+  claim if succeeds {
+    result.planned.build == build and result.shortened.build == build
+  }
+
   var comparison = Comparison { planned: Forecast(build), shortened: Forecast(build) }
   forecast.for_each_build(build, runs, seed, durations => comparison.add(build, cuts, durations))
   comparison
@@ -35,6 +39,7 @@ pub fn compare(build: Build, cuts: [Cut], runs: Runs, seed: Int) -> Comparison {
 
 fn Comparison.add(edit self, build: Build, cuts: [Cut], durations: [Minutes]) {
   require cuts.size == build.network.jobs.size, durations.size == cuts.size
+  proved require @planned.build == build and @shortened.build == build
 
   shorter = List.filled_by(cuts.size, at => cuts[at].applied_to(durations[at]))
   planned = build.lay_out(durations)

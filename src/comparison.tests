@@ -16,9 +16,14 @@ fn weld_and_sew() -> Build {
   Build { calendar: nine_to_five(), start: march(1, 9), network }
 }
 
+// A Forecast has no `==`, since it has fields that only proofs keep. These are all the others.
+fn expect_same(one: Forecast, other: Forecast) {
+  expect one.ends == other.ends and one.times_critical == other.times_critical
+}
+
 test "both sides use the draws of the plain forecast" {
   comparison = compare(weld_and_sew(), [:minutes(60), :nothing], 1500, 3)
-  expect comparison.planned == forecast.simulate_builds(weld_and_sew(), 1500, 3)
+  expect_same(comparison.planned, forecast.simulate_builds(weld_and_sew(), 1500, 3))
   expect comparison.shortened.ends
     == comparison.planned.ends.map(end => max(end - 60, march(1, 12)))
   expect comparison.rescued(march(1, 13))
@@ -33,5 +38,5 @@ test "shortening a job passes the critical path to the next chain" {
 
 test "cutting nothing changes nothing" {
   comparison = compare(weld_and_sew(), [:percent(0), :minutes(0)], 200, 3)
-  expect comparison.shortened == comparison.planned
+  expect_same(comparison.shortened, comparison.planned)
 }

@@ -7,10 +7,37 @@ import ./timeline { Minute, Minutes }
 
 pub type Runs = Int where it >= 1, "has to be at least 1"
 
-pub type Forecast { pub readonly ends: List<Minute>, pub readonly times_critical: List<Size> }
+// One simulated build: how long each job took, and when it finished.
+pub spec data Run { durations: List<Minutes>, finishes: List<Minute> }
+
+pub spec fn Run.is_critical(self, build: Build, job: Int) -> Bool {
+  0 <= job < build.network.jobs.size
+    and @durations.size == build.network.jobs.size
+    and @finishes.size == build.network.jobs.size
+    and critical.holds_up(build, @durations, build.end(@finishes), job, @finishes[job])
+}
+
+// Only proofs keep `build` and `runs`, which say what the two real lists stand for.
+pub type Forecast {
+  pub readonly ends: List<Minute>,
+  pub readonly times_critical: List<Size>,
+  pub readonly build: ProofOnly<Build>,
+  pub readonly runs: ProofOnly<List<Run>>,
+}
   claim every count in @times_critical { count <= @ends.size }
+  claim @ends.size == @runs.size and @times_critical.size == @build.network.jobs.size
+  // Each end is that of a build whose jobs all finished as early as they could.
+  claim every at, run in @runs {
+    @build.is_earliest(run.durations, run.finishes) and @ends[at] == @build.end(run.finishes)
+  }
+  // A job is counted once for each build that it held up, and for no other.
+  claim every job, count in @times_critical {
+    count == @runs.count(run => run.is_critical(@build, job))
+  }
 
 pub fn simulate_builds(build: Build, runs: Runs, seed: Int) -> Forecast {
+  claim if succeeds { result.build == build }
+
   var forecast = Forecast(build)
   for_each_build(build, runs, seed, durations => {
     forecast.add(build, durations, build.lay_out(durations))
@@ -32,16 +59,23 @@ pub fn for_each_build<E>(build: Build, runs: Runs, seed: Int, visit: fn([Minutes
 }
 
 pub fn Forecast.new(build: Build) -> Forecast {
-  Forecast { ends: [], times_critical: List.filled(build.network.jobs.size, Size(0)) }
+  Forecast {
+    ends: [],
+    times_critical: List.filled(build.network.jobs.size, Size(0)),
+    build: proof_only(build),
+    runs: proof_only([]),
+  }
 }
 
 // Adds one simulated build, given what `lay_out` made of its durations.
 pub fn Forecast.add(edit self, build: Build, durations: [Minutes], finishes: [Minute]) {
   require durations.size == build.network.jobs.size, @times_critical.size == durations.size
-  proved require build.is_workable(durations, finishes)
+  proved require build == @build and build.is_earliest(durations, finishes)
 
   claim @ends == old @ends + [build.end(finishes)]
+  claim @build == build and @runs == old @runs + [Run { durations, finishes }]
 
+  @runs = proof_only(@runs + [Run { durations, finishes }])
   @ends.push(build.end(finishes))
   for at, is_critical in critical.critical_jobs(build, durations, finishes) {
     if is_critical { @times_critical[at] += 1 }

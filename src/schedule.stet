@@ -24,17 +24,24 @@ pub spec fn Build.has_room(self, at: Int, work: Int, finishes: [Minute], finish:
     and every earlier in job.waits_for { @calendar.fits(job.kind, work, finishes[earlier], finish) }
 }
 
+// Whether these finishes are workable, and no other way to do the work finishes any job sooner.
+pub spec fn Build.is_earliest(self, durations: [Minutes], finishes: [Minute]) -> Bool {
+  @is_workable(durations, finishes) and every other: List<Minute> {
+    if @is_workable(durations, other) {
+      every at in 0..other.size { finishes[at] <= other[at] }
+    }
+  }
+}
+
 // When each job finishes, if it takes this long and starts as soon as it can.
 pub fn Build.lay_out(self, durations: [Minutes]) -> List<Minute> {
   require durations.size == @network.jobs.size
 
-  claim if succeeds { @is_workable(durations, result) }
+  claim if succeeds { @is_earliest(durations, result) }
 
-  // No other way to do the work finishes any job sooner.
+  // It only fails if there's no way to do the work by the year 9999.
   claim every other: List<Minute> {
-    if @is_workable(durations, other) {
-      succeeds and every at in 0..other.size { result[at] <= other[at] }
-    }
+    if @is_workable(durations, other) { succeeds }
   }
 
   var finishes = List<Minute>()
