@@ -1,4 +1,5 @@
 // Simulates each build twice from the same draws: as planned, and with some jobs shortened.
+import ./draws { batch_size }
 import ./forecast { Forecast, Runs }
 import ./schedule { Build }
 import ./timeline { Minute, Minutes }
@@ -29,11 +30,22 @@ pub fn compare(build: Build, cuts: [Cut], runs: Runs, seed: Int) -> Comparison {
   require cuts.size == build.network.jobs.size
 
   claim if succeeds {
-    result.planned.build == build and result.shortened.build == build
+    result.planned.is_of(build, runs, seed) and result.shortened.build == build
   }
 
   var comparison = Comparison { planned: Forecast(build), shortened: Forecast(build) }
-  forecast.for_each_build(build, runs, seed, durations => comparison.add(build, cuts, durations))
+  for batch in 0..runs.ceil_div(batch_size) {
+    invariant comparison.planned.is_of(build, min(batch * batch_size, runs), seed)
+    invariant comparison.shortened.build == build
+
+    for run, durations in forecast.draw_batch(build, runs, seed, batch) {
+      invariant comparison.planned.is_of(build, batch * batch_size + run, seed)
+      invariant comparison.shortened.build == build
+
+      comparison.add(build, cuts, durations)
+    }
+  }
+
   comparison
 }
 

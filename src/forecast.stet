@@ -1,6 +1,6 @@
 // Simulates many builds, and keeps when each ended and how often each job was critical.
 import ./critical
-import ./draws { batch_size }
+import ./draws { Draw, batch_size }
 import ./schedule { Build }
 import ./share { Share }
 import ./timeline { Minute, Minutes }
@@ -35,27 +35,75 @@ pub type Forecast {
     count == @runs.count(run => run.is_critical(@build, job))
   }
 
+// Whether this has `count` builds of `build`, which took the durations that were drawn for them.
+pub spec fn Forecast.is_of(self, build: Build, count: Int, seed: Int) -> Bool {
+  @build == build
+    and @runs.size == count
+    and every at, run in @runs { is_drawn(build, seed, at, run.durations) }
+}
+
+// Whether each job's duration in build number `run` is its own draw for that build and this seed.
+pub spec fn is_drawn(build: Build, seed: Int, run: Int, durations: [Minutes]) -> Bool {
+  durations.size == build.network.jobs.size and every at, job in build.network.jobs {
+    any draws.for_job(asked, asked_seed, batch, _) returned drawn {
+      asked == job
+        and asked_seed == seed
+        and batch == run / batch_size
+        and drawn.get(run % batch_size) is some(draw)
+        and durations[at] == draw.scaled_to(job.estimate)
+    }
+  }
+}
+
 pub fn simulate_builds(build: Build, runs: Runs, seed: Int) -> Forecast {
-  claim if succeeds { result.build == build }
+  claim if succeeds { result.is_of(build, runs, seed) }
 
   var forecast = Forecast(build)
-  for_each_build(build, runs, seed, durations => {
-    forecast.add(build, durations, build.lay_out(durations))
-  })
+  for batch in 0..runs.ceil_div(batch_size) {
+    invariant forecast.is_of(build, min(batch * batch_size, runs), seed)
+
+    for run, durations in draw_batch(build, runs, seed, batch) {
+      invariant forecast.is_of(build, batch * batch_size + run, seed)
+
+      forecast.add(build, durations, build.lay_out(durations))
+    }
+  }
 
   forecast
 }
 
-// Passes each simulated build's durations, one for each job, to `visit`.
-pub fn for_each_build<E>(build: Build, runs: Runs, seed: Int, visit: fn([Minutes]) fails E) {
-  jobs = build.network.jobs
-  for batch in 0..runs.ceil_div(batch_size) {
-    count = min(runs - batch * batch_size, batch_size)
-    drawn = jobs.map(job => draws.for_job(job, seed, batch, count))
-    for run in 0..count {
-      visit(List.filled_by(jobs.size, at => drawn[at][run].scaled_to(jobs[at].estimate)))
-    }
+// The durations of each build in one batch, with one for each job.
+pub fn draw_batch(build: Build, runs: Runs, seed: Int, batch: Int) -> List<List<Minutes>> {
+  require 0 <= batch < runs.ceil_div(batch_size)
+
+  claim if succeeds { result.size == min(runs - batch * batch_size, batch_size) }
+  claim if succeeds {
+    every run, durations in result { is_drawn(build, seed, batch * batch_size + run, durations) }
   }
+
+  jobs = build.network.jobs
+  count = min(runs - batch * batch_size, batch_size)
+  var drawn = List<List<Draw>>()
+  for at, job in jobs {
+    invariant drawn.size == at
+    invariant every done in 0..at { drawn[done].size == count }
+    invariant every done in 0..at {
+      any draws.for_job(asked, asked_seed, asked_batch, _) returned given {
+        asked == jobs[done] and asked_seed == seed and asked_batch == batch and given == drawn[done]
+      }
+    }
+
+    drawn.push(draws.for_job(job, seed, batch, count))
+  }
+
+  prove every run in 0..count {
+    (batch * batch_size + run) / batch_size == batch
+      and (batch * batch_size + run) % batch_size == run
+  }
+
+  List.filled_by(count, run => {
+    List.filled_by(jobs.size, at => drawn[at][run].scaled_to(jobs[at].estimate))
+  })
 }
 
 pub fn Forecast.new(build: Build) -> Forecast {

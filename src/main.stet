@@ -16,6 +16,11 @@ import ./shortening
 // Nothing is drawn for a forecast until the whole plan has been accepted.
 claim before draws.for_job(_, _, _, _) { plan.parse returned _ }
 
+// With or without --shorten, every draw is for the seed that was asked for.
+claim before draws.for_job(_, seed, _, _) {
+  any cli.read<Options>(_, _, _, _, _) returned options { seed == options.seed }
+}
+
 // Shows the chance that a set is built by load-in, and which jobs most often hold it up.
 data Options {
   plan: cli.File,       // the shop's calendar and its jobs
@@ -27,9 +32,6 @@ data Options {
 Options is cli.Cli { plan as "PLAN", shorten as "--shorten JOB=AMOUNT" }
 
 fn make_report(options: Options) -> Text {
-  // With or without --shorten, every draw is for the seed that was asked for.
-  claim before draws.for_job(_, seed, _, _) { seed == options.seed }
-
   parsed = plan.parse(io.read_text(options.plan.path()))
   if options.shorten.is_empty() {
     planned = forecast.simulate_builds(parsed.build, options.runs, options.seed)
