@@ -29,6 +29,9 @@ pub fn Draw.checked(fraction: F64) -> Draw {
 // The duration that this draw stands for, to the nearest minute.
 pub fn Draw.scaled_to(self, estimate: Estimate) -> Minutes {
   claim estimate.best <= result <= estimate.worst
+  claim 2
+      * ((result - estimate.best) * billion - (estimate.worst - estimate.best) * @billionths).abs()
+    <= billion
   claim never panics
 
   spread = estimate.worst - estimate.best
@@ -55,6 +58,21 @@ pub type BatchCount = Int where 0 <= it <= batch_size
 // moving or changing other jobs leaves its luck alone.
 pub fn for_job(job: Job, seed: Int, batch: Int, count: BatchCount) -> List<Draw> {
   claim if succeeds { result.size == count }
+
+  // Python is asked once. Its answer is used whole and in order, or else refused, so no bad draw is
+  // skipped or replaced.
+  claim Beta.draw.calls.size == 1
+  claim succeeds
+    == any Beta.draw(_, _, _, _) returned :ok(fractions) {
+      fractions.size == count and every fraction in fractions { 0.0 <= fraction <= 1.0 }
+    }
+
+  claim if succeeds {
+    any Beta.draw(_, _, _, _) returned :ok(fractions) {
+      fractions.size == count
+        and every at, fraction in fractions { result[at] == Draw.checked(fraction) }
+    }
+  }
 
   (alpha, beta) = shape(job.estimate)
   fractions = match Beta.draw("{seed}/{batch}/{job.name}", alpha, beta, count) {

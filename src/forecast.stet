@@ -141,12 +141,18 @@ pub fn Forecast.done_by(self, deadline: Minute) -> Share {
 }
 
 pub fn Forecast.critical_share(self, job: Size) -> Share {
+  claim result.total == @runs.size
+  claim result.count == @runs.count(run => run.is_critical(@build, job))
+
   Share { count: @times_critical[job], total: @ends.size }
 }
 
 // The earliest time by which this percentage of the builds had ended.
 pub fn Forecast.percentile(self, percent: Int) -> Minute {
   require 1 <= percent <= 100, not @ends.is_empty()
+
+  claim 100 * @ends.count(end => end <= result) >= percent * @ends.size
+  claim 100 * @ends.count(end => end < result) < percent * @ends.size
 
   @ends.sorted()[(@ends.size * percent).ceil_div(100) - 1]
 }

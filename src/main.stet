@@ -4,6 +4,7 @@
 import cli
 import io
 import system
+import ./beta
 import ./comparison
 import ./draws
 import ./forecast { Runs }
@@ -15,6 +16,9 @@ import ./shortening
 
 // Nothing is drawn for a forecast until the whole plan has been accepted.
 claim before draws.for_job(_, _, _, _) { plan.parse returned _ }
+
+// There's no way to Python's draws but the one that checks them.
+claim never uses beta.Beta except [draws.for_job]
 
 // With or without --shorten, every draw is for the seed that was asked for.
 claim before draws.for_job(_, seed, _, _) {
@@ -32,6 +36,24 @@ data Options {
 Options is cli.Cli { plan as "PLAN", shorten as "--shorten JOB=AMOUNT" }
 
 fn make_report(options: Options) -> Text {
+  // What's reported is a forecast of the plan that was read, with the runs, the seed and the cuts
+  // that were asked for.
+  claim before report.of_forecast(shown, seed, planned) {
+    last plan.parse returned parsed
+      and shown == parsed
+      and seed == options.seed
+      and planned.is_of(shown.build, options.runs, seed)
+  }
+
+  claim before report.of_comparison(shown, seed, _, compared) {
+    last plan.parse returned parsed
+      and shown == parsed
+      and seed == options.seed
+      and compared.planned.is_of(shown.build, options.runs, seed)
+      and last shortening.parse returned changes
+      and compared.cuts == changes.cuts
+  }
+
   parsed = plan.parse(io.read_text(options.plan.path()))
   if options.shorten.is_empty() {
     planned = forecast.simulate_builds(parsed.build, options.runs, options.seed)
