@@ -18,10 +18,30 @@ pub type Network { pub readonly jobs: List<Job> }
 // In each circle a job waits for the next one, and the last waits for the first.
 pub data Circles { names: List<List<Text>> }
 
+// Whether `placed` in `jobs` is the same job as `job` in `listed`, and waits for the same ones.
+pub spec fn is_same_job(listed: [Job], job: Job, jobs: [Job], placed: Job) -> Bool {
+  placed.name == job.name
+    and placed.kind == job.kind
+    and placed.estimate == job.estimate
+    and placed.waits_for.size == job.waits_for.size
+    and every i, other in job.waits_for {
+      other < listed.size
+        and placed.waits_for[i] < jobs.size
+        and jobs[placed.waits_for[i]].name == listed[other].name
+    }
+}
+
 // Fails with enough circles to name every job that's on one.
 pub fn Network.new(listed: [Job]) -> Network {
   require every job in listed {
     every other in job.waits_for { other < listed.size }
+  }
+
+  // No job is lost or changed, and nor is what it waits for.
+  claim if succeeds {
+    result.jobs.size == listed.size and every job in listed {
+      any placed in result.jobs { is_same_job(listed, job, result.jobs, placed) }
+    }
   }
 
   waits = Graph.of(listed, (edit edges, job) => for other in job.waits_for { edges.add(other) })
@@ -30,7 +50,19 @@ pub fn Network.new(listed: [Job]) -> Network {
   }
 
   var new_position = List.filled(listed.size, Size(0))
-  for position, at in order { new_position[at] = position }
+  for position, at in order {
+    invariant new_position.size == listed.size
+    invariant every done in 0..position {
+      new_position[order[done]] < order.size and order[new_position[order[done]]] == order[done]
+    }
+
+    new_position[at] = position
+  }
+
+  prove every at in 0..listed.size {
+    new_position[at] < order.size and Int(order[new_position[at]]) == at
+  }
+
   Network {
     jobs: order.map(at => Job {
       ..listed[at],
