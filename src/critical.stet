@@ -6,6 +6,8 @@
 import ./schedule { Build }
 import ./timeline { Minute, Minutes }
 
+part proofs/critical
+
 // Whether finishing job `at` at `finish` keeps some chain of work from being done before `end`.
 // Either it's that late already, or it leaves a job that waits for it to start too late.
 pub spec fn holds_up(
@@ -63,6 +65,40 @@ pub fn critical_jobs(build: Build, durations: [Minutes], finishes: [Minute]) -> 
 
   limits = holding_times(build, durations, build.end(finishes))
   List.filled_by(finishes.size, at => finishes[at] >= limits[at])
+}
+
+// Whether no job that's critical with `durations` takes less time with `changed`.
+pub spec fn spares_critical_jobs(
+  build: Build,
+  durations: [Minutes],
+  finishes: [Minute],
+  changed: [Minutes],
+) -> Bool {
+  require durations.size == build.network.jobs.size,
+    finishes.size == durations.size,
+    changed.size == durations.size
+
+  every at, finish in finishes {
+    if holds_up(build, durations, build.end(finishes), at, finish) { changed[at] >= durations[at] }
+  }
+}
+
+// The manager is never steered away from a job that matters: however much the jobs that aren't
+// critical are shortened, all at once, the set is finished no sooner.
+pub proof fn only_critical_jobs_gain_time(
+  build: Build,
+  durations: [Minutes],
+  finishes: [Minute],
+  changed: [Minutes],
+  other: [Minute],
+) {
+  require build.is_earliest(durations, finishes), build.is_workable(changed, other)
+  require spares_critical_jobs(build, durations, finishes, changed)
+  claim build.end(finishes) <= build.end(other)
+
+  if finishes.find(build.end(finishes)) is some(last) {
+    critical_job_is_no_sooner(build, durations, finishes, changed, other, last)
+  }
 }
 
 // For each job, the earliest finish with which it holds up a build that ends at `end`.
