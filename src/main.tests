@@ -1,6 +1,7 @@
-// These tests run the real main, with the real Python, on a fake disk.
+// These tests run the real main, with the real Python unless they say otherwise, on a fake disk.
 import system { FakeDisk, FakeEnv, FakeLog, FakeStdout }
 import ./beta { Beta }
+import ./model { Production, Trim }
 
 with Env = FakeEnv.new(),
   Fs, Disk = FakeDisk.new(),
@@ -107,6 +108,19 @@ test "the planned side of a comparison is the plain forecast for the same seed a
   compared = report_rows(options + ["--shorten", "Weld staircase=1h"])
   expect Stdout.out.contains("(seed {options[3]})") and plain[0].ends_with(" of 1,500 builds")
   for row in plain { expect compared.any(wider => wider.starts_with(row)) }
+}
+
+test "every figure in a report agrees with a slow model" (production: Production, trim: Trim?) {
+  var options: List<Text> = ["--runs", "{model.builds}"]
+  if trim is some(given) { options.extend(["--shorten", production.option_for(given)]) }
+  with Beta = production.luck { expect run_with(production.plan(), options) == 0 }
+
+  report = Stdout.out.utf8_lossy()
+  rows = report.lines().filter(line => line.contains("%")).map(line => {
+    line.words().filter(word => word.is_ascii()).join(" ")  // The bars aren't ASCII.
+  })
+
+  expect rows.sorted() == production.rows(trim)
 }
 
 test "shortening a job that isn't in the plan is refused" {
