@@ -29,12 +29,16 @@
 - Drying starts as soon as what it waits for is done, at any hour. A job that takes no time doesn't
   wait for the crew.
 - Jobs' names are compared without regard to case, and can't have a comma or a control character.
-- Only a plan's first mistake is reported. Circles are reported together, as many as it takes to name
-  every job that's on one, but not a job that's only stuck behind one.
+- Only a plan's first mistake is reported. Lines that can't be read at all come first, then the
+  shop's lines, the jobs' names and each job's details, so it may not be the one nearest the top.
+- Circles are reported together, as many as it takes to name every job that's on one, but not a job
+  that's only stuck behind one.
+- A duration can have up to six decimal places.
 - A job's draws go by the seed, its name and its own estimate, so editing other jobs leaves them
   alone, and more builds only add to them. Jobs are drawn independently of each other.
 - `--shorten` cuts each drawn duration, never below nothing. It refuses a cut that's longer than the
   job's worst, and a second cut to the same job.
 - A share that would round to 100% or 0% without being so is shown as >99.9% or <0.1%.
-- The chart of days has at most 16 of them, evenly spaced, and ends on the last build's day.
+- The chart of days has at most 16 of them, evenly spaced, and ends on the last build's day. A
+  build that ends on the stroke of midnight belongs to the day that's beginning.
 - If a simulated build runs past the year 9999, there's no forecast.

@@ -6,6 +6,10 @@ test duration {
   "45min", :crew, nine_to_five            => 45
   "6h", :crew, nine_to_five               => 360
   "0.33h", :crew, nine_to_five            => 20
+  "1.4min", :crew, nine_to_five           => 1
+  "2.5min", :crew, nine_to_five           => 3
+  "0.333333h", :crew, nine_to_five        => 20
+  "0.3333333h", :crew, nine_to_five       => none
   "0h", :crew, nine_to_five               => 0
   "1.5d", :crew, nine_to_five             => 720
   "1.5d", :drying, nine_to_five           => 2160
@@ -18,7 +22,8 @@ test duration {
 
 test "a date with no time is when the shop opens" {
   expect moment("2027-03-19", nine_to_five) == march(19, 9)
-  expect moment("2027-03-19 14:30", nine_to_five) == march(19, 14, 30)
+  expect moment("2027-03-19", Shift { opens: 1080, closes: 1320 }) == march(19, 18)
+  expect moment(each("2027-03-19 14:30", "2027-03-19   14:30"), nine_to_five) == march(19, 14, 30)
   expect moment(each("2027-03-19 2pm", "March 19", "", "9999-12-31 24:00"), nine_to_five) is none
 }
 

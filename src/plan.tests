@@ -30,6 +30,16 @@ test "case, line endings and a byte-order mark don't matter" {
   expect parse(text).build.network.jobs.map(job => job.name) == ["DÉCOR", "Flat #2"]
 }
 
+test "a name is the same however its accents were typed" {
+  text = "{dates}job: décor\ntakes: 1h 1h 1h\njob: b\ntakes: 1h 1h 1h\nafter: de\u{301}cor"
+  expect parse(text).build.network.jobs[1].waits_for == [0]
+}
+
+test "a job may take no time, and load-in may be at the start" {
+  plan = parse("start: 2027-03-01\nload-in: 2027-03-01\njob: Sign-off\ntakes: 0h 0h 0h")
+  expect plan.load_in == plan.build.start and plan.build.network.jobs[0].estimate.worst == 0
+}
+
 fn mistake_in(text: Str) -> Text {
   _ = parse(text) catch Mistake(mistake) { return "{mistake.line else 0}: {mistake.message}" }
   "none"
@@ -46,6 +56,16 @@ test "a mistake in the shop's lines is explained" {
   expect mistake_in(dates + "days off: Easter").starts_with(`3: expected something like "days off:`)
   expect mistake_in(dates + each("crew: 4", "job")).starts_with("3: a line has to begin with one")
   expect mistake_in(dates) == "0: it has no jobs"
+}
+
+test "none of the shop's settings is silently replaced by a second one" {
+  (word, value) = each(("load-in", "2027-03-19"), ("workdays", "Mon"), ("hours", "9:00 to 12:00"))
+  expect mistake_in("{word}: {value}\n{word}: {value}\n{dates}") == "2: \"{word}\" is given twice"
+}
+
+test "a line that can't be read is reported before the earlier ones that it makes look wrong" {
+  expect mistake_in(dates + "job: a\ntakes: 1h 1h 1h\nafter: b\njbo: b")
+    .starts_with("6: a line has to begin with one")
 }
 
 test "a mistake in a job is explained" {

@@ -13,6 +13,13 @@ test "each amount is read in the days of its own job" {
   expect shorten(["E=mc²=25%"]).cuts == [:nothing, :nothing, :percent(25)]
 }
 
+test "a day that is cut from a job is one of this shop's shifts" {
+  evenings = calendar.Calendar([true; 7], Shift { opens: 18 * 60, closes: 22 * 60 }, [])
+  network = Network([fixed_job("Weld", :crew, 16)])
+  expect parse(Build { calendar: evenings, start: march(1, 18), network }, ["Weld=1d"]).cuts
+    == [:minutes(240)]
+}
+
 fn refusal(requests: [Text]) -> Text {
   _ = shorten(requests) catch Refused(refused) { return refused.reason }
   "none"

@@ -12,6 +12,12 @@ test "a date reads back, and has its own weekday" (day: Day) {
 expect parse_day("2027-02-29") is none
 expect parse_day("0000-12-31") is none
 
+test "every minute of a day reads back" {
+  for minute in 0..minutes_per_day {
+    expect parse_minute_of_day(minute_text(minute).last_bytes(5)) == minute
+  }
+}
+
 test parse_minute_of_day {
   "9:00"  => 540
   "17:30" => 1050

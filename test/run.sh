@@ -38,6 +38,12 @@ if [ "$(grep 'of 10,000' first)" = "$(grep 'of 10,000' out)" ]; then
   exit 1
 fi
 
+# A forecast that couldn't be written isn't a success.
+if [ -w /dev/full ]; then
+  expect_exit 2 sh -c '"$PROGRAM" plan > /dev/full'
+  expect_text err 'standard output'
+fi
+
 echo 'after: Weld staircase' >> plan
 expect_exit 1 "$PROGRAM" plan
 expect_text err '"Weld staircase" waits for "Weld staircase"'
