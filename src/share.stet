@@ -7,6 +7,7 @@ pub data Share { count: Size, total: Size } where count <= total and total > 0
 pub fn Share.percent(self) -> Text {
   claim (result == "100%") == (@count == @total)
   claim (result == "0%") == (@count == 0)
+  claim result != "100.0%" and result != "0.0%"
 
   if @count == 0 { return "0%" }
   if @count == @total { return "100%" }
