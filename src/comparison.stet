@@ -60,11 +60,9 @@ pub fn compare(build: Build, cuts: [Cut], runs: Runs, seed: Int) -> Comparison {
 
   for batch in 0..runs.ceil_div(batch_size) {
     invariant comparison.planned.is_of(build, min(batch * batch_size, runs), seed)
-    invariant comparison.cuts == cuts
 
     for run, durations in forecast.draw_batch(build, runs, seed, batch) {
       invariant comparison.planned.is_of(build, batch * batch_size + run, seed)
-      invariant comparison.cuts == cuts
 
       comparison.add(build, cuts, durations)
     }

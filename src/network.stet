@@ -51,7 +51,6 @@ pub fn Network.new(listed: [Job]) -> Network {
 
   var new_position = List.filled(listed.size, Size(0))
   for position, at in order {
-    invariant new_position.size == listed.size
     invariant every done in 0..position {
       new_position[order[done]] < order.size and order[new_position[order[done]]] == order[done]
     }

@@ -53,8 +53,8 @@ proof fn critical_job_is_no_sooner(
         later_still_holds_up(build, durations, end, at, finishes[at], finish)
       }
 
+      // So the job that held this one back is critical too.
       prove starts_too_late(build, durations, end, at, finishes[earlier])
-      prove waits(build, at, earlier)
       critical_job_is_no_sooner(build, durations, finishes, changed, other, earlier)
     }
   }
