@@ -76,21 +76,40 @@ if it's on a chain of jobs that would, all by itself, finish as late as the whol
 
 ## What's proved
 
-- Crew work only moves in the shop's hours on its open days, and drying moves in every minute.
-- In each build, every job has room for all its work after the jobs that it waits for, and no other
-  way of laying out that work finishes any job sooner.
-- A job is found critical just when a chain through it holds up the end, so ties all count.
-- A draw is accepted just when it's a finite number from 0 to 1, and it's scaled to a duration from
-  the job's best to its worst.
-- In a comparison, no shortened build ends later than the same build as planned.
-- The count of builds on time is of those that ended by load-in. A share is written as 100% only if
-  it's all of the builds, and as 0% only if it's none.
+The proofs run from the plan and the options as they were read, and from the numbers that Python
+returned, to the forecast that's handed to the report. They say what a forecast is, if one is given.
+
+- Putting the jobs in order loses none, and changes no job's estimate, kind or waits.
 - Nothing is drawn until the plan has been accepted.
+- Python's answer is accepted just when it has as many draws as were asked for, and each is a finite
+  number from 0 to 1. None is skipped or replaced, and there's no other way to Python.
+- A forecast has as many builds as were asked for. In each, every job takes the draw that was fetched
+  for that job, that build and the chosen seed, scaled to a duration from its best to its worst.
+- Crew work only moves in the shop's hours on its open days, and drying moves in every minute.
+- In each of a forecast's builds, every job has room for all its work after the jobs that it waits
+  for, and no other way of laying out that work finishes any job sooner.
+- A job is counted as critical once for each build in which a chain through it holds up the end, so
+  ties all count. However much you shorten only the other jobs, that build ends no sooner.
+- Both sides of a comparison use the same draws, and differ only by the cuts, each of which takes off
+  what it says, to the nearest minute and never below nothing. No shortened build ends later than
+  the same build as planned. The gain is the number of builds that are on time only with the cuts.
+- The count of builds that are done by some time is of those that ended by then. The time for a
+  percentage is the first by which that many had ended.
+- A share is written as 100% only if it's all of the builds, and as 0% only if it's none. It's never
+  written as 100.0% or 0.0%.
 
-That each job comes after those it waits for, so that no circle is ever simulated, is checked on
-every run.
+## What's checked on every run
 
-Only tested: reading the plan and the options, keeping each job's waits as the jobs are put in order,
-naming circles, the shape of the distribution, handing each job its own draws, that a seed repeats
-them and both sides of a comparison share them, the size of a cut, adding up how often jobs were
-critical, the percentiles, and the wording and charts.
+That each job comes after those it waits for, so that no circle is ever simulated. Stet also keeps a
+guard on each index, sum and `require` that it hasn't proved safe, and stops the program if one fails.
+
+## What's only tested
+
+- Reading the plan and the options, naming circles, and that a sound plan does get a forecast.
+- What Python is asked for and what it returns: that the draws follow PERT's whole distribution,
+  that jobs are drawn independently, and that a seed repeats them, so that "As planned" is the same
+  with and without `--shorten`. Also that a draw keeps its value as it's turned into billionths.
+- The report: which figure goes in which row, the days that are charted, the digits of a percentage,
+  the bars and the wording. On small generated plans, the whole command's tables are compared with
+  those of a slow model that tries every chain of jobs.
+- The examples on this page, which test/readme.sh runs as they're shown.

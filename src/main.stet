@@ -36,8 +36,8 @@ data Options {
 Options is cli.Cli { plan as "PLAN", shorten as "--shorten JOB=AMOUNT" }
 
 fn make_report(options: Options) -> Text {
-  // What's reported is a forecast of the plan that was read, with the runs, the seed and the cuts
-  // that were asked for.
+  // What's reported is a forecast of the plan and the cuts that were read, with the runs and the
+  // seed that were asked for.
   claim before report.of_forecast(shown, seed, planned) {
     last plan.parse returned parsed
       and shown == parsed
