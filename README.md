@@ -83,16 +83,18 @@ returned, to the forecast that's handed to the report. They say what a forecast 
 - Nothing is drawn until the plan has been accepted.
 - Python's answer is accepted just when it has as many draws as were asked for, and each is a finite
   number from 0 to 1. None is skipped or replaced, and there's no other way to Python.
-- A forecast has as many builds as were asked for. In each, every job takes the draw that was fetched
-  for that job, that build and the chosen seed, scaled to a duration from its best to its worst.
+- A forecast has as many builds as were asked for. In each, every job takes the draw that was
+  fetched for that job, that build and the chosen seed, scaled to a duration from its best to its
+  worst.
 - Crew work only moves in the shop's hours on its open days, and drying moves in every minute.
 - In each of a forecast's builds, every job has room for all its work after the jobs that it waits
   for, and no other way of laying out that work finishes any job sooner.
 - A job is counted as critical once for each build in which a chain through it holds up the end, so
   ties all count. However much you shorten only the other jobs, that build ends no sooner.
-- Both sides of a comparison use the same draws, and differ only by the cuts, each of which takes off
-  what it says, to the nearest minute and never below nothing. No shortened build ends later than
-  the same build as planned. The gain is the number of builds that are on time only with the cuts.
+- Both sides of a comparison use the same draws, and differ only by the cuts, each of which takes
+  off what it says, to the nearest minute and never below nothing. No shortened build ends later
+  than the same build as planned. The gain is the number of builds that are on time only with the
+  cuts.
 - The count of builds that are done by some time is of those that ended by then. The time for a
   percentage is the first by which that many had ended.
 - A share is written as 100% only if it's all of the builds, and as 0% only if it's none. It's never
@@ -101,7 +103,8 @@ returned, to the forecast that's handed to the report. They say what a forecast 
 ## What's checked on every run
 
 That each job comes after those it waits for, so that no circle is ever simulated. Stet also keeps a
-guard on each index, sum and `require` that it hasn't proved safe, and stops the program if one fails.
+guard on each index, sum and `require` that it hasn't proved safe, and stops the program if one
+fails.
 
 ## What's only tested
 
