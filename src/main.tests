@@ -95,6 +95,12 @@ test "a comparison that was worked out by hand, from one set of draws" {
     """
 }
 
+test "work that ends as an evening shift closes at 24:00 is finished on that day" {
+  shop = "start: 2027-03-05\nload-in: 2027-03-08\nhours: 18:00 to 24:00\n"
+  expect run_with(shop + "job: Hang drops\ntakes: 1d 1d 1d", ["--runs", "1"]) == 0
+  expect Stdout.out.contains("  Fri 2027-03-05    100% ")
+}
+
 // The rows of a report's tables, without their headings.
 fn report_rows(options: [Text]) -> List<Text> {
   Stdout.out.clear()
