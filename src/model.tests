@@ -91,6 +91,16 @@ fn Production.outcomes(self, trim: Trim) -> List<Outcome> {
 fn share(count: Int) -> Str { ["0%", "20.0%", "40.0%", "60.0%", "80.0%", "100%"][count] }
 fn done_by(side: [Outcome], hour: Int) -> Int { side.count(outcome => outcome.end <= hour) }
 
+// A day ends at its 24:00, as it does in a plan. Day 0 is the first of March.
+fn end_of(day: Int) -> Int { day * 24 + 24 }
+
+// The first day by whose end it's this late.
+fn day_finished(hour: Int) -> Int {
+  var day = -1
+  while end_of(day) < hour { day += 1 }
+  day
+}
+
 fn row(label: Str, sides: [List<Outcome>], cell: fn([Outcome]) -> Text) -> Text {
   "{label} {sides.map(side => cell(side)).join(" ")}"
 }
@@ -112,14 +122,14 @@ pub fn Production.rows(self, trim: Trim?) -> List<Text> {
     }))
   }
 
-  days = sides.flat_map(side => side.map(outcome => outcome.end / 24)).sorted()
+  days = sides.flat_map(side => side.map(outcome => day_finished(outcome.end))).sorted()
   (first, last) = (days[0], days[days.size - 1])
   var step = 1
   while 16 * step <= last - first { step += 1 }
   for back in 0..=(last - first) / step {
     day = last - back * step
     label = day_text(march(day + 1, 0) / 1440)
-    rows.push(row(label, sides, side => share(done_by(side, day * 24 + 23))))
+    rows.push(row(label, sides, side => share(done_by(side, end_of(day)))))
   }
 
   rows.push(row("LOAD-IN ----->", sides, side => share(done_by(side, @load_in()))))

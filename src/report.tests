@@ -1,4 +1,5 @@
 import ./network { Network }
+import ./phrases
 import ./schedule { Build }
 import ./shop { fixed_job, march, nine_to_five }
 import ./timeline { Minutes }
@@ -34,8 +35,8 @@ test "each finish time is that of its own percentage" {
     """
 }
 
-test "a day runs from its first minute to its last, and load-in has its place among the days" {
-  forecast = ending_at([march(4, 0), march(1, 23, 59), march(2, 0), march(2, 18), march(2, 18, 1)])
+test "a day runs until its 24:00, and load-in has its place among the days" {
+  forecast = ending_at([march(4, 24), march(1, 24), march(2, 0, 1), march(2, 18), march(2, 18, 1)])
   plan = Plan { build: drying_only(), load_in: march(2, 18) }
   expect chance_by_day(plan, [column(forecast)]) == """
     Chance of being finished by the end of the day
@@ -46,6 +47,30 @@ test "a day runs from its first minute to its last, and load-in has its place am
       Thu 2027-03-04    100% ████████████████████
 
     """
+}
+
+// Within two minutes of one of the midnights of early March.
+type NearMidnight { day: Int where 2 <= it <= 12, minute: Int where -2 <= it <= 2 }
+
+test "each day's chance is that of a load-in at 24:00 on that day" (
+  first: NearMidnight,
+  others: List<NearMidnight>,
+) {
+  forecast = ending_at(([first] + others).map(end => march(end.day, 0, end.minute)))
+  plan = Plan { build: drying_only(), load_in: march(19, 9) }
+  chart_text = chance_by_day(plan, [column(forecast)])
+  for day in 1..=12 {
+    label = day_text(march(day, 0) / minutes_per_day)
+    load_in = phrases.moment("{label[4..]} 24:00", plan.build.calendar.shift) else panic("a date")
+    ready = forecast.done_by(load_in)
+
+    // A day is charted if some build is done by then, unless all were by the day before.
+    if ready.count > 0 and forecast.done_by(load_in - minutes_per_day).count < ready.total {
+      expect chart_text.contains("{label}  {chart.bar(ready)}")
+    } else {
+      expect not chart_text.contains(label)
+    }
+  }
 }
 
 test "the days of a comparison cover both forecasts" {
