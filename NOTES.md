@@ -40,5 +40,6 @@
   job's worst, and a second cut to the same job.
 - A share that would round to 100% or 0% without being so is shown as >99.9% or <0.1%.
 - The chart of days has at most 16 of them, evenly spaced, and ends on the last build's day. A
-  build that ends on the stroke of midnight belongs to the day that's beginning.
+  build that ends on the stroke of midnight is finished on the day that's ending, though its time
+  is written as 00:00 on the next.
 - If a simulated build runs past the year 9999, there's no forecast.

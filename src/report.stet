@@ -4,7 +4,7 @@ import ./chart
 import ./comparison { Comparison }
 import ./forecast { Forecast }
 import ./plan { Plan }
-import ./timeline { Minute, day_text, minute_text, minutes_per_day }
+import ./timeline { Minute, day_finished, day_text, end_of_day, minute_text }
 
 data Column { heading: Str, forecast: read Forecast }
 
@@ -54,11 +54,10 @@ data Deadline { label: Text, minute: Minute }
 
 // Load-in gets a row of its own, since it may fall in the middle of a day.
 fn chance_by_day(plan: Plan, columns: [Column]) -> Text {
-  days = columns.flat_map(column => column.forecast.ends.map(end => end / minutes_per_day))
+  days = columns.flat_map(column => column.forecast.ends.map(end => day_finished(end)))
   (some(first), some(last)) = (days.min(), days.max()) else panic("a forecast has a build")
-  var deadlines = chart.days_to_show(first, last).map(day => {
-    Deadline { label: day_text(day), minute: (day + 1) * minutes_per_day - 1 }
-  })
+  var deadlines = chart.days_to_show(first, last)
+    .map(day => { Deadline { label: day_text(day), minute: end_of_day(day) } })
 
   deadlines.push(Deadline { label: "LOAD-IN ----->", minute: plan.load_in })
   deadlines.sort_by(deadline => deadline.minute)

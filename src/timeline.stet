@@ -17,6 +17,16 @@ pub const weekday_names: [Str; 7] = [
   "Monday", "Tuesday", "Wednesday", "Thursday", "Friday", "Saturday", "Sunday",
 ]
 
+// The day's 24:00, or the last minute that there is.
+pub fn end_of_day(day: Day) -> Minute { min((day + 1) * minutes_per_day, last_minute) }
+
+// The day on which work that ends at this time is finished. Midnight closes a day.
+pub fn day_finished(end: Minute) -> Day {
+  claim every day: Day { (end <= end_of_day(day)) == (result <= day) }
+
+  max(end - 1, 0) / minutes_per_day
+}
+
 // Reads a date such as 2027-03-01.
 pub fn parse_day(text: Str) -> Day? {
   date = try time.Date.parse(text)

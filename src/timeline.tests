@@ -3,6 +3,11 @@ test "the first and the last minute are written as dates" {
   expect minute_text(last_minute) == "Fri 9999-12-31 23:59"
 }
 
+test "the first and the last minute are finished on the first and the last day" {
+  expect day_finished(0) == 0 and day_finished(last_minute) == last_day
+  expect end_of_day(last_day) == last_minute
+}
+
 test "a date reads back, and has its own weekday" (day: Day) {
   written = day_text(day)[4..]
   expect parse_day(written) == day
