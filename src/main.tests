@@ -1,4 +1,5 @@
 // These tests run the real main, with the real Python unless they say otherwise, on a fake disk.
+import sim
 import system { FakeDisk, FakeEnv, FakeLog, FakeStdout }
 import ./beta { Beta }
 import ./model { Production, Trim }
@@ -174,6 +175,21 @@ test "there's no forecast if Python fails, is late or gives too few draws" {
   Beta.draw.answer_next(answer)
   expect run_with(dates + jobs, ["--runs", "2"]) == 3 and Stdout.out == ""
   expect Log.lines.size == 1 and Log.lines[0].starts_with(message)
+}
+
+// If Python's process is killed, the call that's waiting for it panics.
+data KilledPython {}
+
+KilledPython is Beta {
+  fn draw(self, _stream: Str, _alpha: F64, _beta: F64, _count: Int) -> Beta.draw {
+    panic("the library's process ended")
+  }
+}
+
+test "there's no forecast if Python is killed" with Beta = KilledPython {} {
+  sim.allow_panics(1)
+  expect run_with(dates + jobs) == 3 and Stdout.out == ""
+  expect Log.lines == ["set-ready: Python gave no answer"]
 }
 
 test "a mistake in the whole plan has no line" {
