@@ -1,4 +1,5 @@
 // These tests run the real main, with the real Python unless they say otherwise, on a fake disk.
+import glue
 import sim
 import system { FakeDisk, FakeEnv, FakeLog, FakeStdout }
 import ./beta { Beta }
@@ -177,19 +178,46 @@ test "there's no forecast if Python fails, is late or gives too few draws" {
   expect Log.lines.size == 1 and Log.lines[0].starts_with(message)
 }
 
-// If Python's process is killed, the call that's waiting for it panics.
-data KilledPython {}
+type Fault = killed | late | broken | raises | not_finite | out_of_bounds | too_few
 
-KilledPython is Beta {
-  fn draw(self, _stream: Str, _alpha: F64, _beta: F64, _count: Int) -> Beta.draw {
-    panic("the library's process ended")
+// Gives sound draws, except for one batch of one job.
+data FaultyPython { fault: Fault, batch: Int, job: Text }
+
+FaultyPython is Beta {
+  fn draw(self, stream: Str, _alpha: F64, _beta: F64, count: Int) -> Beta.draw {
+    if not stream.ends_with("/{@batch}/{@job}") { return :ok(List.filled(count, 0.5)) }
+    all_but_one = List.filled(count - 1, 0.5)
+    match @fault {
+      :killed => panic("the library's process ended")  // As the real call does.
+      :late => :timed_out
+      :broken => :malformed
+      :raises => :failed(glue.LibraryError { message: "ValueError" })
+      :not_finite => :ok(all_but_one + [F64.nan()])
+      :out_of_bounds => :ok(all_but_one + [1.5])
+      :too_few => :ok(all_but_one)
+    }
   }
 }
 
-test "there's no forecast if Python is killed" with Beta = KilledPython {} {
+test "there's no forecast if Python is killed" {
   sim.allow_panics(1)
-  expect run_with(dates + jobs) == 3 and Stdout.out == ""
+  with Beta = FaultyPython { fault: :killed, batch: 0, job: "Paint floor" } {
+    expect run_with(dates + jobs) == 3 and Stdout.out == ""
+  }
+
   expect Log.lines == ["set-ready: Python gave no answer"]
+}
+
+test "however and whenever Python lets a forecast down, there's one message and exit code 3" {
+  sim.allow_panics(1)
+  var options: List<Text> = ["--runs", "1001"]
+  if each(false, true) { options.extend(["--shorten", "Weld staircase=1h"]) }
+  job = each("Paint floor", "Floor dries", "Weld staircase", "Load truck")
+  with Beta = FaultyPython { fault: each(Fault.all), batch: each(0, 1), job } {
+    expect run_with(dates + jobs, options) == 3 and Stdout.out == ""
+  }
+
+  expect Log.lines.size == 1 and Log.lines[0].starts_with("set-ready: Python ")
 }
 
 test "a mistake in the whole plan has no line" {
