@@ -1,4 +1,5 @@
 // Simulates many builds, and keeps when each ended and how often each job was critical.
+import tasks
 import ./critical
 import ./draws { Draw, batch_size }
 import ./schedule { Build }
@@ -93,7 +94,14 @@ pub fn draw_batch(build: Build, runs: Runs, seed: Int, batch: Int) -> List<List<
       }
     }
 
-    drawn.push(draws.for_job(job, seed, batch, count))
+    // If Python's process dies, the call that's waiting for it panics.
+    fetched = tasks.isolated(
+      () => draws.for_job(job, seed, batch, count)
+    ) catch tasks.StopReport(_) {
+      fail draws.Problem.no_answer
+    }
+
+    drawn.push(fetched)
   }
 
   prove every run in 0..count {

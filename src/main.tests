@@ -208,7 +208,7 @@ test "there's no forecast if Python is killed" {
   expect Log.lines == ["set-ready: Python gave no answer"]
 }
 
-test "however and whenever Python lets a forecast down, there's one message and exit code 3" {
+test "however and whenever Python lets a forecast down, the command says so and exits with 3" {
   sim.allow_panics(1)
   var options: List<Text> = ["--runs", "1001"]
   if each(false, true) { options.extend(["--shorten", "Weld staircase=1h"]) }
