@@ -1,3 +1,4 @@
+import tasks
 import ./shop { march, nine_to_five }
 
 const example: Str = embed "../examples/tempest.plan"
@@ -38,6 +39,17 @@ test "a name is the same however its accents were typed" {
 test "a job may take no time, and load-in may be at the start" {
   plan = parse("start: 2027-03-01\nload-in: 2027-03-01\njob: Sign-off\ntakes: 0h 0h 0h")
   expect plan.load_in == plan.build.start and plan.build.network.jobs[0].estimate.worst == 0
+}
+
+// A century's days take well under a megabyte.
+fn calendar_in_8_megabytes(lines: Str) -> Calendar {
+  text = "{dates}{lines}job: a\ntakes: 1h 1h 1h"
+  tasks.isolated(limits: tasks.Limits { memory: 8 << 20 }, () => parse(text).build.calendar)
+}
+
+test "days off take no more memory for being listed again" {
+  line = "days off: 2028-01-01 to 2128-01-01\n"
+  expect calendar_in_8_megabytes(line.repeat(100)) == calendar_in_8_megabytes(line)
 }
 
 fn mistake_in(text: Str) -> Text {
