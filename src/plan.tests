@@ -52,6 +52,29 @@ test "days off take no more memory for being listed again" {
   expect calendar_in_8_megabytes(line.repeat(100)) == calendar_in_8_megabytes(line)
 }
 
+// Counted from the plan's start. Few days make ranges that touch, nest and tie.
+type DaysIn = Int where 0 <= it <= 30
+data Closure { one_end: DaysIn, other_end: DaysIn, lasts_a_century: Bool, has_own_line: Bool }
+type Closures = List<Closure> where it.size <= 6
+
+test "however days off overlap, just those days are lost, and each is only held once" (
+  closures: Closures,
+) {
+  start = march(1, 0) / 1440
+  var lines = "days off: ", closed = Set<Day>()
+  for closure in closures {
+    first = start + min(closure.one_end, closure.other_end)
+    last = start
+      + max(closure.one_end, closure.other_end)
+      + if closure.lasts_a_century { 36_500 } else { 0 }
+    lines.add(if closure.has_own_line { "\ndays off: " } else { ", " })
+    lines.add("{timeline.day_text(first)[4..]} to {timeline.day_text(last)[4..]}")
+    for day in first..=last { closed.add(day) }
+  }
+
+  expect calendar_in_8_megabytes("{lines}\n".repeat(50)) == nine_to_five(closed.keys())
+}
+
 fn mistake_in(text: Str) -> Text {
   _ = parse(text) catch Mistake(mistake) { return "{mistake.line else 0}: {mistake.message}" }
   "none"
