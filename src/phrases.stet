@@ -2,7 +2,7 @@
 // that it can't read.
 import unicode
 import ./calendar { Kind, Shift, Workdays }
-import ./timeline { Day, Minute, Minutes, minutes_per_day, weekday_names }
+import ./timeline { DayRange, Minute, Minutes, minutes_per_day, weekday_names }
 
 type Amount = Decimal(6)
 
@@ -57,14 +57,14 @@ pub fn workdays(text: Str) -> Workdays? {
 }
 
 // Reads "2027-03-08, 2027-03-26 to 2027-03-29".
-pub fn days(text: Str) -> List<Day>? {
-  var found = List<Day>()
+pub fn day_ranges(text: Str) -> List<DayRange>? {
+  var found = List<DayRange>()
   for item in items(text) {
     (first, last) = ends(item)
     from = try timeline.parse_day(first)
     to = try timeline.parse_day(last)
     if to < from { return none }
-    for day in from..=to { found.push(day) }
+    found.push(DayRange { first: from, last: to })
   }
 
   found

@@ -1,4 +1,5 @@
 import ./shop { march }
+import ./timeline { Day }
 
 const nine_to_five = Shift { opens: 540, closes: 1020 }
 
@@ -39,7 +40,7 @@ test "workdays are named one by one or in ranges" {
 }
 
 test "days off are named one by one or in ranges" {
-  expect days("2027-03-08, 2027-03-26 to 2027-03-28")
+  expect day_ranges("2027-03-08, 2027-03-26 to 2027-03-28").map(ranges => timeline.days_in(ranges))
     == [8, 26, 27, 28].map(day => Day(march(day, 0) / minutes_per_day))[..]
-  expect days(each("2027-03-09 to 2027-03-08", "2027-02-30")) is none
+  expect day_ranges(each("2027-03-09 to 2027-03-08", "2027-02-30")) is none
 }

@@ -5,7 +5,7 @@ import ./calendar { Calendar, Kind, Shift }
 import ./network { Estimate, Job, Network }
 import ./phrases
 import ./schedule { Build }
-import ./timeline { Day, Minute }
+import ./timeline { DayRange, Minute }
 
 pub data Plan { build: Build, load_in: Minute }
 
@@ -85,12 +85,12 @@ fn read_calendar(entries: [Entry]) -> Calendar {
     none => Shift { opens: 9 * 60, closes: 17 * 60 }
   }
 
-  var days_off = List<Day>()
+  var days_off = List<DayRange>()
   for entry in entries.filter(entry => entry.key is :days_off) {
-    days_off.append(phrases.days(entry.value) else fail entry.unreadable())
+    days_off.append(phrases.day_ranges(entry.value) else fail entry.unreadable())
   }
 
-  Calendar(workdays, shift, days_off)
+  Calendar(workdays, shift, timeline.days_in(days_off))
 }
 
 fn read_moment(entries: [Entry], key: Key, shift: Shift) -> Minute {

@@ -1,5 +1,6 @@
 import tasks
 import ./shop { march, nine_to_five }
+import ./timeline { Day }
 
 const example: Str = embed "../examples/tempest.plan"
 const dates = "start: 2027-03-01\nload-in: 2027-03-19\n"

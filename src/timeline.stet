@@ -13,6 +13,8 @@ pub type Minute = Int where 0 <= it <= last_minute
 pub type Minutes = Int where 0 <= it <= last_minute  // A length of time.
 pub type MinuteOfDay = Int where 0 <= it <= minutes_per_day
 
+pub data DayRange { first: Day, last: Day } where first <= last
+
 pub const weekday_names: [Str; 7] = [
   "Monday", "Tuesday", "Wednesday", "Thursday", "Friday", "Saturday", "Sunday",
 ]
@@ -25,6 +27,41 @@ pub fn day_finished(end: Minute) -> Day {
   claim every day: Day { (end <= end_of_day(day)) == (result <= day) }
 
   max(end - 1, 0) / minutes_per_day
+}
+
+// The days that are in any of these ranges.
+pub fn days_in(ranges: [DayRange]) -> List<Day> {
+  claim every day: Day {
+    result.has(day) == ranges.any(range => range.first <= day <= range.last)
+  }
+
+  // However the ranges overlap, no day is held twice.
+  claim every at in 1..result.size { result[at - 1] < result[at] }
+
+  in_order = ranges.sorted_by(range => range.first)
+  var days = List<Day>(), next = 0
+  for at, range in in_order {
+    invariant every day: Day {
+      days.has(day) == any done in 0..at { in_order[done].first <= day <= in_order[done].last }
+    }
+
+    invariant every day in days { day < next }
+    invariant next == 0 or any done in 0..at { in_order[done].last + 1 == next }
+
+    spec before = days
+    from = max(range.first, next)
+    for day in from..range.last + 1 {
+      invariant every other: Day {
+        days.has(other) == (before.has(other) or from <= other < day)
+      }
+
+      days.push(day)
+    }
+
+    next = max(next, range.last + 1)
+  }
+
+  days
 }
 
 // Reads a date such as 2027-03-01.
