@@ -120,6 +120,11 @@ test "a mistake in a job is explained" {
   expect mistake_in(job + "takes: 1h 2h 3h\nafter: b") == `5: no job is named "b"`
 }
 
+test "a comment doesn't swallow the line after a lone carriage return" {
+  expect mistake_in(dates + "job: a\ntakes: 1h 1h 1h\n# Easter\rdays off: 2027-03-02")
+    == "5: a comment has to end with an ordinary line break (LF or CR LF)"
+}
+
 test "a damaged plan is read or refused, and never panics" (position: u16, new_byte: u8?) {
   var damaged = copy example.bytes
   at = Int(position) % damaged.size
