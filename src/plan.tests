@@ -125,6 +125,20 @@ test "a comment doesn't swallow the line after a lone carriage return" {
     == "5: a comment has to end with an ordinary line break (LF or CR LF)"
 }
 
+test "whichever of Unicode's line breaks ends a line, the plan is read in full or refused" {
+  line_break = each("\r\n", "\r", "\u{b}", "\u{c}", "\u{85}", "\u{2028}", "\u{2029}")
+  lines = example.lines().flat_map(line => [Text("# A note"), Text(line)])
+  for at in 1..lines.size {
+    text = lines[..at].join("\n") + line_break + lines[at..].join("\n")
+    plan = parse(text) catch Mistake(_) {
+      expect line_break != "\r\n"
+      continue
+    }
+
+    expect plan == parse(example)
+  }
+}
+
 test "a damaged plan is read or refused, and never panics" (position: u16, new_byte: u8?) {
   var damaged = copy example.bytes
   at = Int(position) % damaged.size
