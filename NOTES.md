@@ -33,6 +33,8 @@
   shop's lines, the jobs' names and each job's details, so it may not be the one nearest the top.
 - Circles are reported together, as many as it takes to name every job that's on one, but not a job
   that's only stuck behind one.
+- Lines end with LF or CR LF. A comment with another kind of line break inside it is refused, since
+  it could hide a line.
 - A duration can have up to six decimal places.
 - A job's draws go by the seed, its name and its own estimate, so editing other jobs leaves them
   alone, and more builds only add to them. Jobs are drawn independently of each other.

@@ -53,6 +53,11 @@ fn read_entries(text: Str) -> List<Entry> {
   var entries = List<Entry>()
   for index, untrimmed in text.trim_prefix("\u{feff}").lines() {
     line = unicode.trim(untrimmed)
+    if line.starts_with("#") and line.char_list().any(is_unusual_line_break) {
+      message = "a comment has to end with an ordinary line break (LF or CR LF)"
+      fail Mistake { line: index + 1, message }
+    }
+
     if line.is_empty() or line.starts_with("#") { continue }
     (word, rest) = line.cut(':')
     found = Key.all.first_where(key => word.trim().equals_no_case_ascii(key.word))
@@ -65,6 +70,11 @@ fn read_entries(text: Str) -> List<Entry> {
   }
 
   entries
+}
+
+// An editor may start a new line at one of these, so what follows wouldn't look like a comment.
+fn is_unusual_line_break(char: Char) -> Bool {
+  char is '\r' | '\u{b}' | '\u{c}' | '\u{85}' | '\u{2028}' | '\u{2029}'
 }
 
 // The entry with this key, for a key that may be given only once.
