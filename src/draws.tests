@@ -14,6 +14,19 @@ test "the draws depend on the seed, the batch and the job, and on nothing else" 
   expect five_draws("weld", 1, 0) == first
 }
 
+test "no two seeds, batches or jobs share a stream, however alike they look" {
+  long = "Frame and skin the stage-left flat, ".repeat(10)
+  for seed in [Int.min_value(), -1, 0, 1, 11, 1 + (1 << 32), Int.max_value()] {
+    for batch in [0, 1, 10, 11, 101, 1001, 65_537] {
+      for name in ["1", "11", "1/1", "a1", "a 1", "{long}1", "{long}2"] {
+        _ = for_job(job(name), seed, batch, 0)
+      }
+    }
+  }
+
+  expect Set.of(Beta.draw.calls.map(call => Text(call.args.stream))).size == 7 * 7 * 7
+}
+
 test "durations have PERT's mean" {
   var total = 0
   for batch in 0..20 {
