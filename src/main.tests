@@ -103,6 +103,44 @@ test "work that ends as an evening shift closes at 24:00 is finished on that day
   expect Stdout.out.contains("  Fri 2027-03-05    100% ")
 }
 
+// Gives every job the `usual` draw, except in the very first build.
+data OneOddBuild { usual: F64 }
+
+OneOddBuild is Beta {
+  fn draw(self, stream: Str, _alpha: F64, _beta: F64, count: Int) -> Beta.draw {
+    is_first_batch = stream.contains("/0/")
+    :ok(List.filled_by(count, run => if is_first_batch and run == 0 {
+      1.0 - @usual
+    } else {
+      @usual
+    }))
+  }
+}
+
+test "one build in 10,000 that's a minute late, or just in time, shows in every table" {
+  // The flats are dry at load-in, and the floor a minute before it or a minute after.
+  text = """
+    start: 2027-03-05 9:00
+    load-in: 2027-03-05 24:00
+    job: Flats
+      dries: 900min 900min 900min
+    job: Floor
+      dries: 899min 900min 901min
+    """
+
+  (usual, on_time, late, gain) =
+    each((0.0, ">99.9%", "<0.1%", "1 more build"), (1.0, "<0.1%", ">99.9%", "9,999 more builds"))
+  with Beta = OneOddBuild { usual } { expect run_with(text, ["--shorten", "Floor=1min"]) == 0 }
+
+  lines = Stdout.out.utf8_lossy().lines().map(line => line.words().list().join(" "))
+  expect lines[0] == "Shortening Floor by 1min gets {gain} in on time."
+  for label in ["As planned", "Fri 2027-03-05", "LOAD-IN ----->", "Flats"] {
+    expect lines.any(line => line.starts_with("{label} {on_time} "))
+  }
+
+  expect lines.any(line => line.starts_with("Floor {late} "))
+}
+
 // The rows of a report's tables, without their headings.
 fn report_rows(options: [Text]) -> List<Text> {
   Stdout.out.clear()
