@@ -82,7 +82,8 @@ returned, to the forecast that's handed to the report. They say what a forecast 
 - Putting the jobs in order loses none, and changes no job's estimate, kind or waits.
 - Nothing is drawn until the plan has been accepted.
 - Python's answer is accepted just when it has as many draws as were asked for, and each is a finite
-  number from 0 to 1. None is skipped or replaced, and there's no other way to Python.
+  number from 0 to 1. Each keeps its value, to a billionth. None is skipped or replaced, and there's
+  no other way to Python.
 - A forecast has as many builds as were asked for. In each, every job takes the draw that was
   fetched for that job, that build and the chosen seed, scaled to a duration from its best to its
   worst.
@@ -111,7 +112,7 @@ fails.
 - Reading the plan and the options, naming circles, and that a sound plan does get a forecast.
 - What Python is asked for and what it returns: that the draws follow PERT's whole distribution,
   that jobs are drawn independently, and that a seed repeats them, so that "As planned" is the same
-  with and without `--shorten`. Also that a draw keeps its value as it's turned into billionths.
+  with and without `--shorten`.
 - The report: which figure goes in which row, the days that are charted, the digits of a percentage,
   the bars and the wording. On small generated plans, the whole command's tables are compared with
   those of a slow model that tries every chain of jobs.

@@ -21,6 +21,11 @@ pub fn Draw.checked(fraction: F64) -> Draw {
   claim succeeds == (fraction.is_finite() and 0.0 <= fraction <= 1.0)
   claim never panics
 
+  // A draw keeps its value, to a billionth.
+  claim if succeeds {
+    F64(result.billionths) <= fraction * 1e9 < F64(result.billionths + 1)
+  }
+
   if not fraction.is_finite() { fail Problem.not_finite(fraction) }
   if fraction < 0.0 or fraction > 1.0 { fail Problem.out_of_bounds(fraction) }
   Draw { billionths: (fraction * F64(billion)).to_int(0, billion) else panic("it's in bounds") }
