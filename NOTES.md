@@ -9,6 +9,16 @@
   only one of them gains nothing.
 - **When is load-in, if the plan gives only its date?** We take the hour at which the shop opens, so
   that day's shift can't be used for building.
+- **Does a job that has shrunk to nothing still need the crew?** We say that it doesn't. So if
+  `--shorten` takes off all that was drawn, or a draw rounds to 0 minutes, the truck can be "loaded"
+  on a Saturday with the shop shut, which can raise the odds a lot. The alternative is that such a
+  job waits for the shop to open.
+- **Can one job have its own hours or days off?** We say that it can't, and apply `days off`, `hours`
+  and `workdays` to the whole shop even when they're indented below a job. So the welder's day off
+  closes the shop, without a warning. The alternatives are to refuse such a line there, or to give
+  jobs their own calendars.
+- **Should drying allow for daylight saving?** A plan has no time zone, so paint that dries over the
+  night when the clocks go forward is called dry an hour early.
 
 ## Rules that must always hold
 1. No job starts before all that it waits for is done, and none waits longer than it has to.
@@ -37,7 +47,8 @@
   it could hide a line.
 - A duration can have up to six decimal places.
 - A job's draws go by the seed, its name and its own estimate, so editing other jobs leaves them
-  alone, and more builds only add to them. Jobs are drawn independently of each other.
+  alone, and more builds only add to them. Jobs are drawn independently of each other. Any change to
+  the name on the `job:` line, even of case, gives other draws, as another seed would.
 - `--shorten` cuts each drawn duration, never below nothing. It refuses a cut that's longer than the
   job's worst, and a second cut to the same job.
 - A share that would round to 100% or 0% without being so is shown as >99.9% or <0.1%.

@@ -36,7 +36,8 @@ Chance of being ready for load-in on Thu 2027-03-18 13:00 (seed 1)
 
 `--runs N` sets the number of builds, and `--seed N` chooses other draws. At 10,000 builds, the chance
 may be a point or so away from another seed's. The exit code is 1 for a mistake in the plan, 2 for a
-bad option or a failure to read or write, and 3 if Python's draws were missing or bad.
+bad option, a failure to read or write or a missing main.foreign, and 3 if Python's draws were
+missing or bad.
 
 ## The plan
 
@@ -65,6 +66,7 @@ job: Load truck
 
 - `start` and `load-in` are needed. Without a time, they mean the hour at which the shop opens. The
   shop works Mon to Fri, 9:00 to 17:00, unless you say otherwise.
+- `workdays`, `hours` and `days off` are for the whole shop, even if they're written below a job.
 - Each job has its best, likeliest and worst duration. A job that `takes` time only moves while the
   crew is in, and its `1d` is one shift. One that `dries` goes on through nights and days off, and
   its `1d` is 24 hours. So list putting paint on and letting it dry as two jobs.
@@ -79,6 +81,7 @@ if it's on a chain of jobs that would, all by itself, finish as late as the whol
 The proofs run from the plan and the options as they were read, and from the numbers that Python
 returned, to the forecast that's handed to the report. They say what a forecast is, if one is given.
 
+- Merging the ranges of days off keeps just their days, each once.
 - Putting the jobs in order loses none, and changes no job's estimate, kind or waits.
 - Nothing is drawn until the plan has been accepted.
 - Python's answer is accepted just when it has as many draws as were asked for, and each is a finite
@@ -99,13 +102,13 @@ returned, to the forecast that's handed to the report. They say what a forecast 
 - The count of builds that are done by some time is of those that ended by then. The time for a
   percentage is the first by which that many had ended.
 - A share is written as 100% only if it's all of the builds, and as 0% only if it's none. It's never
-  written as 100.0% or 0.0%.
+  written as 100.0% or 0.0%. That the report writes the forecast's own shares is only tested.
 
 ## What's checked on every run
 
 That each job comes after those it waits for, so that no circle is ever simulated. Stet also keeps a
-guard on each index, sum and `require` that it hasn't proved safe, and stops the program if one
-fails.
+guard on each index, sum and `require` that it hasn't proved safe, and stops the program, with exit
+code 101, if one fails.
 
 ## What's only tested
 
@@ -113,6 +116,7 @@ fails.
 - What Python is asked for and what it returns: that the draws follow PERT's whole distribution,
   that jobs are drawn independently, and that a seed repeats them, so that "As planned" is the same
   with and without `--shorten`.
+- That there's no forecast, and exit code 3, if Python dies while it's drawing.
 - The report: which figure goes in which row, the days that are charted, the digits of a percentage,
   the bars and the wording. On small generated plans, the whole command's tables are compared with
   those of a slow model that tries every chain of jobs.
