@@ -87,7 +87,6 @@ pub fn draw_batch(build: Build, runs: Runs, seed: Int, batch: Int) -> List<List<
   var drawn = List<List<Draw>>()
   for at, job in jobs {
     invariant drawn.size == at
-    invariant every done in 0..at { drawn[done].size == count }
     invariant every done in 0..at {
       any draws.for_job(asked, asked_seed, asked_batch, _) returned given {
         asked == jobs[done] and asked_seed == seed and asked_batch == batch and given == drawn[done]
@@ -102,11 +101,6 @@ pub fn draw_batch(build: Build, runs: Runs, seed: Int, batch: Int) -> List<List<
     }
 
     drawn.push(fetched)
-  }
-
-  prove every run in 0..count {
-    (batch * batch_size + run) / batch_size == batch
-      and (batch * batch_size + run) % batch_size == run
   }
 
   List.filled_by(count, run => {

@@ -50,6 +50,7 @@ proof fn critical_job_is_no_sooner(
       not build.calendar.fits(job.kind, durations[at], finishes[earlier], finishes[at] - 1)
     }) is some(earlier) {
       prove every finish in finishes[at]..end { holds_up(build, durations, end, at, finish) } by {
+        // It holds up the build at its earliest finish, and so at any later one.
         later_still_holds_up(build, durations, end, at, finishes[at], finish)
       }
 
