@@ -13,10 +13,10 @@
   `--shorten` takes off all that was drawn, or a draw rounds to 0 minutes, the truck can be "loaded"
   on a Saturday with the shop shut, which can raise the odds a lot. The alternative is that such a
   job waits for the shop to open.
-- **Can one job have its own hours or days off?** We say that it can't, and apply `days off`, `hours`
-  and `workdays` to the whole shop even when they're indented below a job. So the welder's day off
-  closes the shop, without a warning. The alternatives are to refuse such a line there, or to give
-  jobs their own calendars.
+- **Can one job have its own hours or days off?** We say that it can't, and apply `days off`,
+  `hours` and `workdays` to the whole shop even when they're indented below a job. So the welder's
+  day off closes the shop, without a warning. The alternatives are to refuse such a line there, or
+  to give jobs their own calendars.
 - **Should drying allow for daylight saving?** A plan has no time zone, so paint that dries over the
   night when the clocks go forward is called dry an hour early.
 

@@ -57,7 +57,7 @@ fn chance_by_day(plan: Plan, columns: [Column]) -> Text {
   days = columns.flat_map(column => column.forecast.ends.map(end => day_finished(end)))
   (some(first), some(last)) = (days.min(), days.max()) else panic("a forecast has a build")
   var deadlines = chart.days_to_show(first, last)
-    .map(day => { Deadline { label: day_text(day), minute: end_of_day(day) } })
+    .map(day => Deadline { label: day_text(day), minute: end_of_day(day) })
 
   deadlines.push(Deadline { label: "LOAD-IN ----->", minute: plan.load_in })
   deadlines.sort_by(deadline => deadline.minute)
