@@ -32,7 +32,7 @@ test "work that runs past the year 9999 has no finish" {
 
 test "a finish agrees with watching the clock" (shop: Shop, kind: Kind, hours: u8, ready: u8) {
   expect shop.calendar().finish(kind, Int(hours) * 60, march(1, ready))
-    == march(1, shop.slow_finish(kind, hours, ready))
+    == march(1, 0, shop.slow_finish(kind, Int(hours) * 60, Int(ready) * 60))
 }
 
 test "the cutoff is a minute after the last start that's soon enough" {

@@ -65,6 +65,7 @@ pub fn Production.plan(self) -> Text {
   text
 }
 
+// `end` is in minutes since March began, as are the times below.
 data Outcome { end: Int, critical: Set<Int> }
 
 fn Production.outcomes(self, trim: Trim) -> List<Outcome> {
@@ -89,15 +90,15 @@ fn Production.outcomes(self, trim: Trim) -> List<Outcome> {
 }
 
 fn share(count: Int) -> Str { ["0%", "20.0%", "40.0%", "60.0%", "80.0%", "100%"][count] }
-fn done_by(side: [Outcome], hour: Int) -> Int { side.count(outcome => outcome.end <= hour) }
+fn done_by(side: [Outcome], minute: Int) -> Int { side.count(outcome => outcome.end <= minute) }
 
 // A day ends at its 24:00, as it does in a plan. Day 0 is the first of March.
-fn end_of(day: Int) -> Int { day * 24 + 24 }
+fn end_of(day: Int) -> Int { (day + 1) * 1440 }
 
 // The first day by whose end it's this late.
-fn day_finished(hour: Int) -> Int {
+fn day_finished(minute: Int) -> Int {
   var day = -1
-  while end_of(day) < hour { day += 1 }
+  while end_of(day) < minute { day += 1 }
   day
 }
 
@@ -112,13 +113,13 @@ pub fn Production.rows(self, trim: Trim?) -> List<Text> {
 
   var rows = List<Text>()
   for at, side in sides {
-    ready = done_by(side, @load_in())
+    ready = done_by(side, @load_in() * 60)
     rows.push("{["As planned", "Shortened"][at]} {share(ready)} {ready} of {builds} builds")
   }
 
   for (percent, rank) in [(50, 3), (80, 4), (95, 5)] {
     rows.push(row("{percent}% of builds by", sides, side => {
-      minute_text(march(1, side.map(outcome => outcome.end).sorted()[rank - 1]))
+      minute_text(march(1, 0, side.map(outcome => outcome.end).sorted()[rank - 1]))
     }))
   }
 
@@ -132,7 +133,7 @@ pub fn Production.rows(self, trim: Trim?) -> List<Text> {
     rows.push(row(label, sides, side => share(done_by(side, end_of(day)))))
   }
 
-  rows.push(row("LOAD-IN ----->", sides, side => share(done_by(side, @load_in()))))
+  rows.push(row("LOAD-IN ----->", sides, side => share(done_by(side, @load_in() * 60))))
   for job in 0..@sketches.size {
     rows.push(row("{job}", sides, side => share(side.count(outcome => outcome.critical.has(job)))))
   }

@@ -39,6 +39,6 @@ test "each job finishes with the slowest chain that leads to it" (
   for at, finish in build.lay_out(build.durations()) {
     chains = all_chains(jobs).filter(chain => chain.last() == at)
     slowest = chains.map(chain => shop.chain_finish(jobs, chain, start)).max()
-    expect slowest.map(hour => march(1, hour)) == finish
+    expect slowest.map(minute => march(1, 0, minute)) == finish
   }
 }

@@ -27,14 +27,19 @@ pub fn Shop.calendar(self) -> Calendar {
   Calendar(@workdays, shift, @days_off.map(day => Day(march(day, 0) / 1440)))
 }
 
-// Watches the clock until the work is done. Times are in hours since March began.
-pub fn Shop.slow_finish(self, kind: Kind, hours: Int, ready: Int) -> Int {
-  var now = ready, left = hours
+// Watches the clock until the work is done. Times are in minutes since March began.
+pub fn Shop.slow_finish(self, kind: Kind, minutes: Int, ready: Int) -> Int {
+  var now = ready, left = minutes
   while left > 0 {
-    day = now / 24
+    (day, hour) = (now / 1440, now / 60 % 24)
+    rest_of_hour = 60 - now % 60
     is_open = @workdays[day % 7] and not @days_off.any(day_off => day_off == day + 1)
-    if kind is :drying or (is_open and @opens <= now % 24 < @closes) { left -= 1 }
-    now += 1
+    if kind is :drying or (is_open and @opens <= hour < @closes) {
+      if left <= rest_of_hour { return now + left }
+      left -= rest_of_hour
+    }
+
+    now += rest_of_hour
   }
 
   now
@@ -71,11 +76,11 @@ pub fn all_chains(jobs: [Job]) -> List<List<Int>> {
   chains
 }
 
-// When a chain would finish if it were the only work, in hours since March began.
-pub fn Shop.chain_finish(self, jobs: [Job], chain: [Int], start: Int) -> Int {
-  var now = start
+// When a chain would finish if it were the only work, in minutes since March began.
+pub fn Shop.chain_finish(self, jobs: [Job], chain: [Int], start_hour: Int) -> Int {
+  var now = start_hour * 60
   for at in chain {
-    now = @slow_finish(jobs[at].kind, jobs[at].estimate.best / 60, now)
+    now = @slow_finish(jobs[at].kind, jobs[at].estimate.best, now)
   }
 
   now
