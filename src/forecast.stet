@@ -56,6 +56,17 @@ pub spec fn is_drawn(build: Build, seed: Int, run: Int, durations: [Minutes]) ->
   }
 }
 
+// Whether job `at` waits for the crew if it has to: unless it's drying or a marker, every build has
+// a minute of the shop's hours between when it could begin and when it's finished.
+pub spec fn Forecast.waits_for_crew(self, at: Int) -> Bool {
+  require 0 <= at < @build.network.jobs.size
+
+  job = @build.network.jobs[at]
+  job.kind is :drying
+    or job.estimate.worst == 0
+    or every run in @runs { @build.has_room(at, 1, run.finishes, run.finishes[at]) }
+}
+
 pub fn simulate_builds(build: Build, runs: Runs, seed: Int) -> Forecast {
   claim if succeeds { result.is_of(build, runs, seed) }
 

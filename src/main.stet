@@ -25,6 +25,20 @@ claim before draws.for_job(_, seed, _, _) {
   any cli.read<Options>(_, _, _, _, _) returned options { seed == options.seed }
 }
 
+// In no forecast that's shown is a crew job finished without the crew, unless it's a marker or the
+// manager dropped it.
+claim before report.of_forecast(_, _, planned) {
+  every at, _ in planned.build.network.jobs { planned.waits_for_crew(at) }
+}
+
+claim before report.of_comparison(_, _, _, compared) {
+  every at, job in compared.planned.build.network.jobs {
+    is_dropped = compared.cuts.get(at) == :percent(100)
+      or compared.cuts.get(at) == :minutes(job.estimate.worst)
+    compared.planned.waits_for_crew(at) and (is_dropped or compared.shortened.waits_for_crew(at))
+  }
+}
+
 // Shows the chance that a set is built by load-in, and which jobs most often hold it up.
 data Options {
   plan: cli.File,       // the shop's calendar and its jobs

@@ -278,6 +278,25 @@ test "drying can shrink to nothing, and a marker doesn't wait for the crew" {
     """
 }
 
+test "whatever is drawn or cut, only drying, a marker or a dropped job ends with the shop shut" {
+  word = each("takes", "dries")
+  (best, worst) = each((0, 0), (0, 1), (1, 1), (0, 3), (2, 3))
+  cut = each("0%", "50%", "99%", "100%", "0min", "{worst / 2}min", "{worst}min")
+  Beta.draw.answer_next(:ok([0.0, 0.1, 0.5, 1.0]))
+  weekend = "start: 2027-03-06\nload-in: 2027-03-08 9:00\n"
+  text = "{weekend}job: a\n{word}: {best}min {best}min {worst}min"
+  expect run_with(text, ["--runs", "4", "--shorten", "a={cut}"]) == 0
+
+  needs_crew = word == "takes" and worst > 0
+  is_dropped = cut == "100%" or cut == "{worst}min"
+  [planned, shortened] = Stdout.out.utf8_lossy().lines().filter(line => line.ends_with(" builds"))
+    else panic("each side has a headline")
+  expect planned.ends_with(if needs_crew { " 0 of 4 builds" } else { " 4 of 4 builds" })
+  expect shortened.ends_with(
+    if needs_crew and not is_dropped { " 0 of 4 builds" } else { " 4 of 4 builds" }
+  )
+}
+
 // Gives every job the `usual` draw, except in the very first build.
 data OneOddBuild { usual: F64 }
 

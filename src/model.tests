@@ -1,7 +1,8 @@
 // A slow model of the whole command, for main.tests: it writes a small plan, and works out the rows
 // of its report from every chain of jobs, an hour at a time.
 import ./beta { Beta }
-import ./shop { Length, Shop, Sketches, all_chains, fixed_job, march, sketched_jobs }
+import ./network { Estimate, Job }
+import ./shop { Length, Shop, Sketches, all_chains, march, sketched_jobs }
 import ./timeline { day_text, minute_text }
 
 pub const builds = 5
@@ -74,8 +75,14 @@ fn Production.outcomes(self, trim: Trim) -> List<Outcome> {
   @luck.quarters.map(drawn => {
     jobs = List.filled_by(sketched.size, at => {
       cut = if at == Int(trim.job) % sketched.size { trim.hours } else { 0 }
-      hours = max(sketched[at].estimate.best / 60 + drawn[at] - cut, 0)
-      fixed_job(sketched[at].name, sketched[at].kind, hours)
+      best = sketched[at].estimate.best / 60
+      is_dropped = cut == best + 4
+      least = if sketched[at].kind is :crew and not is_dropped { 1 } else { 0 }
+      minutes = max((best + drawn[at] - cut) * 60, least)
+      Job {
+        ..sketched[at],
+        estimate: Estimate { best: minutes, likeliest: minutes, worst: minutes },
+      }
     })
 
     finishes = chains.map(chain => @shop.chain_finish(jobs, chain, @start))
