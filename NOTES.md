@@ -9,10 +9,6 @@
   only one of them gains nothing.
 - **When is load-in, if the plan gives only its date?** We take the hour at which the shop opens, so
   that day's shift can't be used for building.
-- **Does a job that has shrunk to nothing still need the crew?** We say that it doesn't. So if
-  `--shorten` takes off all that was drawn, or a draw rounds to 0 minutes, the truck can be "loaded"
-  on a Saturday with the shop shut, which can raise the odds a lot. The alternative is that such a
-  job waits for the shop to open.
 - **Can one job have its own hours or days off?** We say that it can't, and apply `days off`,
   `hours` and `workdays` to the whole shop even when they're indented below a job. So the welder's
   day off closes the shop, without a warning. The alternatives are to refuse such a line there, or
@@ -30,14 +26,17 @@
 6. If jobs wait on each other in a circle, I'm told which, and I get no forecast.
 7. The chance is the share of builds that were done by load-in. I'm never shown 100% if one was
    late, or 0% if one made it.
+8. No crew job is finished without a minute's work in the shop's hours, unless it's a marker or I
+   dropped it.
 
 ## Other rules
 - Time is counted in whole minutes of the shop's wall clock, and durations are rounded to the nearest
   one. Two chains tie if they end in the same minute. Daylight saving is ignored.
 - The shop has one unbroken shift a day, which can't cross midnight.
 - A build that ends at the very minute of load-in is on time. Load-in can't be before the start.
-- Drying starts as soon as what it waits for is done, at any hour. A job that takes no time doesn't
-  wait for the crew.
+- Drying starts as soon as what it waits for is done, at any hour.
+- Whether a job is a marker, or is dropped by a cut, goes by the rounded minutes. So a job whose
+  worst is `0.4min` is a marker.
 - Jobs' names are compared without regard to case, and can't have a comma or a control character.
 - Only a plan's first mistake is reported. Lines that can't be read at all come first, then the
   shop's lines, the jobs' names and each job's details, so it may not be the one nearest the top.
@@ -49,8 +48,8 @@
 - A job's draws go by the seed, its name and its own estimate, so editing other jobs leaves them
   alone, and more builds only add to them. Jobs are drawn independently of each other. Any change to
   the name on the `job:` line, even of case, gives other draws, as another seed would.
-- `--shorten` cuts each drawn duration, never below nothing. It refuses a cut that's longer than the
-  job's worst, and a second cut to the same job.
+- `--shorten` cuts each drawn duration, and can leave nothing of a job that dries. It refuses a cut
+  that's longer than the job's worst, and a second cut to the same job.
 - A share that would round to 100% or 0% without being so is shown as >99.9% or <0.1%.
 - The chart of days has at most 16 of them, evenly spaced, and ends on the last build's day. A
   build that ends on the stroke of midnight is finished on the day that's ending, though its time

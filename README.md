@@ -34,6 +34,9 @@ Chance of being ready for load-in on Thu 2027-03-18 13:00 (seed 1)
 …
 ```
 
+A cut leaves the crew at least a minute's work. To see what dropping a job would buy, cut it by 100%
+or by its worst duration. It then takes no time, and doesn't wait for the crew.
+
 `--runs N` sets the number of builds, and `--seed N` chooses other draws. At 10,000 builds, the chance
 may be a point or so away from another seed's. The exit code is 1 for a mistake in the plan, 2 for a
 bad option, a failure to read or write or a missing main.foreign, and 3 if Python's draws were
@@ -70,6 +73,9 @@ job: Load truck
 - Each job has its best, likeliest and worst duration. A job that `takes` time only moves while the
   crew is in, and its `1d` is one shift. One that `dries` goes on through nights and days off, and
   its `1d` is 24 hours. So list putting paint on and letting it dry as two jobs.
+- A job that `takes` time has at least a minute of work in every build, however little is drawn, and
+  that minute waits for the shop's hours. But one whose worst is 0 minutes is a marker, such as
+  "Floor ready", which takes no time and doesn't wait for the crew.
 - Jobs that don't wait for each other run side by side, however many there are.
 
 Durations follow the PERT distribution: a beta that runs from the best to the worst and peaks at the
@@ -89,16 +95,18 @@ returned, to the forecast that's handed to the report. They say what a forecast 
   no other way to Python.
 - A forecast has as many builds as were asked for. In each, every job takes the draw that was
   fetched for that job, that build and the chosen seed, scaled to a duration from its best to its
-  worst.
+  worst, and raised to a minute if it's crew work that isn't a marker and would have none.
+- In every build, as planned or shortened, no crew job is finished without a minute of the shop's
+  hours after all that it waits for, unless it's a marker or was dropped. Those take no time.
 - Crew work only moves in the shop's hours on its open days, and drying moves in every minute.
 - In each of a forecast's builds, every job has room for all its work after the jobs that it waits
   for, and no other way of laying out that work finishes any job sooner.
 - A job is counted as critical once for each build in which a chain through it holds up the end, so
   ties all count. However much you shorten only the other jobs, that build ends no sooner.
 - Both sides of a comparison use the same draws, and differ only by the cuts, each of which takes
-  off what it says, to the nearest minute and never below nothing. No shortened build ends later
-  than the same build as planned. The gain is the number of builds that are on time only with the
-  cuts.
+  off what it says, to the nearest minute, but never below nothing or the crew's one minute. No
+  shortened build ends later than the same build as planned. The gain is the number of builds that
+  are on time only with the cuts.
 - The count of builds that are done by some time is of those that ended by then. The time for a
   percentage is the first by which that many had ended.
 - A share is written as 100% only if it's all of the builds, and as 0% only if it's none. It's never

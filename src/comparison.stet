@@ -1,26 +1,38 @@
 // Simulates each build twice from the same draws: as planned, and with some jobs shortened.
 import ./draws { batch_size }
 import ./forecast { Forecast, Runs }
+import ./network { Job }
 import ./schedule { Build }
 import ./timeline { Minute, Minutes }
 
 pub type Percent = Int where 0 <= it <= 100
 pub type Cut = nothing | minutes(Minutes) | percent(Percent)
 
-// What's left of a drawn duration. A build in which the job took less than the cut is left with
-// none.
-pub fn Cut.applied_to(self, duration: Minutes) -> Minutes {
+// What's left of a job's drawn duration. Cutting all that the job could take drops it, and any
+// other cut leaves its least duration.
+pub fn Cut.applied_to(self, job: Job, duration: Minutes) -> Minutes {
+  proved require job.least_duration() <= duration
+
+  spec is_dropped = self == :percent(100) or self == :minutes(job.estimate.worst)
   claim result <= duration
+  claim if is_dropped { result == 0 } else { result >= job.least_duration() }
   claim if self is :nothing { result == duration }
-  claim if self is :minutes(minutes) { duration - result == min(minutes, duration) }
+  claim if self is :minutes(minutes) and not is_dropped {
+    duration - result == min(minutes, duration - job.least_duration())
+  }
+
+  // A percentage comes off to the nearest minute, unless that would leave too little.
   claim if self is :percent(percent) {
-    (100 * (duration - result) - percent * duration).abs() <= 50
+    excess = 100 * (duration - result) - percent * duration
+    excess <= 50 and (excess >= -50 or result == job.least_duration())
   }
 
   match self {
     :nothing => duration
-    :minutes(minutes) => max(duration - minutes, 0)
-    :percent(percent) => (duration * (100 - percent) + 50) / 100
+    :minutes(minutes) if minutes == job.estimate.worst => 0
+    :percent(100) => 0
+    :minutes(minutes) => max(duration - minutes, job.least_duration())
+    :percent(percent) => max((duration * (100 - percent) + 50) / 100, job.least_duration())
   }
 }
 
@@ -32,16 +44,20 @@ pub type Comparison {
   // Both sides are the same builds, from the same draws, and differ only by the cuts.
   claim @shortened.build == @planned.build and @shortened.runs.size == @planned.runs.size
   claim every at, run in @planned.runs {
-    is_cut(run.durations, @cuts, @shortened.runs[at].durations)
+    is_cut(@planned.build.network.jobs, run.durations, @cuts, @shortened.runs[at].durations)
   }
   // No build ends later for having had a job shortened.
   claim @shortened.ends.size == @planned.ends.size
   claim every run in 0..@planned.ends.size { @shortened.ends[run] <= @planned.ends[run] }
 
-pub spec fn is_cut(durations: [Minutes], cuts: [Cut], shorter: [Minutes]) -> Bool {
-  cuts.size == durations.size
+pub spec fn is_cut(jobs: [Job], durations: [Minutes], cuts: [Cut], shorter: [Minutes]) -> Bool {
+  jobs.size == durations.size
+    and cuts.size == durations.size
     and shorter.size == durations.size
-    and every at, cut in cuts { shorter[at] == cut.applied_to(durations[at]) }
+    and every at, cut in cuts {
+      jobs[at].least_duration() <= durations[at]
+        and shorter[at] == cut.applied_to(jobs[at], durations[at])
+    }
 }
 
 // `cuts` has one for each job.
@@ -74,8 +90,10 @@ pub fn compare(build: Build, cuts: [Cut], runs: Runs, seed: Int) -> Comparison {
 fn Comparison.add(edit self, build: Build, cuts: [Cut], durations: [Minutes]) {
   require cuts.size == build.network.jobs.size, durations.size == cuts.size
   proved require @planned.build == build and @cuts == cuts
+  proved require every at, job in build.network.jobs { job.least_duration() <= durations[at] }
 
-  shorter = List.filled_by(cuts.size, at => cuts[at].applied_to(durations[at]))
+  jobs = build.network.jobs
+  shorter = List.filled_by(cuts.size, at => cuts[at].applied_to(jobs[at], durations[at]))
   planned = build.lay_out(durations)
   prove build.is_workable(shorter, planned)
   shortened = build.lay_out(shorter)

@@ -1,11 +1,25 @@
+import ./calendar { Kind }
 import ./network { Estimate, Job, Network }
 import ./shop { fixed_job, march, nine_to_five }
 
+fn four_hours_at_worst(kind: Kind) -> Job {
+  Job { name: "a", kind, estimate: Estimate { best: 0, likeliest: 120, worst: 240 }, waits_for: [] }
+}
+
 test "a cut takes off minutes or a percentage, and never goes below nothing" {
-  expect Cut.minutes(60).applied_to(200) == 140
-  expect Cut.minutes(60).applied_to(45) == 0
-  expect Cut.percent(25).applied_to(201) == 151
-  expect Cut.percent(100).applied_to(200) == 0
+  dry = four_hours_at_worst(:drying)
+  expect Cut.minutes(60).applied_to(dry, 200) == 140
+  expect Cut.minutes(60).applied_to(dry, 45) == 0
+  expect Cut.percent(25).applied_to(dry, 201) == 151
+  expect Cut.percent(100).applied_to(dry, 200) == 0
+}
+
+test "a cut leaves the crew a minute's work, unless it drops the job" {
+  load = four_hours_at_worst(:crew)
+  expect Cut.minutes(60).applied_to(load, 200) == 140
+  expect Cut.percent(25).applied_to(load, 201) == 151
+  expect each(Cut.minutes(45), :minutes(239), :percent(99)).applied_to(load, 45) == 1
+  expect each(Cut.minutes(240), :percent(100)).applied_to(load, 45) == 0
 }
 
 // The welding takes from two to six hours, and the sewing just three.

@@ -43,6 +43,15 @@ pub fn Draw.scaled_to(self, estimate: Estimate) -> Minutes {
   estimate.best + (spread * @billionths + billion / 2) / billion
 }
 
+// How long the job takes in a build that has this draw.
+pub fn Draw.duration_of(self, job: Job) -> Minutes {
+  spec drawn = @scaled_to(job.estimate)
+  claim result == if drawn == 0 { job.least_duration() } else { drawn }
+  claim job.estimate.best <= result <= job.estimate.worst
+
+  max(@scaled_to(job.estimate), job.least_duration())
+}
+
 // The alpha and beta of the PERT distribution, which peaks at the likeliest duration, and whose
 // mean is (best + 4 * likeliest + worst) / 6.
 fn shape(estimate: Estimate) -> (F64, F64) {

@@ -51,7 +51,7 @@ pub spec fn is_drawn(build: Build, seed: Int, run: Int, durations: [Minutes]) ->
         and asked_seed == seed
         and batch == run / batch_size
         and drawn.get(run % batch_size) is some(draw)
-        and durations[at] == draw.scaled_to(job.estimate)
+        and durations[at] == draw.duration_of(job)
     }
   }
 }
@@ -115,7 +115,7 @@ pub fn draw_batch(build: Build, runs: Runs, seed: Int, batch: Int) -> List<List<
   }
 
   List.filled_by(count, run => {
-    List.filled_by(jobs.size, at => drawn[at][run].scaled_to(jobs[at].estimate))
+    List.filled_by(jobs.size, at => drawn[at][run].duration_of(jobs[at]))
   })
 }
 

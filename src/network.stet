@@ -9,6 +9,15 @@ pub data Estimate { best: Minutes, likeliest: Minutes, worst: Minutes }
 // `waits_for` has positions in the list that the job is in.
 pub data Job { name: Text, kind: Kind, estimate: Estimate, waits_for: List<Size> }
 
+// However fast the crew works, they have to come in to do it. A job whose worst is nothing is only
+// a marker, such as "Floor ready".
+pub fn Job.least_duration(self) -> Minutes {
+  claim result <= 1
+  claim (result == 0) == (@kind is :drying or @estimate.worst == 0)
+
+  if @kind is :crew and @estimate.worst > 0 { 1 } else { 0 }
+}
+
 // Each job comes after all that it waits for, so there's no circle.
 pub type Network { pub readonly jobs: List<Job> }
   where every at, job in jobs {
