@@ -384,6 +384,26 @@ test "a mistake is reported with its line" {
   expect Log.lines == [`set-ready: plan:5: no job is named "Dye"`] and Stdout.out == ""
 }
 
+test "a line for the whole shop is refused below a job, and nothing is forecast" {
+  march = "start: 2027-03-01\nload-in: 2027-03-12\n"
+  weld = "job: Weld staircase\n"
+  away = "  days off: 2027-03-03 to 2027-03-04\n"
+  (text, line, word) = each(
+    (
+      "{march}\n{weld}{away}  takes: 3d 4d 7d\n\njob: Paint floor\n  takes: 6d 7d 9d\n",
+      5,
+      "days off",
+    ),
+    ("{march}\n{weld}takes: 3d 4d 7d\nworkdays: Mon to Sat\n", 6, "workdays"),
+    ("{weld}  takes: 3d 4d 7d\n\n{march}hours: 9:00 to 21:00\n", 6, "hours"),
+  )
+  expect run_with(text) == 1 and Stdout.out == ""
+  expect Log.lines == [
+    "set-ready: plan:{line}: \"{word}\" is for the whole shop, "
+      + `so it has to come above the first "job:" line`,
+  ]
+}
+
 test "a build that would outlast the calendar is refused" {
   expect run_with(dates + "job: Carve\ntakes: 3000000d 3000000d 3000000d") == 1
   expect Log.lines == ["set-ready: plan: the build can run past the year 9999"]
