@@ -99,6 +99,57 @@ test "none of the shop's settings is silently replaced by a second one" {
   expect mistake_in("{word}: {value}\n{word}: {value}\n{dates}") == "2: \"{word}\" is given twice"
 }
 
+const job_lines = ["job: a", "takes: 1d 1d 1d", "job: b", "after: a", "dries: 1h 1h 1h"]
+
+const other_lines = [
+  ("workdays", "Tue to Sat"),
+  ("start", "2027-03-01"),
+  ("days off", "2027-03-03"),
+  ("hours", "18:00 to 22:00"),
+  ("load-in", "2027-03-19"),
+  ("days off", "2027-03-04"),
+]
+
+// How one of the other lines is written, and how many of the jobs' lines are above it.
+type LinesAbove = Int where 0 <= it <= 5
+data Placing { lines_above: LinesAbove, is_indented: Bool, is_upper_case: Bool }
+
+test "wherever its lines are put, a plan is the same, or the first shop line below a job is refused" (
+  placings: [Placing; 6],
+) {
+  var lines = List<Text>(), refusals = List<Text>()
+  for lines_above in 0..=job_lines.size {
+    for at, (word, value) in other_lines {
+      placing = placings[at]
+      if placing.lines_above != lines_above { continue }
+      indent = if placing.is_indented { "  " } else { "" }
+      lines.push("{indent}{if placing.is_upper_case { word.upper_ascii() } else { word }}: {value}")
+      if lines_above > 0 and word != "start" and word != "load-in" {
+        refusals.push("{lines.size}: {is_for_whole_shop(word)}")
+      }
+    }
+
+    if job_lines.get(lines_above) is some(line) { lines.push(line) }
+  }
+
+  if refusals.first() is some(first) {
+    expect mistake_in(lines.join("\n")) == first
+  } else {
+    top = other_lines.map(((word, value)) => "{word}: {value}\n").join("")
+    expect parse(lines.join("\n")) == parse(top + job_lines.join("\n"))
+  }
+}
+
+fn is_for_whole_shop(word: Str) -> Text {
+  "\"{word}\" is for the whole shop, so it has to come above the first \"job:\" line"
+}
+
+test "a shop line below a job is refused for its place, even if it's a second one or unreadable" {
+  hours = each("10:00 to 12:00", "mornings")
+  expect mistake_in("{dates}hours: 9:00 to 17:00\njob: a\nhours: {hours}\ntakes: 1h 1h 1h")
+    == "5: {is_for_whole_shop("hours")}"
+}
+
 test "a line that can't be read is reported before the earlier ones that it makes look wrong" {
   expect mistake_in(dates + "job: a\ntakes: 1h 1h 1h\nafter: b\njbo: b")
     .starts_with("6: a line has to begin with one")
