@@ -9,10 +9,6 @@
   only one of them gains nothing.
 - **When is load-in, if the plan gives only its date?** We take the hour at which the shop opens, so
   that day's shift can't be used for building.
-- **Can one job have its own hours or days off?** We say that it can't, and apply `days off`,
-  `hours` and `workdays` to the whole shop even when they're indented below a job. So the welder's
-  day off closes the shop, without a warning. The alternatives are to refuse such a line there, or
-  to give jobs their own calendars.
 - **Should drying allow for daylight saving?** A plan has no time zone, so paint that dries over the
   night when the clocks go forward is called dry an hour early.
 
@@ -28,6 +24,7 @@
    late, or 0% if one made it.
 8. No crew job is finished without a minute's work in the shop's hours, unless it's a marker or I
    dropped it.
+9. A line that I wrote below a job never changes the shop's calendar.
 
 ## Other rules
 - Time is counted in whole minutes of the shop's wall clock, and durations are rounded to the nearest
@@ -39,7 +36,8 @@
   worst is `0.4min` is a marker.
 - Jobs' names are compared without regard to case, and can't have a comma or a control character.
 - Only a plan's first mistake is reported. Lines that can't be read at all come first, then the
-  shop's lines, the jobs' names and each job's details, so it may not be the one nearest the top.
+  first shop line that's below a job, the shop's other lines, the jobs' names and each job's
+  details, so it may not be the one nearest the top.
 - Circles are reported together, as many as it takes to name every job that's on one, but not a job
   that's only stuck behind one.
 - Lines end with LF or CR LF. A comment with another kind of line break inside it is refused, since

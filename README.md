@@ -69,7 +69,8 @@ job: Load truck
 
 - `start` and `load-in` are needed. Without a time, they mean the hour at which the shop opens. The
   shop works Mon to Fri, 9:00 to 17:00, unless you say otherwise.
-- `workdays`, `hours` and `days off` are for the whole shop, even if they're written below a job.
+- `workdays`, `hours` and `days off` are for the whole shop, so they have to come above the first
+  `job:` line, and are refused below it. `start` and `load-in` may come anywhere.
 - Each job has its best, likeliest and worst duration. A job that `takes` time only moves while the
   crew is in, and its `1d` is one shift. One that `dries` goes on through nights and days off, and
   its `1d` is 24 hours. So list putting paint on and letting it dry as two jobs.
@@ -120,7 +121,8 @@ code 101, if one fails.
 
 ## What's only tested
 
-- Reading the plan and the options, naming circles, and that a sound plan does get a forecast.
+- Reading the plan and the options, including that no line below a job changes the shop's calendar.
+- Naming circles, and that a sound plan does get a forecast.
 - What Python is asked for and what it returns: that the draws follow PERT's whole distribution,
   that jobs are drawn independently, and that a seed repeats them, so that "As planned" is the same
   with and without `--shorten`.

@@ -12,16 +12,19 @@ pub data Plan { build: Build, load_in: Minute }
 // `line` is none if the mistake is that something's missing from the whole plan.
 pub data Mistake { line: Int?, message: Text }
 
-table Key  | word: Str  | is_about_job: Bool | example: Str {
-  start    | "start"    | false              | "2027-03-01"
-  load_in  | "load-in"  | false              | "2027-03-19 08:00"
-  workdays | "workdays" | false              | "Mon, Wed to Sat"
-  hours    | "hours"    | false              | "9:00 to 17:00"
-  days_off | "days off" | false              | "2027-03-08, 2027-03-26 to 2027-03-29"
-  job      | "job"      | true               | "Frame flats"
-  after    | "after"    | true               | "Frame flats, Weld staircase"
-  takes    | "takes"    | true               | "90min 6h 1.5d"
-  dries    | "dries"    | true               | "90min 6h 1.5d"
+// A line about the dates may come anywhere, but one about the shop has to be above every job.
+type Subject = dates | shop | job
+
+table Key  | word: Str  | subject: Subject | example: Str {
+  start    | "start"    | :dates           | "2027-03-01"
+  load_in  | "load-in"  | :dates           | "2027-03-19 08:00"
+  workdays | "workdays" | :shop            | "Mon, Wed to Sat"
+  hours    | "hours"    | :shop            | "9:00 to 17:00"
+  days_off | "days off" | :shop            | "2027-03-08, 2027-03-26 to 2027-03-29"
+  job      | "job"      | :job             | "Frame flats"
+  after    | "after"    | :job             | "Frame flats, Weld staircase"
+  takes    | "takes"    | :job             | "90min 6h 1.5d"
+  dries    | "dries"    | :job             | "90min 6h 1.5d"
 }
 
 data Entry { line: Int, key: Key, value: Text }
@@ -38,6 +41,7 @@ fn Entry.unreadable(self) -> Mistake {
 // Fails with the first Mistake that it finds, or with network.Circles.
 pub fn parse(text: Str) -> Plan {
   entries = read_entries(text)
+  refuse_shop_lines_below_jobs(entries)
   calendar = read_calendar(entries)
   start = read_moment(entries, :start, calendar.shift)
   load_in = read_moment(entries, :load_in, calendar.shift)
@@ -77,6 +81,15 @@ fn is_unusual_line_break(char: Char) -> Bool {
   char is '\r' | '\u{b}' | '\u{c}' | '\u{85}' | '\u{2028}' | '\u{2029}'
 }
 
+// Such a line would look as if it were only for the job above it.
+fn refuse_shop_lines_below_jobs(entries: [Entry]) {
+  first_job = entries.find_where(entry => entry.key is :job) else return
+  late = entries[first_job..].first_where(entry => entry.key.subject is :shop) else return
+  fail late.mistake(
+    "\"{late.key.word}\" is for the whole shop, so it has to come above the first \"job:\" line"
+  )
+}
+
 // The entry with this key, for a key that may be given only once.
 fn single(entries: [Entry], key: Key) -> Entry? {
   found = entries.filter(entry => entry.key == key)
@@ -112,7 +125,7 @@ fn read_moment(entries: [Entry], key: Key, shift: Shift) -> Minute {
 
 fn job_blocks(entries: [Entry]) -> List<Block> {
   var blocks = List<Block>()
-  for entry in entries.filter(entry => entry.key.is_about_job) {
+  for entry in entries.filter(entry => entry.key.subject is :job) {
     if entry.key is :job {
       blocks.push(Block { heading: entry })
     } else {

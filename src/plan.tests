@@ -21,7 +21,7 @@ test "the example's dates, calendar and jobs are read" {
 test "the shop is open from nine to five on weekdays unless the plan says otherwise" {
   expect parse(dates + "job: a\ntakes: 1d 1d 1d").build.calendar == nine_to_five()
 
-  plan = parse(dates + "job: a\ntakes: 1d 1d 1d\nhours: 18:00 to 22:00\nworkdays: Sun")
+  plan = parse(dates + "hours: 18:00 to 22:00\nworkdays: Sun\njob: a\ntakes: 1d 1d 1d")
   expect plan.build.network.jobs[0].estimate.best == 240
   expect plan.build.calendar.finish(:crew, 60, plan.build.start) == march(7, 19)
 }
