@@ -1,16 +1,7 @@
 # Notes
 
 ## Open questions
-- **Is the crew ever short of hands?** The spec only says what each job waits for, so jobs that
-  don't wait for each other run side by side. If one welder has two jobs, the plan has to make one
-  wait for the other, or the forecast is too hopeful.
-- **What is a tie across a day off?** Paint that's dry on Saturday and a frame that's done on Friday
-  evening both leave the next job to start on Monday. We count both as critical, since speeding up
-  only one of them gains nothing.
-- **When is load-in, if the plan gives only its date?** We take the hour at which the shop opens, so
-  that day's shift can't be used for building.
-- **Should drying allow for daylight saving?** A plan has no time zone, so paint that dries over the
-  night when the clocks go forward is called dry an hour early.
+None.
 
 ## Rules that must always hold
 1. No job starts before all that it waits for is done, and none waits longer than it has to.
@@ -29,6 +20,8 @@
 ## Other rules
 - Time is counted in whole minutes of the shop's wall clock, and durations are rounded to the nearest
   one. Two chains tie if they end in the same minute. Daylight saving is ignored.
+- Chains also tie across a day off. If paint that's dry on Saturday and a frame that's done on Friday
+  evening both leave the next job to start on Monday, both are critical.
 - The shop has one unbroken shift a day, which can't cross midnight.
 - A build that ends at the very minute of load-in is on time. Load-in can't be before the start.
 - Drying starts as soon as what it waits for is done, at any hour.
