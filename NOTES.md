@@ -4,18 +4,26 @@
 None.
 
 ## Rules that must always hold
-1. No job starts before all that it waits for is done, and none waits longer than it has to.
+1. No job starts before all that it waits for is done, and none waits longer than it has to. It
+   waits for what `after` names, and for the job before it in each of its people's orders.
 2. Carpentry only moves while the crew is in the shop. Paint dries through nights and days off.
 3. A job is critical just when it's on a chain of work that finishes last. If chains tie, all count.
 4. A draw that isn't a finite number from 0 to 1 never reaches a forecast, and no job takes less
    than its best or more than its worst.
-5. Shortening a job is tried on the same draws, so it never makes any build later.
-6. If jobs wait on each other in a circle, I'm told which, and I get no forecast.
+5. Shortening or dropping a job is tried on the same draws and the same orders, so it never makes
+   any build later.
+6. If `after` lines make a circle, I'm told which jobs are on it, and I get no forecast. A running
+   order never makes one.
 7. The chance is the share of builds that were done by load-in. I'm never shown 100% if one was
    late, or 0% if one made it.
 8. No crew job is finished without a minute's work in the shop's hours, unless it's a marker or I
    dropped it.
-9. A line that I wrote below a job never changes the shop's calendar.
+9. A line that I wrote below a job or a person never changes the shop's calendar.
+10. Nobody has two jobs going at once, and no job moves while one of its people is out.
+11. Each person's order is settled before any draw, and every build keeps it. A job that I drop
+    needs nobody, so it leaves the orders.
+12. A plan with no people is forecast as if there were as many hands as jobs, and its report says
+    nothing about people.
 
 ## Other rules
 - Time is counted in whole minutes of the shop's wall clock, and durations are rounded to the nearest
@@ -27,10 +35,14 @@ None.
 - Drying starts as soon as what it waits for is done, at any hour.
 - Whether a job is a marker, or is dropped by a cut, goes by the rounded minutes. So a job whose
   worst is `0.4min` is a marker.
-- Jobs' names are compared without regard to case, and can't have a comma or a control character.
+- Jobs' and people's names are compared without regard to case, and can't have a comma or a control
+  character. A person may have the same name as a job.
 - Only a plan's first mistake is reported. Lines that can't be read at all come first, then the
-  first shop line that's below a job, the shop's other lines, the jobs' names and each job's
-  details, so it may not be the one nearest the top.
+  first shop's or person's line that's too far down, the shop's other lines, the people, the jobs'
+  names and each job's details, so it may not be the one nearest the top.
+- Someone who works on none of the shop's weekdays is only a mistake once a `who` names them.
+- Jobs that were critical equally often are shown in the order that I listed them, except that a job
+  comes after all that it waits for, including the jobs before it in its people's orders.
 - Circles are reported together, as many as it takes to name every job that's on one, but not a job
   that's only stuck behind one.
 - Lines end with LF or CR LF. A comment with another kind of line break inside it is refused, since
@@ -45,4 +57,5 @@ None.
 - The chart of days has at most 16 of them, evenly spaced, and ends on the last build's day. A
   build that ends on the stroke of midnight is finished on the day that's ending, though its time
   is written as 00:00 on the next.
-- If a simulated build runs past the year 9999, there's no forecast.
+- If a simulated build runs past the year 9999, there's no forecast. Nor is there if some job has a
+  `who`, and the build that settles the running order runs past it.
