@@ -1,19 +1,20 @@
-// Reads a plan: lines of "key: value" that describe the shop and its jobs. README.md has the
-// format.
+// Reads a plan: lines of "key: value" that describe the shop, its people and its jobs. README.md
+// has the format.
 import unicode
-import ./calendar { Calendar, Kind, Shift }
+import ./calendar { Calendar, Kind, Shift, Workdays }
 import ./network { Estimate, Job, Network }
+import ./people { Person }
 import ./phrases
 import ./schedule { Build }
 import ./timeline { DayRange, Minute }
 
-pub data Plan { build: Build, load_in: Minute }
+pub data Plan { build: Build, load_in: Minute, people: List<Person> = [] }
 
 // `line` is none if the mistake is that something's missing from the whole plan.
 pub data Mistake { line: Int?, message: Text }
 
-// A line about the dates may come anywhere, but one about the shop has to be above every job.
-type Subject = dates | shop | job
+// A line about the dates may come anywhere, but the shop comes first, then people, then jobs.
+type Subject = dates | shop | person | job
 
 table Key  | word: Str  | subject: Subject | example: Str {
   start    | "start"    | :dates           | "2027-03-01"
@@ -25,11 +26,14 @@ table Key  | word: Str  | subject: Subject | example: Str {
   after    | "after"    | :job             | "Frame flats, Weld staircase"
   takes    | "takes"    | :job             | "90min 6h 1.5d"
   dries    | "dries"    | :job             | "90min 6h 1.5d"
+  person   | "person"   | :person          | "Dana"
+  works    | "works"    | :person          | "Mon, Wed to Sat"
+  away     | "away"     | :person          | "2027-03-08, 2027-03-26 to 2027-03-29"
 }
 
 data Entry { line: Int, key: Key, value: Text }
 
-// A "job" line, and the lines about that job which follow it.
+// A "job" or "person" line, and the lines about that job or person which follow it.
 data Block { heading: Entry, details: List<Entry> = [] }
 
 fn Entry.mistake(self, message: Str) -> Mistake { Mistake { line: @line, message } }
@@ -41,7 +45,7 @@ fn Entry.unreadable(self) -> Mistake {
 // Fails with the first Mistake that it finds, or with network.Circles.
 pub fn parse(text: Str) -> Plan {
   entries = read_entries(text)
-  refuse_shop_lines_below_jobs(entries)
+  refuse_misplaced_lines(entries)
   calendar = read_calendar(entries)
   start = read_moment(entries, :start, calendar.shift)
   load_in = read_moment(entries, :load_in, calendar.shift)
@@ -49,8 +53,11 @@ pub fn parse(text: Str) -> Plan {
     fail Mistake { line: none, message: "load-in is before the start" }
   }
 
-  network = Network(read_jobs(job_blocks(entries), calendar.shift))
-  Plan { build: Build { calendar, start, network }, load_in }
+  person_blocks = blocks_under(entries, :person)
+  _ = positions_by_name(person_blocks)
+  people = person_blocks.map(block => read_person(block))
+  network = Network(read_jobs(blocks_under(entries, :job), calendar.shift))
+  Plan { build: Build { calendar, start, network }, load_in, people }
 }
 
 fn read_entries(text: Str) -> List<Entry> {
@@ -81,12 +88,23 @@ fn is_unusual_line_break(char: Char) -> Bool {
   char is '\r' | '\u{b}' | '\u{c}' | '\u{85}' | '\u{2028}' | '\u{2029}'
 }
 
-// Such a line would look as if it were only for the job above it.
-fn refuse_shop_lines_below_jobs(entries: [Entry]) {
-  first_job = entries.find_where(entry => entry.key is :job) else return
-  late = entries[first_job..].first_where(entry => entry.key.subject is :shop) else return
-  fail late.mistake(
-    "\"{late.key.word}\" is for the whole shop, so it has to come above the first \"job:\" line"
+// Such a line would look as if it were only for the job or the person above it.
+fn refuse_misplaced_lines(entries: [Entry]) {
+  first = entries.find_where(entry => entry.key is :person | :job) else return
+  var is_below_job = false
+  for entry in entries[first..] {
+    if entry.key is :job { is_below_job = true }
+    if entry.key.subject is :shop {
+      fail entry.too_far_down("the whole shop", entries[first].key)
+    }
+
+    if entry.key.subject is :person and is_below_job { fail entry.too_far_down("a person", :job) }
+  }
+}
+
+fn Entry.too_far_down(self, subject: Str, heading: Key) -> Mistake {
+  @mistake(
+    "\"{@key.word}\" is for {subject}, so it has to come above the first \"{heading.word}:\" line"
   )
 }
 
@@ -98,22 +116,27 @@ fn single(entries: [Entry], key: Key) -> Entry? {
 }
 
 fn read_calendar(entries: [Entry]) -> Calendar {
-  workdays = match single(entries, :workdays) {
-    some(entry) => phrases.workdays(entry.value) else fail entry.unreadable()
-    none => [true, true, true, true, true, false, false]
-  }
-
+  workdays = read_weekdays(entries, :workdays) else [true, true, true, true, true, false, false]
   shift = match single(entries, :hours) {
     some(entry) => phrases.shift(entry.value) else fail entry.unreadable()
     none => Shift { opens: 9 * 60, closes: 17 * 60 }
   }
 
-  var days_off = List<DayRange>()
-  for entry in entries.filter(entry => entry.key is :days_off) {
-    days_off.append(phrases.day_ranges(entry.value) else fail entry.unreadable())
+  Calendar(workdays, shift, timeline.days_in(read_day_ranges(entries, :days_off)))
+}
+
+fn read_weekdays(entries: [Entry], key: Key) -> Workdays? {
+  entry = try single(entries, key)
+  phrases.workdays(entry.value) else fail entry.unreadable()
+}
+
+fn read_day_ranges(entries: [Entry], key: Key) -> List<DayRange> {
+  var ranges = List<DayRange>()
+  for entry in entries.filter(entry => entry.key == key) {
+    ranges.append(phrases.day_ranges(entry.value) else fail entry.unreadable())
   }
 
-  Calendar(workdays, shift, timeline.days_in(days_off))
+  ranges
 }
 
 fn read_moment(entries: [Entry], key: Key, shift: Shift) -> Minute {
@@ -123,22 +146,31 @@ fn read_moment(entries: [Entry], key: Key, shift: Shift) -> Minute {
   phrases.moment(entry.value, shift) else fail entry.unreadable()
 }
 
-fn job_blocks(entries: [Entry]) -> List<Block> {
+fn blocks_under(entries: [Entry], heading: Key) -> List<Block> {
   var blocks = List<Block>()
-  for entry in entries.filter(entry => entry.key.subject is :job) {
-    if entry.key is :job {
+  for entry in entries.filter(entry => entry.key.subject == heading.subject) {
+    if entry.key == heading {
       blocks.push(Block { heading: entry })
     } else {
-      edit block = blocks.last() else fail entry.mistake("this has to come below a \"job:\" line")
+      edit block =
+        blocks.last() else fail entry.mistake("this has to come below a \"{heading.word}:\" line")
       block.details.push(entry)
     }
   }
 
-  if blocks.is_empty() { fail Mistake { line: none, message: "it has no jobs" } }
   blocks
 }
 
+fn read_person(block: Block) -> Person {
+  Person {
+    name: block.heading.value,
+    works: read_weekdays(block.details, :works) else [true; 7],
+    away: read_day_ranges(block.details, :away),
+  }
+}
+
 fn read_jobs(blocks: [Block], shift: Shift) -> List<Job> {
+  if blocks.is_empty() { fail Mistake { line: none, message: "it has no jobs" } }
   positions = positions_by_name(blocks)
   blocks.map(block => {
     (kind, estimate) = read_estimate(block, shift)
@@ -149,15 +181,15 @@ fn read_jobs(blocks: [Block], shift: Shift) -> List<Job> {
 fn positions_by_name(blocks: [Block]) -> Map<Text, Size> {
   var positions = Map<Text, Size>()
   for at, block in blocks {
-    name = block.heading.value
+    (noun, name) = (block.heading.key.word, block.heading.value)
     if name.is_empty() { fail block.heading.unreadable() }
     if name.has(',') or name.char_list().any(char => char.is_unsafe_to_print()) {
-      fail block.heading.mistake("a job's name can't have a comma or a control character")
+      fail block.heading.mistake("a {noun}'s name can't have a comma or a control character")
     }
 
     key = unicode.name_key(name)
     if positions.has(key) {
-      fail block.heading.mistake("there's already a job named \"{name}\"")
+      fail block.heading.mistake("there's already a {noun} named \"{name}\"")
     }
 
     positions[key] = at

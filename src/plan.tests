@@ -171,6 +171,58 @@ test "a mistake in a job is explained" {
   expect mistake_in(job + "takes: 1h 2h 3h\nafter: b") == `5: no job is named "b"`
 }
 
+const one_job = "job: a\ntakes: 1h 1h 1h\n"
+
+test "people are read as listed, each with the lines below them" {
+  dana = "person: Dana\naway: 2027-03-10 to 2027-03-11\n{dates}Works: Sat to Mon\naway: 2027-03-02"
+  first = march(1, 0) / 1440
+  expect parse("{dana}\nperson: A\n{one_job}").people == [
+    Person {
+      name: "Dana",
+      works: [true, false, false, false, false, true, true],
+      away: [
+        DayRange { first: first + 9, last: first + 10 },
+        DayRange { first: first + 1, last: first + 1 },
+      ],
+    },
+    Person { name: "A", works: [true; 7], away: [] },
+  ]
+}
+
+test "a person's lines neither open nor close the shop" {
+  line = each("works: Sat", "away: 2027-03-02")
+  expect parse("{dates}person: Dana\n{line}\n{one_job}").build == parse(dates + one_job).build
+}
+
+test "a mistake in a person is explained" {
+  dana = dates + "person: Dana\n"
+  expect mistake_in(dates + each("works: Mon", "away: 2027-03-02") + "\nperson: Dana")
+    == `3: this has to come below a "person:" line`
+  expect mistake_in(dates + "person:") == `3: expected something like "person: Dana"`
+  expect mistake_in(dates + each("person: Dana, Sam", "person: a\x1b[2J"))
+    == "3: a person's name can't have a comma or a control character"
+  expect mistake_in(dana + "person: DANA") == `4: there's already a person named "DANA"`
+  expect mistake_in(dana + "works: Mon\nworks: Tue") == `5: "works" is given twice`
+  expect mistake_in(dana + "works:") == `4: expected something like "works: Mon, Wed to Sat"`
+  expect mistake_in(dana + "away: Easter").starts_with(`4: expected something like "away:`)
+  expect mistake_in(dana + "after: a") == `4: this has to come below a "job:" line`
+  expect mistake_in(dana) == "0: it has no jobs"
+}
+
+test "a person's line is refused below a job" {
+  (word, value) = each(("person", "Sam"), ("works", "Mon"), ("away", "2027-03-02"))
+  above = each("person: Dana", "# Nobody")
+  expect mistake_in("{dates}{above}\n{one_job}{word}: {value}\nhours: 9:00 to 12:00")
+    == "6: \"{word}\" is for a person, so it has to come above the first \"job:\" line"
+}
+
+test "a shop line below a person is sent above the people, even from below a job" {
+  (word, value) = each(("workdays", "Mon"), ("hours", "9:00 to 12:00"), ("days off", "2027-03-02"))
+  (between, line) = each(("", 4), (one_job, 6))
+  expect mistake_in("{dates}person: Dana\n{between}{word}: {value}")
+    == "{line}: \"{word}\" is for the whole shop, so it has to come above the first \"person:\" line"
+}
+
 test "a comment doesn't swallow the line after a lone carriage return" {
   expect mistake_in(dates + "job: a\ntakes: 1h 1h 1h\n# Easter\rdays off: 2027-03-02")
     == "5: a comment has to end with an ordinary line break (LF or CR LF)"
