@@ -1,4 +1,5 @@
 // The shop's calendar: when each kind of job moves, and so when a stretch of work is done.
+import arrays
 import ./timeline { Day, Minute, MinuteOfDay, Minutes, last_minute, minutes_per_day }
 
 part proofs/calendar
@@ -28,6 +29,18 @@ pub fn Calendar.new(workdays: Workdays, shift: Shift, days_off: [Day]) -> Calend
   lost.sort()
   lost.dedup()
   Calendar { workdays, shift, days_off: lost }
+}
+
+// The same hours, on only these weekdays, and with more days off. It's none if no weekday is left.
+pub fn Calendar.narrowed(self, weekdays: [Bool; 7], days_off: [Day]) -> Calendar? {
+  claim if result is some(narrower) {
+    narrower.shift == @shift and every day: Day {
+      narrower.is_open(day) == (@is_open(day) and weekdays[day % 7] and not days_off.has(day))
+    }
+  }
+
+  workdays = try Workdays.of(arrays.filled_by(weekday => @workdays[weekday] and weekdays[weekday]))
+  Calendar(workdays, @shift, @days_off + days_off)
 }
 
 pub spec fn Calendar.is_open(self, day: Int) -> Bool {

@@ -36,8 +36,9 @@ pub spec fn starts_too_late(
   require durations.size == build.network.jobs.size, 0 <= at < durations.size
   decreases (durations.size - at, 1)
 
+  job = build.network.jobs[at]
   every finish in 0..end {
-    if build.calendar.fits(build.network.jobs[at].kind, durations[at], ready, finish) {
+    if build.calendar_of(job).fits(job.kind, durations[at], ready, finish) {
       holds_up(build, durations, end, at, finish)
     }
   }
@@ -124,7 +125,7 @@ fn holding_times(build: Build, durations: [Minutes], end: Minute) -> List<Minute
       }
     }
 
-    cutoff = build.calendar.cutoff(job.kind, durations[at], limits[at])
+    cutoff = build.calendar_of(job).cutoff(job.kind, durations[at], limits[at])
 
     // From its cutoff on, this job can't finish before its own limit.
     prove every ready: Minute {

@@ -404,6 +404,41 @@ test "a line for the whole shop is refused below a job, and nothing is forecast"
   ]
 }
 
+test "a job pauses while its welder is away, and another goes on" {
+  text = """
+    start: 2027-03-01
+    load-in: 2027-03-05
+    person: Dana
+      away: 2027-03-02 to 2027-03-03
+    job: Sew legs
+      takes: 3d 3d 3d
+    job: Weld staircase
+      who: Dana
+      takes: 2d 2d 2d
+    """
+
+  expect run_with(text, ["--runs", "1"]) == 0
+  expect Stdout.out.contains("  95% of builds by  Thu 2027-03-04 17:00\n")
+  expect Stdout.out.contains("  Weld staircase    100% ")
+  expect Stdout.out.contains("  Sew legs            0% ")
+}
+
+test "a mistake about people is reported with its line, and nothing is drawn or forecast" {
+  weld = "job: Weld staircase\n  who: Dana, Lee\n  takes: 4d 6d 12d\n"
+  fit = "job: Trial fit\n  who: Dana, Sam\n  takes: 4h 1d 2d\n"
+  (rest, message) = each(
+    (weld, `5: no person is named "Lee"`),
+    ("  days off: 2027-03-10\n{weld.replace(", Lee", "")}", `4: "days off" is for the whole shop`),
+    (
+      "  works: Mon, Tue, Sat\nperson: Sam\n  works: Thu to Sat\n{fit}",
+      "8: these people share no weekday",
+    ),
+  )
+  expect run_with("start: 2027-03-01\nload-in: 2027-03-19\nperson: Dana\n{rest}") == 1
+  expect Log.lines.size == 1 and Log.lines[0].starts_with("set-ready: plan:{message}")
+  expect Stdout.out == "" and Beta.draw.calls.is_empty()
+}
+
 test "a build that would outlast the calendar is refused" {
   expect run_with(dates + "job: Carve\ntakes: 3000000d 3000000d 3000000d") == 1
   expect Log.lines == ["set-ready: plan: the build can run past the year 9999"]

@@ -1,13 +1,19 @@
 // The jobs and what each waits for, put in an order in which they could be done.
 import graph { Graph }
-import ./calendar { Kind }
+import ./calendar { Calendar, Kind }
 import ./timeline { Minutes }
 
 pub data Estimate { best: Minutes, likeliest: Minutes, worst: Minutes }
   where best <= likeliest <= worst
 
-// `waits_for` has positions in the list that the job is in.
-pub data Job { name: Text, kind: Kind, estimate: Estimate, waits_for: List<Size> }
+pub data Job {
+  name: Text,
+  kind: Kind,
+  estimate: Estimate,
+  waits_for: List<Size>,  // What `after` names, as positions in the list that the job is in.
+  who: List<Size> = [],  // Positions in the plan's list of people.
+  calendar: Frozen<Calendar>? = none,  // When they're all in, if it needs anybody.
+}
 
 // However fast the crew works, they have to come in to do it. A job whose worst is nothing is only
 // a marker, such as "Floor ready".
@@ -32,6 +38,8 @@ pub spec fn is_same_job(listed: [Job], job: Job, jobs: [Job], placed: Job) -> Bo
   placed.name == job.name
     and placed.kind == job.kind
     and placed.estimate == job.estimate
+    and placed.who == job.who
+    and placed.calendar == job.calendar
     and placed.waits_for.size == job.waits_for.size
     and every i, other in job.waits_for {
       other < listed.size

@@ -1,5 +1,58 @@
 // The people who do the jobs, and the days on which they're in.
-import ./calendar { Workdays }
-import ./timeline { DayRange }
+import arrays
+import ./calendar { Calendar, Workdays }
+import ./timeline { Day, DayRange }
 
 pub data Person { name: Text, works: Workdays, away: List<DayRange> }
+
+// Whether this person would be in, if the shop were open.
+pub spec fn Person.is_available(self, day: Day) -> Bool {
+  @works[day % 7] and not @away.any(range => range.first <= day <= range.last)
+}
+
+// Whether `calendar` has the shop's hours, on just the days when the shop is open and all of `who`
+// are in. `who` has positions in `people`.
+pub spec fn is_team_calendar(
+  calendar: Calendar,
+  shop: Calendar,
+  people: [Person],
+  who: [Size],
+) -> Bool {
+  calendar.shift == shop.shift
+    and (every person in who { person < people.size })
+    and every day: Day {
+      calendar.is_open(day)
+        == (shop.is_open(day) and every person in who { people[person].is_available(day) })
+    }
+}
+
+// Makes one calendar for all the jobs that need the same people, since it may have many days off.
+pub type Teams {
+  pub readonly shop: Calendar,
+  pub readonly people: List<Person>,
+  calendars: Map<List<Size>, Frozen<Calendar>>,
+}
+  claim every who, calendar in @calendars { is_team_calendar(calendar, @shop, @people, who) }
+
+pub fn Teams.new(shop: Calendar, people: [Person]) -> Teams {
+  Teams { shop, people, calendars: Map() }
+}
+
+// When all of `who` are in, or none if they share no weekday on which the shop works.
+pub fn Teams.calendar_for(edit self, who: [Size]) -> Frozen<Calendar>? {
+  require every person in who { person < @people.size }
+
+  claim @shop == old @shop and @people == old @people
+  claim if result is some(calendar) { is_team_calendar(calendar, @shop, @people, who) }
+
+  if @calendars.get(who) is some(known) { return known }
+  var works = [true; 7], away = List<DayRange>()
+  for person in who {
+    works = arrays.filled_by(weekday => works[weekday] and @people[person].works[weekday])
+    away.extend(@people[person].away)
+  }
+
+  calendar = Frozen.of(try @shop.narrowed(works, timeline.days_in(away)))
+  @calendars[who] = calendar
+  calendar
+}

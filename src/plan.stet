@@ -3,7 +3,7 @@
 import unicode
 import ./calendar { Calendar, Kind, Shift, Workdays }
 import ./network { Estimate, Job, Network }
-import ./people { Person }
+import ./people { Person, Teams }
 import ./phrases
 import ./schedule { Build }
 import ./timeline { DayRange, Minute }
@@ -26,6 +26,7 @@ table Key  | word: Str  | subject: Subject | example: Str {
   after    | "after"    | :job             | "Frame flats, Weld staircase"
   takes    | "takes"    | :job             | "90min 6h 1.5d"
   dries    | "dries"    | :job             | "90min 6h 1.5d"
+  who      | "who"      | :job             | "Dana, Sam"
   person   | "person"   | :person          | "Dana"
   works    | "works"    | :person          | "Mon, Wed to Sat"
   away     | "away"     | :person          | "2027-03-08, 2027-03-26 to 2027-03-29"
@@ -54,9 +55,9 @@ pub fn parse(text: Str) -> Plan {
   }
 
   person_blocks = blocks_under(entries, :person)
-  _ = positions_by_name(person_blocks)
+  people_by_name = positions_by_name(person_blocks)
   people = person_blocks.map(block => read_person(block))
-  network = Network(read_jobs(blocks_under(entries, :job), calendar.shift))
+  network = Network(read_jobs(blocks_under(entries, :job), calendar, people, people_by_name))
   Plan { build: Build { calendar, start, network }, load_in, people }
 }
 
@@ -169,13 +170,35 @@ fn read_person(block: Block) -> Person {
   }
 }
 
-fn read_jobs(blocks: [Block], shift: Shift) -> List<Job> {
+fn read_jobs(
+  blocks: [Block],
+  shop: Calendar,
+  people: [Person],
+  people_by_name: Map<Text, Size>,
+) -> List<Job> {
   if blocks.is_empty() { fail Mistake { line: none, message: "it has no jobs" } }
   positions = positions_by_name(blocks)
-  blocks.map(block => {
-    (kind, estimate) = read_estimate(block, shift)
-    Job { name: block.heading.value, kind, estimate, waits_for: read_waits(block, positions) }
-  })
+  var jobs = List<Job>(), teams = Teams(shop, people)
+  for block in blocks {
+    (kind, estimate) = read_estimate(block, shop.shift)
+    var job = Job {
+      name: block.heading.value,
+      kind,
+      estimate,
+      waits_for: read_waits(block, positions),
+    }
+
+    if single(block.details, :who) is some(entry) {
+      job.who = read_who(entry, job, people_by_name)
+      job.calendar = teams.calendar_for(job.who) else fail entry.mistake(
+        "these people share no weekday on which the shop works, so change \"who:\" or \"works:\""
+      )
+    }
+
+    jobs.push(job)
+  }
+
+  jobs
 }
 
 fn positions_by_name(blocks: [Block]) -> Map<Text, Size> {
@@ -209,6 +232,28 @@ fn read_waits(block: Block, positions: Map<Text, Size>) -> List<Size> {
   }
 
   waits_for
+}
+
+// They're sorted, so that the same people are the same team however they were written.
+fn read_who(entry: Entry, job: Job, people_by_name: Map<Text, Size>) -> List<Size> {
+  if job.kind is :drying {
+    fail entry.mistake("a job that dries needs nobody, so remove this \"who:\" line")
+  }
+
+  if job.estimate.worst == 0 {
+    fail entry.mistake("a job that takes no time needs nobody, so remove this \"who:\" line")
+  }
+
+  var who = List<Size>()
+  for name in phrases.items(entry.value) {
+    person = people_by_name.get(unicode.name_key(name))
+      else fail entry.mistake("no person is named \"{name}\"")
+    if who.has(person) { fail entry.mistake("\"{name}\" is named twice") }
+    who.push(person)
+  }
+
+  if who.is_empty() { fail entry.unreadable() }
+  who.sorted()
 }
 
 fn read_estimate(block: Block, shift: Shift) -> (Kind, Estimate) {

@@ -223,6 +223,43 @@ test "a shop line below a person is sent above the people, even from below a job
     == "{line}: \"{word}\" is for the whole shop, so it has to come above the first \"person:\" line"
 }
 
+// The next line is line 9.
+const staffed =
+  "{dates}person: Dana\nworks: Mon, Tue, Sat\nperson: Sam\nworks: Thu to Sat\nperson: Zoé\njob: a\n"
+
+test "a job's people are found whatever their case, accents or order" {
+  jobs = parse(
+    staffed + "who: zoe\u{301}, DANA,\ntakes: 1h 1h 1h\njob: b\ntakes: 1h 1h 1h"
+  ).build.network.jobs
+  expect jobs.map(job => job.who) == [[0, 2], []]
+}
+
+test "a mistake in a job's people is explained" {
+  crew = "\ntakes: 1h 1h 1h"
+  expect mistake_in(dates + "person: Dana\nwho: Dana") == `4: this has to come below a "job:" line`
+  expect mistake_in(staffed + each("who:", "who: ,") + crew)
+    == `9: expected something like "who: Dana, Sam"`
+  expect mistake_in(staffed + "who: Dana, Zoé, dana" + crew) == `9: "dana" is named twice`
+  expect mistake_in(staffed + "who: Dana, a" + crew) == `9: no person is named "a"`
+  expect mistake_in(staffed + "who: Dana\nwho: Zoé" + crew) == `10: "who" is given twice`
+}
+
+test "drying and markers can't have people" {
+  expect mistake_in(staffed + "who: Dana\ndries: 1h 1h 1h")
+    == `9: a job that dries needs nobody, so remove this "who:" line`
+  expect mistake_in(staffed + "who: Dana\ntakes: 0h 0h " + each("0h", "0.4min"))
+    == `9: a job that takes no time needs nobody, so remove this "who:" line`
+  expect mistake_in(staffed + "who: Dana\ntakes: 0h 0h 1min") == "none"
+}
+
+test "a job's people have to share a weekday with the shop" {
+  (workdays, who) = each(("Mon to Fri", "Dana, Sam"), ("Wed, Thu", "Dana"))
+  expect mistake_in("workdays: {workdays}\n{staffed}who: {who}\ntakes: 1h 1h 1h")
+    == `10: these people share no weekday on which the shop works, so change "who:" or "works:"`
+  expect mistake_in("workdays: Wed, Sat\n{staffed}who: {who}\ntakes: 1h 1h 1h") == "none"
+  expect mistake_in("workdays: {workdays}\n{staffed}who: Zoé\ntakes: 1h 1h 1h") == "none"
+}
+
 test "a comment doesn't swallow the line after a lone carriage return" {
   expect mistake_in(dates + "job: a\ntakes: 1h 1h 1h\n# Easter\rdays off: 2027-03-02")
     == "5: a comment has to end with an ordinary line break (LF or CR LF)"

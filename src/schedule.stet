@@ -8,6 +8,11 @@ pub data Build { calendar: Calendar, start: Minute, network: Network }
 
 pub data PastYear9999 {}
 
+// The calendar by which a job moves: that of its people, or else the shop's.
+pub fn Build.calendar_of(self, job: Job) -> read Calendar {
+  if job.calendar is some(own) { own.value } else { @calendar }
+}
+
 // Whether the jobs could finish at these times: each has room for all of its work after the start,
 // and after each job that it waits for.
 pub spec fn Build.is_workable(self, durations: [Minutes], finishes: [Minute]) -> Bool {
@@ -20,8 +25,9 @@ pub spec fn Build.has_room(self, at: Int, work: Int, finishes: [Minute], finish:
   require 0 <= at < @network.jobs.size, at <= finishes.size
 
   job = @network.jobs[at]
-  @calendar.fits(job.kind, work, @start, finish)
-    and every earlier in job.waits_for { @calendar.fits(job.kind, work, finishes[earlier], finish) }
+  calendar = @calendar_of(job)
+  calendar.fits(job.kind, work, @start, finish)
+    and every earlier in job.waits_for { calendar.fits(job.kind, work, finishes[earlier], finish) }
 }
 
 // Whether these finishes are workable, and no other way to do the work finishes any job sooner.
@@ -54,7 +60,8 @@ pub fn Build.lay_out(self, durations: [Minutes]) -> List<Minute> {
     }
 
     ready = @ready_time(job, finishes)
-    finishes.push(@calendar.finish(job.kind, durations[at], ready) else fail PastYear9999 {})
+    finish = @calendar_of(job).finish(job.kind, durations[at], ready) else fail PastYear9999 {}
+    finishes.push(finish)
   }
 
   finishes

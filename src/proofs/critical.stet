@@ -47,7 +47,7 @@ proof fn critical_job_is_no_sooner(
     job = build.network.jobs[at]
     end = build.end(finishes)
     if job.waits_for.first_where(earlier => {
-      not build.calendar.fits(job.kind, durations[at], finishes[earlier], finishes[at] - 1)
+      not build.calendar_of(job).fits(job.kind, durations[at], finishes[earlier], finishes[at] - 1)
     }) is some(earlier) {
       prove every finish in finishes[at]..end { holds_up(build, durations, end, at, finish) } by {
         // It holds up the build at its earliest finish, and so at any later one.
