@@ -47,7 +47,7 @@ pub spec fn starts_too_late(
 pub spec fn waits(build: Build, later: Int, earlier: Int) -> Bool {
   require 0 <= later < build.network.jobs.size
 
-  any other in build.network.jobs[later].waits_for { other == earlier }
+  any other in build.network.waits[later] { other == earlier }
 }
 
 // Says of each job whether it's critical, given when `lay_out` had it finish.
@@ -136,10 +136,10 @@ fn holding_times(build: Build, durations: [Minutes], end: Minute) -> List<Minute
     }
 
     spec before = limits
-    for done, earlier in job.waits_for {
+    for done, earlier in build.network.waits[at] {
       invariant every other in 0..jobs.size {
         limits[other]
-          == if any i in 0..done { job.waits_for[i] == other } {
+          == if any i in 0..done { build.network.waits[at][i] == other } {
             min(before[other], cutoff)
           } else {
             before[other]

@@ -423,6 +423,17 @@ test "a job pauses while its welder is away, and another goes on" {
   expect Stdout.out.contains("  Sew legs            0% ")
 }
 
+test "one painter's jobs follow each other, and are critical, just as if `after` said so" {
+  floor = "job: Paint floor\ntakes: 2h 4h 8h\n"
+  flats = "job: Weld staircase\ntakes: 4h 8h 12h\njob: Paint flats\ntakes: 2h 4h 8h\n"
+  expect run_with("{dates}{floor}{flats}after: Paint floor", ["--runs", "100"]) == 0
+  with_after = Stdout.out.utf8_lossy()
+
+  Stdout.out.clear()
+  expect run_with("{dates}person: Sam\n{floor}who: Sam\n{flats}who: Sam", ["--runs", "100"]) == 0
+  expect Stdout.out.starts_with(with_after)
+}
+
 test "a mistake about people is reported with its line, and nothing is drawn or forecast" {
   weld = "job: Weld staircase\n  who: Dana, Lee\n  takes: 4d 6d 12d\n"
   fit = "job: Trial fit\n  who: Dana, Sam\n  takes: 4h 1d 2d\n"

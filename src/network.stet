@@ -24,11 +24,32 @@ pub fn Job.least_duration(self) -> Minutes {
   if @kind is :crew and @estimate.worst > 0 { 1 } else { 0 }
 }
 
-// Each job comes after all that it waits for, so there's no circle.
-pub type Network { pub readonly jobs: List<Job> }
-  where every at, job in jobs {
-    every earlier in job.waits_for { earlier < at }
+// Each job comes after all that it waits for, so there's no circle. Each person does their jobs in
+// the order of this list, so `waits` has all that each job waits for: what its `after` names, and
+// the job before it for each of its people.
+pub type Network { pub readonly jobs: List<Job>, pub readonly waits: List<List<Size>> }
+  where waits.size == jobs.size and every at, job in jobs {
+    (every earlier in job.waits_for { earlier < at })
+      and every earlier in waits[at] { earlier < at }
   }
+  claim every at, _ in @jobs { are_waits_of(@jobs, at, @waits[at]) }
+
+pub spec fn are_waits_of(jobs: [Job], at: Int, waits: [Size]) -> Bool {
+  require 0 <= at < jobs.size
+
+  every other: Size {
+    waits.has(other)
+      == (jobs[at].waits_for.has(other)
+        or any person in jobs[at].who { is_last_job_before(jobs, at, person, other) })
+  }
+}
+
+// Whether `other` is this person's last job before position `at`.
+pub spec fn is_last_job_before(jobs: [Job], at: Int, person: Size, other: Int) -> Bool {
+  0 <= other < at <= jobs.size
+    and jobs[other].who.has(person)
+    and every between in other + 1..at { not jobs[between].who.has(person) }
+}
 
 // In each circle a job waits for the next one, and the last waits for the first.
 pub data Circles { names: List<List<Text>> }
@@ -79,12 +100,26 @@ pub fn Network.new(listed: [Job]) -> Network {
     new_position[at] < order.size and Int(order[new_position[at]]) == at
   }
 
-  Network {
-    jobs: order.map(at => Job {
-      ..listed[at],
-      waits_for: listed[at].waits_for.map(other => new_position[other]),
-    }),
+  Network.of_sorted(order.map(at => Job {
+    ..listed[at],
+    waits_for: listed[at].waits_for.map(other => new_position[other]),
+  }))
+}
+
+fn Network.of_sorted(take jobs: List<Job>) -> Network {
+  require every at, job in jobs {
+    every earlier in job.waits_for { earlier < at }
   }
+
+  claim result.jobs == jobs
+
+  var waits = List<List<Size>>(), last_job = Map<Size, Size>()
+  for at, job in jobs {
+    waits.push(job.waits_for + job.who.filter_map(person => last_job.get(person)))
+    for person in job.who { last_job[person] = at }
+  }
+
+  Network { jobs, waits }
 }
 
 // The shortest circle through each job that's on one, unless an earlier circle has that job.

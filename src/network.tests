@@ -15,6 +15,13 @@ test "a job may be listed before what it waits for" {
   expect jobs.map(job => job.waits_for) == [[], [0], [1]]
 }
 
+test "a job also waits for the one before it for each of its people" {
+  var jobs = numbered([[], [], [0], [], [], [1]])
+  whos: List<List<Size>> = [[0], [1], [], [0, 1], [1, 2], [0]]
+  for at, who in whos { jobs[at].who = who }
+  expect Network(jobs).waits == [[], [], [0], [0, 1], [3], [1, 3]]
+}
+
 test "a job that waits for itself is a circle" {
   expect Network(numbered([[], [1]])) fails Circles { names: [["1"]] }
 }

@@ -26,8 +26,9 @@ pub spec fn Build.has_room(self, at: Int, work: Int, finishes: [Minute], finish:
 
   job = @network.jobs[at]
   calendar = @calendar_of(job)
-  calendar.fits(job.kind, work, @start, finish)
-    and every earlier in job.waits_for { calendar.fits(job.kind, work, finishes[earlier], finish) }
+  calendar.fits(job.kind, work, @start, finish) and every earlier in @network.waits[at] {
+    calendar.fits(job.kind, work, finishes[earlier], finish)
+  }
 }
 
 // Whether these finishes are workable, and no other way to do the work finishes any job sooner.
@@ -59,7 +60,7 @@ pub fn Build.lay_out(self, durations: [Minutes]) -> List<Minute> {
       }
     }
 
-    ready = @ready_time(job, finishes)
+    ready = @ready_time(@network.waits[at], finishes)
     finish = @calendar_of(job).finish(job.kind, durations[at], ready) else fail PastYear9999 {}
     finishes.push(finish)
   }
@@ -67,14 +68,14 @@ pub fn Build.lay_out(self, durations: [Minutes]) -> List<Minute> {
   finishes
 }
 
-fn Build.ready_time(self, job: Job, finishes: [Minute]) -> Minute {
-  require every earlier in job.waits_for { earlier < finishes.size }
+fn Build.ready_time(self, waits: [Size], finishes: [Minute]) -> Minute {
+  require every earlier in waits { earlier < finishes.size }
 
-  claim @start <= result and every earlier in job.waits_for { finishes[earlier] <= result }
-  claim result == @start or any earlier in job.waits_for { finishes[earlier] == result }
+  claim @start <= result and every earlier in waits { finishes[earlier] <= result }
+  claim result == @start or any earlier in waits { finishes[earlier] == result }
 
   var ready = @start
-  for earlier in job.waits_for { ready = max(ready, finishes[earlier]) }
+  for earlier in waits { ready = max(ready, finishes[earlier]) }
   ready
 }
 

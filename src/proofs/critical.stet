@@ -46,7 +46,7 @@ proof fn critical_job_is_no_sooner(
     no_room_sooner(build, durations, finishes, at)
     job = build.network.jobs[at]
     end = build.end(finishes)
-    if job.waits_for.first_where(earlier => {
+    if build.network.waits[at].first_where(earlier => {
       not build.calendar_of(job).fits(job.kind, durations[at], finishes[earlier], finishes[at] - 1)
     }) is some(earlier) {
       prove every finish in finishes[at]..end { holds_up(build, durations, end, at, finish) } by {
