@@ -69,8 +69,9 @@ pub spec fn is_same_job(listed: [Job], job: Job, jobs: [Job], placed: Job) -> Bo
     }
 }
 
-// Fails with enough circles to name every job that's on one.
-pub fn Network.new(listed: [Job]) -> Network {
+// Fails with enough circles to name every job that's on one. If `ahead` has a list for a job, that
+// job is also put after those jobs.
+pub fn Network.new(listed: [Job], ahead: [List<Size>] = []) -> Network {
   require every job in listed {
     every other in job.waits_for { other < listed.size }
   }
@@ -82,7 +83,11 @@ pub fn Network.new(listed: [Job]) -> Network {
     }
   }
 
-  waits = Graph.of(listed, (edit edges, job) => for other in job.waits_for { edges.add(other) })
+  waits = Graph.filled_by(listed.size, (edit edges, at) => {
+    for other in listed[at].waits_for { edges.add(other) }
+    for other in ahead.get(at) else [] { edges.add(other) }
+  })
+
   order = waits.reverse_toposort() catch _ {
     fail Circles { names: circles(waits).map(circle => circle.map(at => listed[at].name)) }
   }

@@ -2,9 +2,10 @@
 // has the format.
 import unicode
 import ./calendar { Calendar, Kind, Shift, Workdays }
-import ./network { Estimate, Job, Network }
+import ./network { Estimate, Job }
 import ./people { Person, Teams }
 import ./phrases
+import ./running_order
 import ./schedule { Build }
 import ./timeline { DayRange, Minute }
 
@@ -43,7 +44,7 @@ fn Entry.unreadable(self) -> Mistake {
   @mistake("expected something like \"{@key.word}: {@key.example}\"")
 }
 
-// Fails with the first Mistake that it finds, or with network.Circles.
+// Fails with the first Mistake that it finds, with network.Circles or with schedule.PastYear9999.
 pub fn parse(text: Str) -> Plan {
   entries = read_entries(text)
   refuse_misplaced_lines(entries)
@@ -57,8 +58,8 @@ pub fn parse(text: Str) -> Plan {
   person_blocks = blocks_under(entries, :person)
   people_by_name = positions_by_name(person_blocks)
   people = person_blocks.map(block => read_person(block))
-  network = Network(read_jobs(blocks_under(entries, :job), calendar, people, people_by_name))
-  Plan { build: Build { calendar, start, network }, load_in, people }
+  jobs = read_jobs(blocks_under(entries, :job), calendar, people, people_by_name)
+  Plan { build: running_order.settle(calendar, start, jobs), load_in, people }
 }
 
 fn read_entries(text: Str) -> List<Entry> {

@@ -1,0 +1,67 @@
+// Settles the order in which each person does their jobs, by laying out one build with every job at
+// its likeliest duration.
+import ./calendar { Calendar }
+import ./network { Job, Network }
+import ./schedule { Build, PastYear9999 }
+import ./timeline { Minute, Minutes }
+
+// The build whose network has each person's jobs in their running order.
+pub fn settle(shop: Calendar, start: Minute, listed: [Job]) -> Build {
+  var build = Build { calendar: shop, start, network: Network(listed) }  // This names any circles.
+  if listed.any(job => not job.who.is_empty()) {
+    ahead = jobs_ahead(build, listed)
+    build.network = Network(listed, ahead) catch network.Circles(_) {
+      panic("each job was laid out after all that are ahead of it")
+    }
+  }
+
+  build
+}
+
+// A person's latest job, and when it lets them go.
+data Turn { job: Size, finish: Minute }
+
+// For each listed job, the job before it for each of its people.
+fn jobs_ahead(build: Build, listed: [Job]) -> List<List<Size>> {
+  var followers = List.filled(listed.size, List<Size>())
+  for at, job in listed {
+    for earlier in job.waits_for { followers[earlier].push(at) }
+  }
+
+  var ahead = List.filled(listed.size, List<Size>()), turns = Map<Size, Turn>()
+  var ready = List.filled(listed.size, build.start)
+  var waits_left = listed.map(job => job.waits_for.size)
+  var candidates = List.filled_by(listed.size, at => Size(at)).filter(at => waits_left[at] == 0)
+  while not candidates.is_empty() {
+    // A job that needs nobody goes first, since it may let another begin in this very minute.
+    next = candidates.find_where(at => listed[at].who.is_empty())
+      else candidates.find_min_by(at => (finish(build, listed[at], 1, ready[at], turns), at))
+      else panic("there's a candidate")
+
+    at = candidates.swap_remove(next)
+    job = listed[at]
+    done = finish(build, job, max(job.estimate.likeliest, job.least_duration()), ready[at], turns)
+    for person in job.who {
+      if turns.get(person) is some(turn) { ahead[at].push(turn.job) }
+      turns[person] = Turn { job: at, finish: done }
+    }
+
+    for follower in followers[at] {
+      ready[follower] = max(ready[follower], done)
+      waits_left[follower] -= 1
+      if waits_left[follower] == 0 { candidates.push(follower) }
+    }
+  }
+
+  ahead
+}
+
+// When this much of a job would be done, if it's ready at `ready` and it's next for all its people.
+fn finish(build: Build, job: Job, work: Minutes, ready: Minute, turns: Map<Size, Turn>) -> Minute {
+  var free = ready
+  for person in job.who {
+    if turns.get(person) is some(turn) { free = max(free, turn.finish) }
+  }
+
+  build.calendar_of(job).finish(job.kind, work, free) else fail PastYear9999 {}
+}
