@@ -431,7 +431,260 @@ test "one painter's jobs follow each other, and are critical, just as if `after`
 
   Stdout.out.clear()
   expect run_with("{dates}person: Sam\n{floor}who: Sam\n{flats}who: Sam", ["--runs", "100"]) == 0
-  expect Stdout.out.starts_with(with_after)
+  expect Stdout.out
+    == "{with_after}\nEach person's jobs, in order\n  Sam  Paint floor, Paint flats\n"
+}
+
+test "three people build The Tempest" {
+  text = """
+    # The Tempest, on the main stage
+    start: 2027-03-01
+    load-in: 2027-03-22 13:00
+    workdays: Mon to Fri
+    hours: 9:00 to 17:00
+    days off: 2027-03-08
+    person: Dana
+      away: 2027-03-10
+    person: Lee
+    person: Sam
+      works: Mon to Thu
+    job: Buy lumber and steel
+      who: Lee
+      takes: 4h 1d 2d
+    job: Frame flats
+      who: Lee
+      after: Buy lumber and steel
+      takes: 2d 3d 5d
+    job: Paint flats
+      who: Sam
+      after: Frame flats
+      takes: 3d 4d 7d
+    job: Flats dry
+      after: Paint flats
+      dries: 12h 18h 36h
+    job: Weld staircase
+      who: Dana
+      after: Buy lumber and steel
+      takes: 4d 6d 12d
+    job: Fit treads
+      who: Lee
+      after: Weld staircase
+      takes: 1d 1.5d 3d
+    job: Paint floor
+      who: Sam
+      takes: 3d 4d 6d
+    job: Floor dries
+      after: Paint floor
+      dries: 2d 3d 5d
+    job: Trial fit
+      who: Dana, Lee
+      after: Flats dry, Fit treads, Floor dries
+      takes: 4h 1d 2d
+    job: Load truck
+      who: Dana, Lee
+      after: Trial fit
+      takes: 3h 4h 6h
+    """
+
+  expect run_with(text, ["--runs", "2000"]) == 0
+  expect Stdout.out == """
+    Chance of being ready for load-in on Mon 2027-03-22 13:00 (seed 1)
+      As planned   87.3% █████████████████▌··  1,745 of 2,000 builds
+
+    When the set is finished
+      50% of builds by  Fri 2027-03-19 10:54
+      80% of builds by  Mon 2027-03-22 10:13
+      95% of builds by  Tue 2027-03-23 09:23
+
+    Chance of being finished by the end of the day
+      Tue 2027-03-16    0.2% ····················
+      Wed 2027-03-17    8.5% █▊··················
+      Thu 2027-03-18   40.6% ████████▏···········
+      Fri 2027-03-19   76.4% ███████████████▎····
+      Sat 2027-03-20   76.4% ███████████████▎····
+      Sun 2027-03-21   76.4% ███████████████▎····
+      LOAD-IN ----->   87.3% █████████████████▌··
+      Mon 2027-03-22   94.5% ██████████████████▉·
+      Tue 2027-03-23   98.5% ███████████████████▊
+      Wed 2027-03-24   99.9% ████████████████████
+      Thu 2027-03-25    100% ████████████████████
+
+    How often each job was critical
+      Trial fit               100% ████████████████████
+      Load truck              100% ████████████████████
+      Paint flats            73.0% ██████████████▋·····
+      Flats dry              73.0% ██████████████▋·····
+      Buy lumber and steel   60.5% ████████████▏·······
+      Paint floor            53.7% ██████████▊·········
+      Frame flats            33.5% ██████▊·············
+      Weld staircase         27.1% █████▍··············
+      Fit treads             27.1% █████▍··············
+      Floor dries               0% ····················
+
+    Each person's jobs, in order
+      Dana  Weld staircase, Trial fit, Load truck
+      Lee   Buy lumber and steel, Frame flats, Fit treads, Trial fit, Load truck
+      Sam   Paint floor, Paint flats
+
+    """
+}
+
+test "a job holds all its people while it pauses for one, and someone may have no jobs" {
+  text = """
+    start: 2027-03-01
+    load-in: 2027-03-09 13:00
+    person: Dana
+      works: Mon to Thu, Sat
+      away: 2027-03-02
+      away: 2027-03-04
+    person: Sam
+    person: Lee
+      away: 2027-03-01 to 2027-03-31
+    job: Hang cyc
+      who: sam, DANA
+      takes: 2.5d 2.5d 2.5d
+    job: Paint border
+      who: Sam
+      takes: 1d 1d 1d
+    job: Sew legs
+      takes: 6d 6d 6d
+    """
+
+  expect run_with(text, ["--runs", "10"]) == 0
+  expect Stdout.out == """
+    Chance of being ready for load-in on Tue 2027-03-09 13:00 (seed 1)
+      As planned    100% ████████████████████  10 of 10 builds
+
+    When the set is finished
+      50% of builds by  Tue 2027-03-09 13:00
+      80% of builds by  Tue 2027-03-09 13:00
+      95% of builds by  Tue 2027-03-09 13:00
+
+    Chance of being finished by the end of the day
+      LOAD-IN ----->    100% ████████████████████
+      Tue 2027-03-09    100% ████████████████████
+
+    How often each job was critical
+      Hang cyc        100% ████████████████████
+      Paint border    100% ████████████████████
+      Sew legs          0% ····················
+
+    Each person's jobs, in order
+      Dana  Hang cyc
+      Sam   Hang cyc, Paint border
+      Lee   (no jobs)
+
+    """
+}
+
+test "every build keeps the order of the likeliest one" {
+  text = """
+    start: 2027-03-01
+    load-in: 2027-03-03 15:00
+    person: Dana
+      works: Tue to Fri
+    person: Sam
+    job: Frame wall
+      takes: 2h 3h 3d
+    job: Raise wall
+      after: Frame wall
+      who: Dana, Sam
+      takes: 4h 1d 2d
+    job: Paint door
+      who: Sam
+      takes: 2h 4h 1d
+    job: Door dries
+      after: Paint door
+      dries: 1d 2d 3d
+    job: Paint trim
+      who: Sam
+      takes: 2h 6h 1d
+    """
+
+  expect run_with(text, ["--runs", "1000"]) == 0
+  expect Stdout.out == """
+    Chance of being ready for load-in on Wed 2027-03-03 15:00 (seed 1)
+      As planned   49.0% █████████▊··········  490 of 1,000 builds
+
+    When the set is finished
+      50% of builds by  Wed 2027-03-03 15:10
+      80% of builds by  Wed 2027-03-03 22:40
+      95% of builds by  Thu 2027-03-04 07:48
+
+    Chance of being finished by the end of the day
+      Tue 2027-03-02    1.2% ▎···················
+      LOAD-IN ----->   49.0% █████████▊··········
+      Wed 2027-03-03   83.0% ████████████████▋···
+      Thu 2027-03-04    100% ████████████████████
+
+    How often each job was critical
+      Paint door   90.7% ██████████████████▏·
+      Door dries   58.9% ███████████▊········
+      Raise wall   41.2% ████████▎···········
+      Paint trim   31.9% ██████▍·············
+      Frame wall   10.9% ██▏·················
+
+    Each person's jobs, in order
+      Dana  Raise wall
+      Sam   Paint door, Paint trim, Raise wall
+
+    """
+}
+
+test "shortening a job keeps the orders" {
+  text = """
+    start: 2027-03-01
+    load-in: 2027-03-05 12:00
+    person: Sam
+    job: Frame flats
+      takes: 4h 10h 14h
+    job: Order glaze
+      takes: 6h 8h 12h
+    job: Paint floor
+      after: Order glaze
+      who: Sam
+      takes: 2h 4h 6h
+    job: Floor dries
+      after: Paint floor
+      dries: 2d 2.5d 3d
+    job: Paint flats
+      after: Frame flats
+      who: Sam
+      takes: 1d 2d 3d
+    """
+
+  expect run_with(text, ["--runs", "1000", "--shorten", "Frame flats=50%"]) == 0
+  expect Stdout.out == """
+    Shortening Frame flats by 50% gets 0 more builds in on time.
+
+    Chance of being ready for load-in on Fri 2027-03-05 12:00 (seed 1)
+      As planned   97.3% ███████████████████▌  973 of 1,000 builds
+      Shortened    97.3% ███████████████████▌  973 of 1,000 builds
+
+    When the set is finished
+                        As planned            Shortened
+      50% of builds by  Fri 2027-03-05 02:33  Fri 2027-03-05 02:27
+      80% of builds by  Fri 2027-03-05 08:34  Fri 2027-03-05 08:07
+      95% of builds by  Fri 2027-03-05 11:13  Fri 2027-03-05 11:13
+
+    Chance of being finished by the end of the day
+                      As planned                   Shortened
+      Thu 2027-03-04   33.8% ██████▊·············   34.3% ██████▉·············
+      LOAD-IN ----->   97.3% ███████████████████▌   97.3% ███████████████████▌
+      Fri 2027-03-05    100% ████████████████████    100% ████████████████████
+
+    How often each job was critical
+                   As planned                   Shortened
+      Order glaze   98.6% ███████████████████▊    100% ████████████████████
+      Paint floor   98.6% ███████████████████▊    100% ████████████████████
+      Floor dries   86.3% █████████████████▎··   87.2% █████████████████▌··
+      Paint flats   13.7% ██▊·················   12.8% ██▌·················
+      Frame flats    1.4% ▎···················      0% ····················
+
+    Each person's jobs, in order
+      Sam  Paint floor, Paint flats
+
+    """
 }
 
 test "a mistake about people is reported with its line, and nothing is drawn or forecast" {

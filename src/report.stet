@@ -24,12 +24,15 @@ pub fn of_comparison(plan: Plan, seed: Int, changes: [Text], comparison: Compari
 }
 
 fn sections(plan: Plan, seed: Int, columns: [Column]) -> Text {
-  [
+  var parts: List<Text> = [
     chance(plan, seed, columns),
     finish_times(columns),
     chance_by_day(plan, columns),
     critical_jobs(plan, columns),
-  ].join("\n")
+  ]
+
+  if not plan.people.is_empty() { parts.push(running_orders(plan)) }
+  parts.join("\n")
 }
 
 fn chance(plan: Plan, seed: Int, columns: [Column]) -> Text {
@@ -76,6 +79,20 @@ fn critical_jobs(plan: Plan, columns: [Column]) -> Text {
   })
 
   section("How often each job was critical", with_headings(columns, rows))
+}
+
+// These are as planned, so they have any job that a comparison drops.
+fn running_orders(plan: Plan) -> Text {
+  var orders = List.filled(plan.people.size, List<Text>())
+  for job in plan.build.network.jobs {
+    for person in job.who { orders[person].push(job.name) }
+  }
+
+  rows: List<List<Text>> = List.filled_by(orders.size, at => {
+    [plan.people[at].name, if orders[at].is_empty() { "(no jobs)" } else { orders[at].join(", ") }]
+  })
+
+  section("Each person's jobs, in order", rows)
 }
 
 fn row(label: Str, columns: [Column], cell: fn(Forecast) -> Text) -> List<Text> {
