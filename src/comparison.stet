@@ -1,15 +1,19 @@
 // Simulates each build twice from the same draws: as planned, and with some jobs shortened.
 import ./draws { batch_size }
 import ./forecast { Forecast, Runs }
-import ./network { Job }
+import ./network { Job, Network }
 import ./schedule { Build }
 import ./timeline { Minute, Minutes }
 
 pub type Percent = Int where 0 <= it <= 100
 pub type Cut = nothing | minutes(Minutes) | percent(Percent)
 
-// What's left of a job's drawn duration. Cutting all that the job could take drops it, and any
-// other cut leaves its least duration.
+// Cutting all that a job could take drops it.
+fn Cut.drops(self, job: Job) -> Bool {
+  self == :percent(100) or self == :minutes(job.estimate.worst)
+}
+
+// What's left of a job's drawn duration. Any cut that doesn't drop it leaves its least duration.
 pub fn Cut.applied_to(self, job: Job, duration: Minutes) -> Minutes {
   proved require job.least_duration() <= duration
 
@@ -27,10 +31,9 @@ pub fn Cut.applied_to(self, job: Job, duration: Minutes) -> Minutes {
     excess <= 50 and (excess >= -50 or result == job.least_duration())
   }
 
+  if @drops(job) { return 0 }
   match self {
     :nothing => duration
-    :minutes(minutes) if minutes == job.estimate.worst => 0
-    :percent(100) => 0
     :minutes(minutes) => max(duration - minutes, job.least_duration())
     :percent(percent) => max((duration * (100 - percent) + 50) / 100, job.least_duration())
   }
@@ -42,7 +45,8 @@ pub type Comparison {
   pub readonly cuts: ProofOnly<List<Cut>>,
 }
   // Both sides are the same builds, from the same draws, and differ only by the cuts.
-  claim @shortened.build == @planned.build and @shortened.runs.size == @planned.runs.size
+  claim is_cut_build(@planned.build, @cuts, @shortened.build)
+  claim @shortened.runs.size == @planned.runs.size
   claim every at, run in @planned.runs {
     is_cut(@planned.build.network.jobs, run.durations, @cuts, @shortened.runs[at].durations)
   }
@@ -60,6 +64,32 @@ pub spec fn is_cut(jobs: [Job], durations: [Minutes], cuts: [Cut], shorter: [Min
     }
 }
 
+// Whether `lighter` has the same jobs in the same order, except that a dropped one needs nobody.
+pub spec fn is_cut_build(build: Build, cuts: [Cut], lighter: Build) -> Bool {
+  lighter.calendar == build.calendar
+    and lighter.start == build.start
+    and cuts.size == build.network.jobs.size
+    and lighter.network.jobs.size == cuts.size
+    and every at, job in build.network.jobs {
+      lighter.network.jobs[at]
+        == if cuts[at].drops(job) { Job { ..job, who: [], calendar: none } } else { job }
+    }
+}
+
+// A dropped job leaves its people's orders, so the jobs on either side of it follow each other.
+fn cut_build(build: Build, cuts: [Cut]) -> Build {
+  require cuts.size == build.network.jobs.size
+
+  claim is_cut_build(build, cuts, result)
+
+  jobs = List.filled_by(cuts.size, at => {
+    job = build.network.jobs[at]
+    if cuts[at].drops(job) { Job { ..job, who: [], calendar: none } } else { job }
+  })
+
+  Build { ..build, network: Network.of_sorted(jobs) }
+}
+
 // `cuts` has one for each job.
 pub fn compare(build: Build, cuts: [Cut], runs: Runs, seed: Int) -> Comparison {
   require cuts.size == build.network.jobs.size
@@ -68,9 +98,10 @@ pub fn compare(build: Build, cuts: [Cut], runs: Runs, seed: Int) -> Comparison {
     result.planned.is_of(build, runs, seed) and result.cuts == cuts
   }
 
+  lighter = cut_build(build, cuts)
   var comparison = Comparison {
     planned: Forecast(build),
-    shortened: Forecast(build),
+    shortened: Forecast(lighter),
     cuts: proof_only(cuts),
   }
 
@@ -80,25 +111,25 @@ pub fn compare(build: Build, cuts: [Cut], runs: Runs, seed: Int) -> Comparison {
     for run, durations in forecast.draw_batch(build, runs, seed, batch) {
       invariant comparison.planned.is_of(build, batch * batch_size + run, seed)
 
-      comparison.add(build, cuts, durations)
+      comparison.add(build, lighter, cuts, durations)
     }
   }
 
   comparison
 }
 
-fn Comparison.add(edit self, build: Build, cuts: [Cut], durations: [Minutes]) {
+fn Comparison.add(edit self, build: Build, lighter: Build, cuts: [Cut], durations: [Minutes]) {
   require cuts.size == build.network.jobs.size, durations.size == cuts.size
-  proved require @planned.build == build and @cuts == cuts
+  proved require @planned.build == build and @shortened.build == lighter and @cuts == cuts
   proved require every at, job in build.network.jobs { job.least_duration() <= durations[at] }
 
   jobs = build.network.jobs
   shorter = List.filled_by(cuts.size, at => cuts[at].applied_to(jobs[at], durations[at]))
   planned = build.lay_out(durations)
-  prove build.is_workable(shorter, planned)
-  shortened = build.lay_out(shorter)
+  prove lighter.is_workable(shorter, planned)
+  shortened = lighter.lay_out(shorter)
   @planned.add(build, durations, planned)
-  @shortened.add(build, shorter, shortened)
+  @shortened.add(lighter, shorter, shortened)
 }
 
 // How many builds make the deadline only with the cuts.

@@ -1,5 +1,6 @@
 import ./calendar { Kind }
 import ./network { Estimate, Job, Network }
+import ./plan
 import ./shop { fixed_job, march, nine_to_five }
 
 fn four_hours_at_worst(kind: Kind) -> Job {
@@ -53,4 +54,45 @@ test "shortening a job passes the critical path to the next chain" {
 test "cutting nothing changes nothing" {
   comparison = compare(weld_and_sew(), [:percent(0), :minutes(0)], 200, 3)
   expect_same(comparison.shortened, comparison.planned)
+}
+
+// Sam's order is a, b, c, d, but b and c also need Dana, who isn't in until Wednesday.
+const sams_week = """
+  start: 2027-03-01
+  load-in: 2027-03-05
+  person: Sam
+  person: Dana
+    works: Wed to Fri
+  job: a
+    who: Sam
+    takes: 2d 2d 2d
+  job: b
+    who: Sam, Dana
+    takes: 1h 1h 1h
+  job: c
+    who: Sam, Dana
+    takes: 1h 1h 1h
+  job: d
+    who: Sam
+    takes: 1h 1h 1h
+
+  """
+
+test "the jobs on either side of dropped ones follow each other, and a shortened one stays" {
+  (b, c, end) = each(
+    (Cut.nothing, Cut.nothing, march(3, 12)),
+    (Cut.percent(100), Cut.nothing, march(3, 11)),
+    (Cut.percent(100), Cut.minutes(59), march(3, 10, 1)),
+    (Cut.percent(100), Cut.minutes(60), march(2, 10)),
+  )
+  comparison = compare(plan.parse(sams_week).build, [:percent(50), b, c, :nothing], 1, 1)
+  expect comparison.planned.ends == [march(3, 12)]
+  expect comparison.shortened.ends == [end]
+}
+
+test "a dropped job keeps its `after` links, but doesn't pass on its people's waits" {
+  cuts: List<Cut> = [:nothing, :percent(100), :nothing, :nothing, :nothing]
+  (line, end) = each(("", march(6, 9)), ("  after: a\n", march(7, 17)))
+  text = sams_week.replace("job: b\n", "job: b\n{line}") + "job: e\nafter: b\ndries: 5d 5d 5d"
+  expect compare(plan.parse(text).build, cuts, 1, 1).shortened.ends == [end]
 }

@@ -111,7 +111,8 @@ pub fn Network.new(listed: [Job], ahead: [List<Size>] = []) -> Network {
   }))
 }
 
-fn Network.of_sorted(take jobs: List<Job>) -> Network {
+// Keeps the jobs in the order that they have.
+pub fn Network.of_sorted(take jobs: List<Job>) -> Network {
   require every at, job in jobs {
     every earlier in job.waits_for { earlier < at }
   }
