@@ -350,17 +350,31 @@ test "the planned side of a comparison is the plain forecast for the same seed a
   for row in plain { expect compared.any(wider => wider.starts_with(row)) }
 }
 
-test "every figure in a report agrees with a slow model" (production: Production, trim: Trim?) {
+fn expect_model(production: Production, trim: Trim?) {
   var options: List<Text> = ["--runs", "{model.builds}"]
   if trim is some(given) { options.extend(["--shorten", production.option_for(given)]) }
   with Beta = production.luck { expect run_with(production.plan(), options) == 0 }
 
   report = Stdout.out.utf8_lossy()
-  rows = report.lines().filter(line => line.contains("%")).map(line => {
+  rows = report.lines().filter(line => line.starts_with("  ") and line.contains("%")).map(line => {
     line.words().filter(word => word.is_ascii()).join(" ")  // The bars aren't ASCII.
   })
 
   expect rows.sorted() == production.rows(trim)
+  (_, orders) = report.cut_text("\nEach person's jobs, in order\n")
+  expect (orders is none) == production.hands.is_empty()
+  expect (orders else "").lines().map(line => Text(line)) == production.order_rows()
+}
+
+test "every figure in a report agrees with a slow model" (production: Production, trim: Trim?) {
+  expect_model(Production { ..production, hands: [] }, trim)
+}
+
+test "with people, the figures and the orders agree with the slow model" (
+  production: Production,
+  trim: Trim?,
+) {
+  expect_model(production, trim)
 }
 
 test "shortening a job that isn't in the plan is refused" {

@@ -1,8 +1,9 @@
 // A slow model of the whole command, for main.tests: it writes a small plan, and works out the rows
 // of its report from every chain of jobs, an hour at a time.
+import arrays
 import ./beta { Beta }
-import ./network { Estimate, Job }
-import ./shop { Length, Shop, Sketches, all_chains, march, sketched_jobs }
+import ./calendar { Workdays }
+import ./shop { DayOfMarch, Length, Shop, Sketches, all_chains, march, sketched_jobs }
 import ./timeline { day_text, minute_text }
 
 pub const builds = 5
@@ -20,6 +21,10 @@ pub Luck is Beta {
   }
 }
 
+// A person, whose name is "p" and their number. `wanted_for` has an item for each job.
+pub data Hand { works: Workdays, away: List<DayOfMarch>, wanted_for: [Bool; 7] }
+pub type Hands = List<Hand> where it.size <= 3
+
 // Times are in hours since March began.
 pub data Production {
   shop: Shop,
@@ -28,13 +33,14 @@ pub data Production {
   sketches: Sketches,
   first_listed: u8,
   luck: Luck,
+  hands: Hands,
 }
 
-// Takes up to four hours off one job, which is never more than its worst.
-pub data Trim { job: u8, hours: Quarters }
+// Takes up to four hours off one job, which is never more than its worst, or else all of it.
+pub data Trim { job: u8, hours: Quarters, is_total: Bool }
 
 pub fn Production.option_for(self, trim: Trim) -> Text {
-  "{Int(trim.job) % @sketches.size}={trim.hours}h"
+  "{Int(trim.job) % @sketches.size}={if trim.is_total { "100%" } else { "{trim.hours}h" }}"
 }
 
 fn Production.load_in(self) -> Int { Int(@start) + Int(@hours_to_load_in) }
@@ -42,50 +48,127 @@ fn Production.load_in(self) -> Int { Int(@start) + Int(@hours_to_load_in) }
 fn date(day_of_march: Int) -> Text { "2027-03-{day_of_march.zero_pad(2)}" }
 fn moment(hour: Int) -> Text { "{date(hour / 24 + 1)} {hour % 24}:00" }
 
-// The jobs are listed from any one of them, so some come before what they wait for.
-pub fn Production.plan(self) -> Text {
-  var text = "start: {moment(@start)}\nload-in: {moment(@load_in())}\nworkdays: "
+fn weekdays(works: Workdays) -> Text {
+  var text = ""
   for at, name in ["Mon", "Tue", "Wed", "Thu", "Fri", "Sat", "Sun"] {
-    if @shop.workdays[at] { text.add("{name}, ") }
+    if works[at] { text.add("{name}, ") }
   }
 
-  text.add("\nhours: {@shop.opens}:00 to {@shop.closes}:00\n")
+  text
+}
+
+// The jobs are listed from any one of them, so some come before what they wait for.
+fn Production.listed(self) -> List<Int> {
+  List.filled_by(@sketches.size, step => (Int(@first_listed) + step) % @sketches.size)
+}
+
+// A job's people, and a shop that's only open when they're all in.
+data Team { who: List<Int>, shop: Shop }
+
+// A job that dries gets nobody, and nobody joins who'd leave the team with no weekday.
+fn Production.team(self, job: Int) -> Team {
+  var team = Team { who: [], shop: @shop }
+  for person, hand in @hands {
+    if @sketches[job].kind is :drying or not hand.wanted_for[job] { continue }
+    shared: [Bool; 7] = arrays.filled_by(day => team.shop.workdays[day] and hand.works[day])
+    team.shop.workdays = Workdays.of(shared) else continue
+    team.shop.days_off.extend(hand.away)
+    team.who.push(person)
+  }
+
+  team
+}
+
+pub fn Production.plan(self) -> Text {
+  var text = "start: {moment(@start)}\nload-in: {moment(@load_in())}\n"
+  text.add("workdays: {weekdays(@shop.workdays)}\nhours: {@shop.opens}:00 to {@shop.closes}:00\n")
   for day in @shop.days_off { text.add("days off: {date(day)}\n") }
 
+  for person, hand in @hands {
+    text.add("person: p{person}\nworks: {weekdays(hand.works)}\n")
+    for day in hand.away { text.add("away: {date(day)}\n") }
+  }
+
   jobs = sketched_jobs(@sketches)
-  for step in 0..jobs.size {
-    job = jobs[(Int(@first_listed) + step) % jobs.size]
+  for at in @listed() {
+    job = jobs[at]
     best = job.estimate.best / 60
     text.add("job: {job.name}\n")
     text.add(
       "{if job.kind is :crew { "takes" } else { "dries" }}: {best}h {best + 1}h {best + 4}h\n"
     )
     for earlier in job.waits_for { text.add("after: {earlier}\n") }
+    who = @team(at).who.map(person => "p{person}")
+    if not who.is_empty() { text.add("who: {who.join(", ")}\n") }
   }
 
   text
+}
+
+// Each person's jobs, as they begin in a build that's watched an hour at a time, with every job at
+// its likeliest.
+fn Production.orders(self) -> List<List<Int>> {
+  jobs = sketched_jobs(@sketches)
+  teams = List.filled_by(jobs.size, at => @team(at))
+  var orders = List.filled(@hands.size, List<Int>()), finishes = Map<Int, Int>()
+  var now = Int(@start) * 60
+  while finishes.size < jobs.size {
+    for at in @listed() {
+      (job, team) = (jobs[at], teams[at])
+      if finishes.has(at) { continue }
+      ahead = job.waits_for.map(other => Int(other)) + team.who.flat_map(person => orders[person])
+      is_clear = ahead.all(other => finishes.get(other) is some(finish) and finish <= now)
+      if is_clear and team.shop.slow_finish(job.kind, 1, now) == now + 1 {
+        finishes[at] = team.shop.slow_finish(job.kind, job.estimate.best + 60, now)
+        for person in team.who { orders[person].push(at) }
+      }
+    }
+
+    now += 60
+  }
+
+  orders
+}
+
+// The rows of the report's last section.
+pub fn Production.order_rows(self) -> List<Text> {
+  orders = @orders()
+  List.filled_by(orders.size, person => {
+    names = orders[person].map(job => "{job}")
+    "  p{person}  {if names.is_empty() { "(no jobs)" } else { names.join(", ") }}"
+  })
 }
 
 // `end` is in minutes since March began, as are the times below.
 data Outcome { end: Int, critical: Set<Int> }
 
 fn Production.outcomes(self, trim: Trim) -> List<Outcome> {
-  sketched = sketched_jobs(@sketches)
-  chains = all_chains(sketched)
+  var jobs = sketched_jobs(@sketches)
+  trimmed = Int(trim.job) % jobs.size
+  is_dropped = trim.is_total or trim.hours == jobs[trimmed].estimate.best / 60 + 4
+  for order in @orders() {
+    kept = order.filter(at => not (is_dropped and at == trimmed))
+    for turn in 1..kept.size { jobs[kept[turn]].waits_for.push(kept[turn - 1]) }
+  }
+
+  shops = List.filled_by(jobs.size, at => @team(at).shop)
+  chains = all_chains(jobs)
   @luck.quarters.map(drawn => {
-    jobs = List.filled_by(sketched.size, at => {
-      cut = if at == Int(trim.job) % sketched.size { trim.hours } else { 0 }
-      best = sketched[at].estimate.best / 60
-      is_dropped = cut == best + 4
-      least = if sketched[at].kind is :crew and not is_dropped { 1 } else { 0 }
-      minutes = max((best + drawn[at] - cut) * 60, least)
-      Job {
-        ..sketched[at],
-        estimate: Estimate { best: minutes, likeliest: minutes, worst: minutes },
-      }
+    minutes = List.filled_by(jobs.size, at => {
+      if is_dropped and at == trimmed { return 0 }
+      cut = if at == trimmed { trim.hours } else { 0 }
+      max(
+        jobs[at].estimate.best + (drawn[at] - cut) * 60,
+        if jobs[at].kind is :crew { 1 } else { 0 },
+      )
     })
 
-    finishes = chains.map(chain => @shop.chain_finish(jobs, chain, @start))
+    finishes = chains.map(chain => {
+      var now = Int(@start) * 60
+      for at in chain { now = shops[at].slow_finish(jobs[at].kind, minutes[at], now) }
+      now
+    })
+
     end = finishes.max() else panic("there's a job")
     var critical = Set<Int>()
     for at, chain in chains {
@@ -115,7 +198,7 @@ fn row(label: Str, sides: [List<Outcome>], cell: fn([Outcome]) -> Text) -> Text 
 
 // The report's rows of figures, sorted, without their bars, and with single spaces.
 pub fn Production.rows(self, trim: Trim?) -> List<Text> {
-  var sides: List<List<Outcome>> = [@outcomes(Trim { job: 0, hours: 0 })]
+  var sides: List<List<Outcome>> = [@outcomes(Trim { job: 0, hours: 0, is_total: false })]
   if trim is some(given) { sides.push(@outcomes(given)) }
 
   var rows = List<Text>()

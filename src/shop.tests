@@ -66,11 +66,15 @@ pub fn sketched_jobs(sketches: Sketches) -> List<Job> {
 
 // Every run of jobs in which each waits for the one before it.
 pub fn all_chains(jobs: [Job]) -> List<List<Int>> {
-  var chains = List<List<Int>>()
-  for at, job in jobs {
-    longer = chains.filter(chain => job.waits_for.any(earlier => chain.last() == earlier))
-    for chain in longer { chains.push(chain + [at]) }
-    chains.push([at])
+  var chains: List<List<Int>> = List.filled_by(jobs.size, at => [at]), next = 0
+  while next < chains.size {
+    for at, job in jobs {
+      if job.waits_for.any(earlier => chains[next].last() == earlier) {
+        chains.push(chains[next] + [at])
+      }
+    }
+
+    next += 1
   }
 
   chains
