@@ -5,6 +5,8 @@ import ./network { Job, Network }
 import ./schedule { Build }
 import ./timeline { Minute, Minutes }
 
+part proofs/comparison
+
 pub type Percent = Int where 0 <= it <= 100
 pub type Cut = nothing | minutes(Minutes) | percent(Percent)
 
@@ -126,7 +128,7 @@ fn Comparison.add(edit self, build: Build, lighter: Build, cuts: [Cut], duration
   jobs = build.network.jobs
   shorter = List.filled_by(cuts.size, at => cuts[at].applied_to(jobs[at], durations[at]))
   planned = build.lay_out(durations)
-  prove lighter.is_workable(shorter, planned)
+  proof planned_finishes_still_work(build, lighter, cuts, durations, shorter, planned)
   shortened = lighter.lay_out(shorter)
   @planned.add(build, durations, planned)
   @shortened.add(lighter, shorter, shortened)

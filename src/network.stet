@@ -121,8 +121,38 @@ pub fn Network.of_sorted(take jobs: List<Job>) -> Network {
 
   var waits = List<List<Size>>(), last_job = Map<Size, Size>()
   for at, job in jobs {
-    waits.push(job.waits_for + job.who.filter_map(person => last_job.get(person)))
-    for person in job.who { last_job[person] = at }
+    invariant waits.size == at and every done in 0..at { are_waits_of(jobs, done, waits[done]) }
+    invariant every person, other in last_job { is_last_job_before(jobs, at, person, other) }
+    invariant every done in 0..at {
+      every person in jobs[done].who { last_job.has(person) }
+    }
+
+    ahead = job.who.filter_map(person => last_job.get(person))
+    prove every person in job.who {
+      every other: Size {
+        is_last_job_before(jobs, at, person, other) == (last_job.get(person) == other)
+      }
+    }
+
+    prove every other in ahead {
+      any person in job.who { last_job.get(person) == other }
+    }
+
+    prove every person in job.who {
+      if last_job.get(person) is some(other) { ahead.has(other) }
+    }
+
+    prove are_waits_of(jobs, at, job.waits_for + ahead)
+    waits.push(job.waits_for + ahead)
+
+    spec before = last_job
+    for done, person in job.who {
+      invariant every other: Size {
+        last_job.get(other) == if job.who[..done].has(other) { some(at) } else { before.get(other) }
+      }
+
+      last_job[person] = at
+    }
   }
 
   Network { jobs, waits }

@@ -47,7 +47,15 @@ pub fn Teams.calendar_for(edit self, who: [Size]) -> Frozen<Calendar>? {
 
   if @calendars.get(who) is some(known) { return known }
   var works = [true; 7], away = List<DayRange>()
-  for person in who {
+  for at, person in who {
+    invariant every weekday in 0..7 {
+      works[weekday] == every done in 0..at { @people[who[done]].works[weekday] }
+    }
+
+    invariant every range: DayRange {
+      away.has(range) == any done in 0..at { @people[who[done]].away.has(range) }
+    }
+
     works = arrays.filled_by(weekday => works[weekday] and @people[person].works[weekday])
     away.extend(@people[person].away)
   }

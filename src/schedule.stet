@@ -3,6 +3,8 @@ import ./calendar { Calendar }
 import ./network { Job, Network }
 import ./timeline { Minute, Minutes }
 
+part proofs/schedule
+
 // The shop, the jobs and the time at which the first of them can begin.
 pub data Build { calendar: Calendar, start: Minute, network: Network }
 
@@ -36,6 +38,21 @@ pub spec fn Build.is_earliest(self, durations: [Minutes], finishes: [Minute]) ->
   @is_workable(durations, finishes) and every other: List<Minute> {
     if @is_workable(durations, other) {
       every at in 0..other.size { finishes[at] <= other[at] }
+    }
+  }
+}
+
+// Whether nobody has two jobs going at once: of any two jobs that share a person, one has room for
+// all of its work after the other is finished.
+pub spec fn Build.is_one_at_a_time(self, durations: [Minutes], finishes: [Minute]) -> Bool {
+  jobs = @network.jobs
+  durations.size == jobs.size and finishes.size == jobs.size and every at, job in jobs {
+    every earlier in 0..at {
+      every person in job.who {
+        if jobs[earlier].who.has(person) {
+          @calendar_of(job).fits(job.kind, durations[at], finishes[earlier], finishes[at])
+        }
+      }
     }
   }
 }
