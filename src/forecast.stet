@@ -2,9 +2,10 @@
 import tasks
 import ./critical
 import ./draws { Draw, batch_size }
+import ./people { Person }
 import ./schedule { Build }
 import ./share { Share }
-import ./timeline { Minute, Minutes }
+import ./timeline { Minute, Minutes, minutes_per_day }
 
 pub type Runs = Int where it >= 1, "has to be at least 1"
 
@@ -31,6 +32,7 @@ pub type Forecast {
   claim every at, run in @runs {
     @build.is_earliest(run.durations, run.finishes) and @ends[at] == @build.end(run.finishes)
   }
+  claim every run in @runs { @build.is_one_at_a_time(run.durations, run.finishes) }
   // A job is counted once for each build that it held up, and for no other.
   claim every job, count in @times_critical {
     count == @runs.count(run => run.is_critical(@build, job))
@@ -65,6 +67,22 @@ pub spec fn Forecast.waits_for_crew(self, at: Int) -> Bool {
   job.kind is :drying
     or job.estimate.worst == 0
     or every run in @runs { @build.has_room(at, 1, run.finishes, run.finishes[at]) }
+}
+
+// Whether in every build nobody has two jobs going at once, and each job that needs people is
+// worked in just the minutes when the shop is open and they're all in.
+pub spec fn Forecast.respects(self, people: [Person]) -> Bool {
+  (every run in @runs { @build.is_one_at_a_time(run.durations, run.finishes) })
+    and every job in @build.network.jobs {
+      every minute: Minute {
+        if not job.who.is_empty() {
+          @build.calendar_of(job).is_working(job.kind, minute)
+            == (@build.calendar.is_working(:crew, minute) and every person in job.who {
+              person < people.size and people[person].is_available(minute / minutes_per_day)
+            })
+        }
+      }
+    }
 }
 
 pub fn simulate_builds(build: Build, runs: Runs, seed: Int) -> Forecast {
@@ -136,6 +154,7 @@ pub fn Forecast.add(edit self, build: Build, durations: [Minutes], finishes: [Mi
   claim @ends == old @ends + [build.end(finishes)]
   claim @build == build and @runs == old @runs + [Run { durations, finishes }]
 
+  proof schedule.nobody_is_double_booked(build, durations, finishes)
   @runs = proof_only(@runs + [Run { durations, finishes }])
   @ends.push(build.end(finishes))
   for at, is_critical in critical.critical_jobs(build, durations, finishes) {

@@ -39,6 +39,13 @@ claim before report.of_comparison(_, _, _, compared) {
   }
 }
 
+// In no forecast that's shown does anybody have two jobs going at once, or work while they're out.
+claim before report.of_forecast(shown, _, planned) { planned.respects(shown.people) }
+
+claim before report.of_comparison(shown, _, _, compared) {
+  compared.planned.respects(shown.people) and compared.shortened.respects(shown.people)
+}
+
 // Shows the chance that a set is built by load-in, and which jobs most often hold it up.
 data Options {
   plan: cli.File,       // the shop's calendar and its jobs

@@ -69,6 +69,17 @@ pub spec fn is_same_job(listed: [Job], job: Job, jobs: [Job], placed: Job) -> Bo
     }
 }
 
+// Whether no job is lost, added or changed, and nor is what its `after` names.
+pub spec fn are_same_jobs(listed: [Job], jobs: [Job]) -> Bool {
+  jobs.size == listed.size
+    and (every job in listed {
+      any placed in jobs { is_same_job(listed, job, jobs, placed) }
+    })
+    and every placed in jobs {
+      any job in listed { is_same_job(listed, job, jobs, placed) }
+    }
+}
+
 // Fails with enough circles to name every job that's on one. If `ahead` has a list for a job, that
 // job is also put after those jobs.
 pub fn Network.new(listed: [Job], ahead: [List<Size>] = []) -> Network {
@@ -76,12 +87,7 @@ pub fn Network.new(listed: [Job], ahead: [List<Size>] = []) -> Network {
     every other in job.waits_for { other < listed.size }
   }
 
-  // No job is lost or changed, and nor is what it waits for.
-  claim if succeeds {
-    result.jobs.size == listed.size and every job in listed {
-      any placed in result.jobs { is_same_job(listed, job, result.jobs, placed) }
-    }
-  }
+  claim if succeeds { are_same_jobs(listed, result.jobs) }
 
   waits = Graph.filled_by(listed.size, (edit edges, at) => {
     for other in listed[at].waits_for { edges.add(other) }
@@ -105,10 +111,14 @@ pub fn Network.new(listed: [Job], ahead: [List<Size>] = []) -> Network {
     new_position[at] < order.size and Int(order[new_position[at]]) == at
   }
 
-  Network.of_sorted(order.map(at => Job {
+  jobs = order.map(at => Job {
     ..listed[at],
     waits_for: listed[at].waits_for.map(other => new_position[other]),
-  }))
+  })
+
+  prove every position, at in order { is_same_job(listed, listed[at], jobs, jobs[position]) }
+  prove every at, job in listed { is_same_job(listed, job, jobs, jobs[new_position[at]]) }
+  Network.of_sorted(jobs)
 }
 
 // Keeps the jobs in the order that they have.

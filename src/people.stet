@@ -1,6 +1,7 @@
 // The people who do the jobs, and the days on which they're in.
 import arrays
 import ./calendar { Calendar, Workdays }
+import ./network { Job }
 import ./timeline { Day, DayRange }
 
 pub data Person { name: Text, works: Workdays, away: List<DayRange> }
@@ -24,6 +25,14 @@ pub spec fn is_team_calendar(
       calendar.is_open(day)
         == (shop.is_open(day) and every person in who { people[person].is_available(day) })
     }
+}
+
+// Whether a job that needs people is crew work, with their calendar, and any other has none.
+pub spec fn is_staffed(job: Job, shop: Calendar, people: [Person]) -> Bool {
+  match job.calendar {
+    some(own) => job.kind is :crew and is_team_calendar(own, shop, people, job.who)
+    none => job.who.is_empty()
+  }
 }
 
 // Makes one calendar for all the jobs that need the same people, since it may have many days off.

@@ -3,7 +3,7 @@
 import unicode
 import ./calendar { Calendar, Kind, Shift, Workdays }
 import ./network { Estimate, Job }
-import ./people { Person, Teams }
+import ./people { Person, Teams, is_staffed }
 import ./phrases
 import ./running_order
 import ./schedule { Build }
@@ -46,6 +46,8 @@ fn Entry.unreadable(self) -> Mistake {
 
 // Fails with the first Mistake that it finds, with network.Circles or with schedule.PastYear9999.
 pub fn parse(text: Str) -> Plan {
+  claim if succeeds { result.build.is_staffed_by(result.people) }
+
   entries = read_entries(text)
   refuse_misplaced_lines(entries)
   calendar = read_calendar(entries)
@@ -177,10 +179,17 @@ fn read_jobs(
   people: [Person],
   people_by_name: Map<Text, Size>,
 ) -> List<Job> {
+  claim if succeeds {
+    every job in result { is_staffed(job, shop, people) }
+  }
+
   if blocks.is_empty() { fail Mistake { line: none, message: "it has no jobs" } }
   positions = positions_by_name(blocks)
   var jobs = List<Job>(), teams = Teams(shop, people)
   for block in blocks {
+    invariant teams.shop == shop and teams.people == people
+    invariant every job in jobs { is_staffed(job, shop, people) }
+
     (kind, estimate) = read_estimate(block, shop.shift)
     var job = Job {
       name: block.heading.value,

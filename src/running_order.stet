@@ -7,6 +7,12 @@ import ./timeline { Minute, Minutes }
 
 // The build whose network has each person's jobs in their running order.
 pub fn settle(shop: Calendar, start: Minute, listed: [Job]) -> Build {
+  claim if succeeds {
+    result.calendar == shop
+      and result.start == start
+      and network.are_same_jobs(listed, result.network.jobs)
+  }
+
   var build = Build { calendar: shop, start, network: Network(listed) }  // This names any circles.
   if listed.any(job => not job.who.is_empty()) {
     ahead = jobs_ahead(build, listed)

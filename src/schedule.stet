@@ -1,6 +1,7 @@
 // Lays one simulated build onto the calendar. Each list has an item for each job of the network.
 import ./calendar { Calendar }
 import ./network { Job, Network }
+import ./people { Person, is_staffed }
 import ./timeline { Minute, Minutes }
 
 part proofs/schedule
@@ -13,6 +14,10 @@ pub data PastYear9999 {}
 // The calendar by which a job moves: that of its people, or else the shop's.
 pub fn Build.calendar_of(self, job: Job) -> read Calendar {
   if job.calendar is some(own) { own.value } else { @calendar }
+}
+
+pub spec fn Build.is_staffed_by(self, people: [Person]) -> Bool {
+  every job in @network.jobs { is_staffed(job, @calendar, people) }
 }
 
 // Whether the jobs could finish at these times: each has room for all of its work after the start,
