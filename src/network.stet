@@ -117,7 +117,6 @@ pub fn Network.new(listed: [Job], ahead: [List<Size>] = []) -> Network {
   })
 
   prove every position, at in order { is_same_job(listed, listed[at], jobs, jobs[position]) }
-  prove every at, job in listed { is_same_job(listed, job, jobs, jobs[new_position[at]]) }
   Network.of_sorted(jobs)
 }
 

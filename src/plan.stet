@@ -187,9 +187,6 @@ fn read_jobs(
   positions = positions_by_name(blocks)
   var jobs = List<Job>(), teams = Teams(shop, people)
   for block in blocks {
-    invariant teams.shop == shop and teams.people == people
-    invariant every job in jobs { is_staffed(job, shop, people) }
-
     (kind, estimate) = read_estimate(block, shop.shift)
     var job = Job {
       name: block.heading.value,

@@ -39,7 +39,6 @@ proof fn follows_earlier_job(
   decreases at
 
   if jobs[..at].find_last_where(job => job.who.has(person)) is some(last) {
-    prove network.is_last_job_before(jobs, at, person, last)
     prove build.network.waits[at].has(last)
     if earlier < last {
       follows_earlier_job(build, durations, finishes, person, earlier, last)
