@@ -3,6 +3,7 @@ import ./shop { march, nine_to_five }
 import ./timeline { Day }
 
 const example: Str = embed "../examples/tempest.plan"
+const example_with_people: Str = embed "../examples/crew.plan"
 const dates = "start: 2027-03-01\nload-in: 2027-03-19\n"
 
 test "the example's dates, calendar and jobs are read" {
@@ -280,7 +281,7 @@ test "whichever of Unicode's line breaks ends a line, the plan is read in full o
 }
 
 test "a damaged plan is read or refused, and never panics" (position: u16, new_byte: u8?) {
-  var damaged = copy example.bytes
+  var damaged = copy each(example, example_with_people).bytes
   at = Int(position) % damaged.size
   if new_byte is some(byte) { damaged[at] = byte } else { damaged.truncate(at) }
   _ = parse(damaged.utf8_lossy()) catch _ {}

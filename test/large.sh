@@ -25,3 +25,21 @@ job: Weld staircase
 END
 timeout 60 "$PROGRAM" closed > out
 grep -q '95% of builds by .* 9027-03-05 09:01' out
+
+# One painter has 2,000 one-hour jobs, all ready at once, and does them as listed in 50 weeks.
+awk 'BEGIN {
+  print "start: 2027-03-01\nload-in: 2028-02-11 17:00\nperson: Sam"
+  for (job = 1; job <= 2000; job++) print "job: " job "\nwho: Sam\ntakes: 1h 1h 1h"
+}' > busy
+"$PROGRAM" busy --runs 500 --shorten 1000=100% > out
+grep -q '95% of builds by  Fri 2028-02-11 17:00  Fri 2028-02-11 16:00' out
+test "$(grep -c '^  [0-9]* *100% .* 100% ' out)" = 1999
+test "$(tail -n 1 out)" = "  Sam  $(seq -s ', ' 2000)"
+
+# Someone is away for centuries, which mustn't be crossed or stored again for each of their jobs.
+awk 'BEGIN {
+  print "start: 2027-03-01\nload-in: 2027-03-19\nperson: Dana\naway: 2027-03-02 to 9027-03-04"
+  for (job = 1; job <= 481; job++) print "job: " job "\nwho: Dana\ntakes: 1min 1min 1min"
+}' > away
+timeout 60 "$PROGRAM" away --runs 500 > out
+grep -q '95% of builds by .* 9027-03-05 09:01' out
