@@ -20,7 +20,7 @@ How often each job was critical
 …
 ```
 
-To see what a second welder or a simpler paint job would buy, shorten jobs by a length of time or a
+To see what a simpler staircase or paint job would buy, shorten jobs by a length of time or a
 whole percentage. Both forecasts use the same draws, and are shown side by side.
 
     tmp/main examples/tempest.plan --shorten "Weld staircase=1d" --shorten "Paint flats=25%"
@@ -35,7 +35,7 @@ Chance of being ready for load-in on Thu 2027-03-18 13:00 (seed 1)
 ```
 
 A cut leaves the crew at least a minute's work. To see what dropping a job would buy, cut it by 100%
-or by its worst duration. It then takes no time, and doesn't wait for the crew.
+or by its worst duration. It then takes no time, needs nobody, and doesn't wait for the crew.
 
 `--runs N` sets the number of builds, and `--seed N` chooses other draws. At 10,000 builds, the chance
 may be a point or so away from another seed's. The exit code is 1 for a mistake in the plan, 2 for a
@@ -70,18 +70,95 @@ job: Load truck
 - `start` and `load-in` are needed. Without a time, they mean the hour at which the shop opens. The
   shop works Mon to Fri, 9:00 to 17:00, unless you say otherwise.
 - `workdays`, `hours` and `days off` are for the whole shop, so they have to come above the first
-  `job:` line, and are refused below it. `start` and `load-in` may come anywhere.
+  `person:` or `job:` line, and are refused below it. `start` and `load-in` may come anywhere.
 - Each job has its best, likeliest and worst duration. A job that `takes` time only moves while the
   crew is in, and its `1d` is one shift. One that `dries` goes on through nights and days off, and
   its `1d` is 24 hours. So list putting paint on and letting it dry as two jobs.
 - A job that `takes` time has at least a minute of work in every build, however little is drawn, and
   that minute waits for the shop's hours. But one whose worst is 0 minutes is a marker, such as
   "Floor ready", which takes no time and doesn't wait for the crew.
-- Jobs that don't wait for each other run side by side, however many there are.
+- Jobs that don't wait for each other run side by side, however many there are, unless they need
+  the same person.
 
 Durations follow the PERT distribution: a beta that runs from the best to the worst and peaks at the
 likeliest. Python's `random.betavariate` makes the draws, in a sandbox. A job is *critical* in a build
 if it's on a chain of jobs that would, all by itself, finish as late as the whole build did.
+
+## People
+
+```
+start: 2027-03-01
+load-in: 2027-03-22 13:00
+
+person: Dana
+  works: Mon to Thu
+  away: 2027-03-10 to 2027-03-11
+
+person: Sam
+
+person: Lee
+
+job: Weld staircase
+  who: Dana
+  takes: 4d 6d 12d
+
+job: Paint floor
+  who: Sam
+  takes: 3d 4d 6d
+
+job: Paint flats
+  who: Sam
+  takes: 3d 4d 7d
+
+job: Trial fit
+  after: Weld staircase, Paint flats
+  who: Dana, Sam
+  takes: 4h 1d 2d
+```
+
+- People come below the shop's lines and above the first `job:` line. `works` is written like
+  `workdays`, and `away` like `days off`. Both are optional, and `away` may be repeated. A person is
+  in whenever the shop is open, on the weekdays that they work, unless they're away.
+- `who` lists the people that a job needs, all together. The job only moves while all of them are
+  in, and holds them all from its first minute to its last, even while it pauses for one who's
+  away. More people don't make it any shorter.
+- A job with no `who` needs only the shop. A job that dries and a marker can't have one, and a job's
+  people have to share a weekday on which the shop works.
+
+examples/crew.plan is the first example again, with three people.
+
+### The running order
+
+Each person does their jobs in one order, which ends the report:
+
+```
+…
+Each person's jobs, in order
+  Dana  Weld staircase, Trial fit
+  Sam   Paint floor, Paint flats, Trial fit
+  Lee   (no jobs)
+```
+
+It's settled before any draw, by laying out one build with every job at its likeliest duration.
+There, a job begins in the first minute in which all that it waits for is done and its people are
+all in and free. Jobs that could begin in the same minute get their people in the order that you
+listed the jobs. Nothing looks for the best order.
+
+Every simulated build keeps those orders, whatever is drawn. So a job waits for the one before it in
+each of its people's orders, just as if `after` said so, and can be critical through that wait.
+
+**To overrule an order that you don't like, use `after`.** The running order never goes against it.
+To have Sam paint the flats first, add `after: Paint flats` below `job: Paint floor`:
+
+```
+…
+  Sam   Paint flats, Paint floor, Trial fit
+…
+```
+
+`--shorten` keeps the same orders, and the report shows them as planned. But a job that you drop
+leaves the orders and keeps only its `after` links, so the jobs on either side of it follow each
+other.
 
 ## What's proved
 
@@ -89,7 +166,8 @@ The proofs run from the plan and the options as they were read, and from the num
 returned, to the forecast that's handed to the report. They say what a forecast is, if one is given.
 
 - Merging the ranges of days off keeps just their days, each once.
-- Putting the jobs in order loses none, and changes no job's estimate, kind or waits.
+- Putting the jobs in order loses none, adds none, and changes no job's estimate, kind, people or
+  `after` links. A job waits for just those links, and for the job before it for each of its people.
 - Nothing is drawn until the plan has been accepted.
 - Python's answer is accepted just when it has as many draws as were asked for, and each is a finite
   number from 0 to 1. Each keeps its value, to a billionth. None is skipped or replaced, and there's
@@ -100,14 +178,20 @@ returned, to the forecast that's handed to the report. They say what a forecast 
 - In every build, as planned or shortened, no crew job is finished without a minute of the shop's
   hours after all that it waits for, unless it's a marker or was dropped. Those take no time.
 - Crew work only moves in the shop's hours on its open days, and drying moves in every minute.
+- In every build, as planned or shortened, nobody has two jobs going at once: of two jobs that share
+  a person, one has room for all its work after the other is finished. A job with people moves just
+  while the shop is open and all of them are in.
+- All of a forecast's builds keep the same orders. That those are the likeliest build's orders is
+  only tested.
 - In each of a forecast's builds, every job has room for all its work after the jobs that it waits
   for, and no other way of laying out that work finishes any job sooner.
 - A job is counted as critical once for each build in which a chain through it holds up the end, so
   ties all count. However much you shorten only the other jobs, that build ends no sooner.
-- Both sides of a comparison use the same draws, and differ only by the cuts, each of which takes
-  off what it says, to the nearest minute, but never below nothing or the crew's one minute. No
-  shortened build ends later than the same build as planned. The gain is the number of builds that
-  are on time only with the cuts.
+- Both sides of a comparison use the same draws and orders, and differ only by the cuts, each of
+  which takes off what it says, to the nearest minute, but never below nothing or the crew's one
+  minute. A dropped job also needs nobody. No build ends later than the same build as planned for
+  having jobs shortened or dropped. The gain is the number of builds that are on time only with the
+  cuts.
 - The count of builds that are done by some time is of those that ended by then. The time for a
   percentage is the first by which that many had ended.
 - A share is written as 100% only if it's all of the builds, and as 0% only if it's none. It's never
@@ -121,13 +205,18 @@ code 101, if one fails.
 
 ## What's only tested
 
-- Reading the plan and the options, including that no line below a job changes the shop's calendar.
+- Reading the plan and the options, including who each job needs and when they're in, and that no
+  line below a job or a person changes the shop's calendar.
+- Settling the running order, and that it never makes a circle.
+- That the report of a plan with no people says nothing about them, and has the figures that it had
+  before people could be named.
 - Naming circles, and that a sound plan does get a forecast.
 - What Python is asked for and what it returns: that the draws follow PERT's whole distribution,
   that jobs are drawn independently, and that a seed repeats them, so that "As planned" is the same
   with and without `--shorten`.
 - That there's no forecast, and exit code 3, if Python dies while it's drawing.
 - The report: which figure goes in which row, the days that are charted, the digits of a percentage,
-  the bars and the wording. On small generated plans, the whole command's tables are compared with
-  those of a slow model that tries every chain of jobs.
+  the bars, each person's row and the wording. On small generated plans, with people and without,
+  the whole command's tables are compared with those of a slow model, which settles the orders an
+  hour at a time and tries every chain of jobs.
 - The examples on this page, which test/readme.sh runs as they're shown.

@@ -44,6 +44,16 @@ block 3 > sample.plan
 tmp/main sample.plan > out
 grep -q 'load-in on Fri 2027-03-12 13:00' out
 
+block 4 > people.plan
+tmp/main people.plan > out
+expect_block 5
+
+awk '{ print } $0 == "job: Paint floor" { print "after: Paint flats" }' people.plan > overruled.plan
+tmp/main overruled.plan > out
+expect_block 6
+
+tmp/main examples/crew.plan > out
+
 # An example that's added to the README has to be added here too.
 test "$(grep -c '^    tmp/main ' "$readme")" = 2
-test "$(grep -c '^```' "$readme")" = 6
+test "$(grep -c '^```' "$readme")" = 12
