@@ -1,5 +1,4 @@
 // The shop's calendar: when each kind of job moves, and so when a stretch of work is done.
-import arrays
 import ./timeline { Day, Minute, MinuteOfDay, Minutes, last_minute, minutes_per_day }
 
 part proofs/calendar
@@ -39,8 +38,15 @@ pub fn Calendar.narrowed(self, weekdays: [Bool; 7], days_off: [Day]) -> Calendar
     }
   }
 
-  workdays = try Workdays.of(arrays.filled_by(weekday => @workdays[weekday] and weekdays[weekday]))
-  Calendar(workdays, @shift, @days_off + days_off)
+  Calendar(try Workdays.of(shared_weekdays(@workdays, weekdays)), @shift, @days_off + days_off)
+}
+
+pub fn shared_weekdays(one: [Bool; 7], other: [Bool; 7]) -> [Bool; 7] {
+  claim every weekday in 0..7 { result[weekday] == (one[weekday] and other[weekday]) }
+
+  var shared = [false; 7]
+  for weekday in 0..7 { shared[weekday] = one[weekday] and other[weekday] }
+  shared
 }
 
 pub spec fn Calendar.is_open(self, day: Int) -> Bool {

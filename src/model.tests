@@ -1,6 +1,5 @@
 // A slow model of the whole command, for main.tests: it writes a small plan, and works out the rows
 // of its report from every chain of jobs, an hour at a time.
-import arrays
 import ./beta { Beta }
 import ./calendar { Workdays }
 import ./shop { DayOfMarch, Length, Shop, Sketches, all_chains, march, sketched_jobs }
@@ -70,7 +69,8 @@ fn Production.team(self, job: Int) -> Team {
   var team = Team { who: [], shop: @shop }
   for person, hand in @hands {
     if @sketches[job].kind is :drying or not hand.wanted_for[job] { continue }
-    shared: [Bool; 7] = arrays.filled_by(day => team.shop.workdays[day] and hand.works[day])
+    var shared = [false; 7]
+    for day in 0..7 { shared[day] = team.shop.workdays[day] and hand.works[day] }
     team.shop.workdays = Workdays.of(shared) else continue
     team.shop.days_off.extend(hand.away)
     team.who.push(person)

@@ -1,6 +1,5 @@
 // The people who do the jobs, and the days on which they're in.
-import arrays
-import ./calendar { Calendar, Workdays }
+import ./calendar { Calendar, Workdays, shared_weekdays }
 import ./network { Job }
 import ./timeline { Day, DayRange }
 
@@ -65,7 +64,7 @@ pub fn Teams.calendar_for(edit self, who: [Size]) -> Frozen<Calendar>? {
       away.has(range) == any done in 0..at { @people[who[done]].away.has(range) }
     }
 
-    works = arrays.filled_by(weekday => works[weekday] and @people[person].works[weekday])
+    works = shared_weekdays(works, @people[person].works)
     away.extend(@people[person].away)
   }
 
