@@ -1,7 +1,11 @@
 # Notes
 
 ## Open questions
-None.
+- **Does a work call bring in someone who's `away` on that date?** We say that it doesn't, so their
+  jobs wait while the others move. The ticket has a ready job move "whoever it needs", but it only
+  speaks of the weekdays that people work, and rule 10 has no job move while one of its people is
+  out. Counting on someone who's out of town would make the odds too hopeful. If they will come in,
+  take that date off their `away` line.
 
 ## Rules that must always hold
 1. No job starts before all that it waits for is done, and none waits longer than it has to. It
@@ -19,11 +23,14 @@ None.
 8. No crew job is finished without a minute's work in the shop's hours, unless it's a marker or I
    dropped it.
 9. A line that I wrote below a job or a person never changes the shop's calendar.
-10. Nobody has two jobs going at once, and no job moves while one of its people is out.
+10. Nobody has two jobs going at once, and no job moves while one of its people is out. A work call
+    brings in everyone who isn't away, whichever weekdays they work.
 11. Each person's order is settled before any draw, and every build keeps it. A job that I drop
     needs nobody, so it leaves the orders.
 12. A plan with no people is forecast as if there were as many hands as jobs, and its report says
     nothing about people.
+13. A work call opens the shop for its usual hours on its own date, even a day off, and changes no
+    other date. A plan with no calls is forecast by its workdays, days off and people alone.
 
 ## Other rules
 - Time is counted in whole minutes of the shop's wall clock, and durations are rounded to the nearest
@@ -40,7 +47,8 @@ None.
 - Only a plan's first mistake is reported. Lines that can't be read at all come first, then the
   first shop's or person's line that's too far down, the shop's other lines, the people, the jobs'
   names and each job's details, so it may not be the one nearest the top.
-- Someone who works on none of the shop's weekdays is only a mistake once a `who` names them.
+- Someone who works on none of the shop's weekdays is only a mistake once a `who` names them. It's
+  one even if work calls would give them time for the job.
 - Jobs that were critical equally often are shown in the order that I listed them, except that a job
   comes after all that it waits for, including the jobs before it in its people's orders.
 - Circles are reported together, as many as it takes to name every job that's on one, but not a job
