@@ -10,36 +10,77 @@ pub type Kind =
 pub data Shift { opens: MinuteOfDay, closes: MinuteOfDay } where opens < closes
 pub type Workdays = [Bool; 7] where it.has(true)  // From Monday to Sunday.
 
-pub type Calendar { workdays: Workdays, pub readonly shift: Shift, days_off: List<Day> }
-  // Days off are kept in order, and only if the shop would otherwise be open, so that a binary
-  // search can count the days that are lost.
-  claim every i in 0..@days_off.size {
-    every j in 0..i { @days_off[j] < @days_off[i] }
+// Its open days are the workdays that aren't `lost`, and the work calls.
+pub type Calendar {
+  workdays: Workdays,
+  pub readonly shift: Shift,
+  lost: List<Day>,  // Workdays that are days off, or that are counted among the calls.
+  calls: List<Day>,
+}
+  // Both lists are kept in order, and no day is counted twice, so that binary searches can count
+  // the days that are lost and gained.
+  claim is_rising(@lost) and is_rising(@calls)
+  claim every day in @lost { @workdays[day % 7] }
+  claim every day in @calls {
+    if @workdays[day % 7] { @lost.has(day) }
   }
-  claim every day in @days_off { @workdays[day % 7] }
 
-pub fn Calendar.new(workdays: Workdays, shift: Shift, days_off: [Day]) -> Calendar {
-  claim result.shift == shift
-  claim every day: Day {
-    result.is_open(day) == (workdays[day % 7] and not days_off.has(day))
+spec fn is_rising(days: [Day]) -> Bool {
+  every i in 0..days.size {
+    every j in 0..i { days[j] < days[i] }
   }
-
-  var lost = days_off.filter(day => workdays[day % 7])
-  lost.sort()
-  lost.dedup()
-  Calendar { workdays, shift, days_off: lost }
 }
 
-// The same hours, on only these weekdays, and with more days off. It's none if no weekday is left.
-pub fn Calendar.narrowed(self, weekdays: [Bool; 7], days_off: [Day]) -> Calendar? {
+pub fn Calendar.new(
+  workdays: Workdays,
+  shift: Shift,
+  days_off: [Day],
+  calls: [Day] = [],
+) -> Calendar {
+  claim result.shift == shift
+  claim every day: Day { result.is_called(day) == calls.has(day) }
+  claim every day: Day {
+    result.is_open(day) == (calls.has(day) or (workdays[day % 7] and not days_off.has(day)))
+  }
+
+  var lost = days_off + calls
+  lost.retain(day => workdays[day % 7])
+  Calendar { workdays, shift, lost: in_order(lost), calls: in_order(calls) }
+}
+
+fn in_order(take days: List<Day>) -> List<Day> {
+  claim is_rising(result)
+  claim every day: Day { result.has(day) == (old days).has(day) }
+
+  days.sort()
+  days.dedup()
+  days
+}
+
+// The same hours, for people who work only these weekdays and the calls, and never while they're
+// away. It's none if no weekday is left, whatever calls there are.
+pub fn Calendar.narrowed(self, weekdays: [Bool; 7], away: [Day]) -> Calendar? {
   claim if result is some(narrower) {
     narrower.shift == @shift and every day: Day {
-      narrower.is_open(day) == (@is_open(day) and weekdays[day % 7] and not days_off.has(day))
+      narrower.is_open(day)
+        == (@is_open(day) and (weekdays[day % 7] or @is_called(day)) and not away.has(day))
     }
   }
 
-  Calendar(try Workdays.of(shared_weekdays(@workdays, weekdays)), @shift, @days_off + days_off)
+  workdays = try Workdays.of(shared_weekdays(@workdays, weekdays))
+  Calendar(workdays, @shift, @lost + away, without(@calls, away))
 }
+
+fn without(days: [Day], others: [Day]) -> List<Day> {
+  claim every day: Day { result.has(day) == (days.has(day) and not others.has(day)) }
+
+  if days.is_empty() { return [] }
+  sorted = in_order(others)
+  days.filter(day => sorted.get(count_before(sorted, day)) != day)
+}
+
+// `days` are in order.
+fn count_before(days: [Day], day: Int) -> Int { days.partition_point(other => other < day) }
 
 pub fn shared_weekdays(one: [Bool; 7], other: [Bool; 7]) -> [Bool; 7] {
   claim every weekday in 0..7 { result[weekday] == (one[weekday] and other[weekday]) }
@@ -49,8 +90,10 @@ pub fn shared_weekdays(one: [Bool; 7], other: [Bool; 7]) -> [Bool; 7] {
   shared
 }
 
+pub spec fn Calendar.is_called(self, day: Int) -> Bool { @calls.any(call => call == day) }
+
 pub spec fn Calendar.is_open(self, day: Int) -> Bool {
-  day >= 0 and @workdays[day % 7] and not @days_off.any(day_off => day_off == day)
+  @is_called(day) or (day >= 0 and @workdays[day % 7] and not @lost.any(lost => lost == day))
 }
 
 // Whether a job of this kind moves during this minute.
@@ -125,20 +168,21 @@ fn Calendar.workdays_before(self, weekday: Int) -> Int {
 fn Calendar.open_days_before(self, day: Size) -> Size {
   claim result == @open_days(day)
 
-  lost = @days_off.partition_point(day_off => day_off < day)
-  proof open_days_by_weeks(self, day, lost)
-  day / 7 * @workdays_before(7) + @workdays_before(day % 7) - lost
+  (lost, gained) = (count_before(@lost, day), count_before(@calls, day))
+  proof open_days_by_weeks(self, day, lost, gained)
+  day / 7 * @workdays_before(7) + @workdays_before(day % 7) - lost + gained
 }
 
 // The open day that has `n` others before it.
 fn Calendar.nth_open_day(self, n: Size) -> Size {
   claim @is_open(result) and @open_days(result) == n
 
-  // It's somewhere from its week if there were no days off, to its week if they all came before it.
-  var low = n / @workdays_before(7) * 7
-  var high = ((n + @days_off.size) / @workdays_before(7) + 1) * 7
-  proof open_days_by_weeks(self, low, @days_off.partition_point(day_off => day_off < low))
-  proof open_days_by_weeks(self, high, @days_off.partition_point(day_off => day_off < high))
+  // It's somewhere from its week if only the calls came before it, to its week if only the lost
+  // days did.
+  var low = max(n - @calls.size, 0) / @workdays_before(7) * 7
+  var high = ((n + @lost.size) / @workdays_before(7) + 1) * 7
+  proof open_days_by_weeks(self, low, count_before(@lost, low), count_before(@calls, low))
+  proof open_days_by_weeks(self, high, count_before(@lost, high), count_before(@calls, high))
   while high - low > 1 {
     invariant 0 <= low < high and @open_days(low) <= n < @open_days(high)
 

@@ -78,7 +78,8 @@ pub spec fn Forecast.respects(self, people: [Person]) -> Bool {
         if not job.who.is_empty() {
           @build.calendar_of(job).is_working(job.kind, minute)
             == (@build.calendar.is_working(:crew, minute) and every person in job.who {
-              person < people.size and people[person].is_available(minute / minutes_per_day)
+              person < people.size
+                and people[person].is_available(@build.calendar, minute / minutes_per_day)
             })
         }
       }

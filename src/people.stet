@@ -5,9 +5,13 @@ import ./timeline { Day, DayRange }
 
 pub data Person { name: Text, works: Workdays, away: List<DayRange> }
 
+pub spec fn Person.is_away(self, day: Day) -> Bool {
+  @away.any(range => range.first <= day <= range.last)
+}
+
 // Whether this person would be in, if the shop were open.
-pub spec fn Person.is_available(self, day: Day) -> Bool {
-  @works[day % 7] and not @away.any(range => range.first <= day <= range.last)
+pub spec fn Person.is_available(self, shop: Calendar, day: Day) -> Bool {
+  (@works[day % 7] or shop.is_called(day)) and not @is_away(day)
 }
 
 // Whether `calendar` has the shop's hours, on just the days when the shop is open and all of `who`
@@ -22,7 +26,7 @@ pub spec fn is_team_calendar(
     and (every person in who { person < people.size })
     and every day: Day {
       calendar.is_open(day)
-        == (shop.is_open(day) and every person in who { people[person].is_available(day) })
+        == (shop.is_open(day) and every person in who { people[person].is_available(shop, day) })
     }
 }
 

@@ -1,12 +1,12 @@
-import ./shop { march, nine_to_five }
+import ./shop { DayOfMarch, days_of_march, march, nine_to_five }
 
 fn days(first: Int, last: Int) -> DayRange {
   DayRange { first: march(first, 0) / 1440, last: march(last, 0) / 1440 }
 }
 
 // The shop is shut on Monday the 8th.
-fn teams() -> Teams {
-  Teams(nine_to_five([days(8, 8).first]), [
+fn teams(calls: [DayOfMarch] = []) -> Teams {
+  Teams(nine_to_five([days(8, 8).first], days_of_march(calls)), [
     Person {
       name: "Dana",
       works: [true, true, true, true, false, true, false],
@@ -38,5 +38,23 @@ test "people are in together only when the shop is open and each of them is in" 
 
 test "people who only share a day on which the shop is shut have no calendar" {
   var teams = teams()
+  expect teams.calendar_for([0, 2]) is none
+}
+
+test "a call brings people in on any weekday, even one of the shop's days off" {
+  var teams = teams([3, 7, 8])
+  expect first_days_in(edit teams, [2]) == [3, 5, 7]
+  expect first_days_in(edit teams, [0, 1]) == [3, 7, 8]
+}
+
+test "a call doesn't bring in someone who's away" {
+  var teams = teams([2, 4])
+  expect first_days_in(edit teams, [2]) == [2, 4, 5]
+  expect first_days_in(edit teams, [0]) == [1, 3, 4]
+  expect first_days_in(edit teams, [1, 2]) == [5, 12, 19]
+}
+
+test "calls don't make up for having no weekday in common" {
+  var teams = teams([5, 6])
   expect teams.calendar_for([0, 2]) is none
 }

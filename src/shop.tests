@@ -9,10 +9,12 @@ pub fn march(day: Int, hour: Int, minute: Int = 0) -> Minute {
   (first + day - 1) * 1440 + hour * 60 + minute
 }
 
+pub fn days_of_march(days: [DayOfMarch]) -> List<Day> { days.map(day => Day(march(day, 0) / 1440)) }
+
 // Open from nine to five on weekdays.
-pub fn nine_to_five(days_off: [Day] = []) -> Calendar {
+pub fn nine_to_five(days_off: [Day] = [], calls: [Day] = []) -> Calendar {
   workdays = [true, true, true, true, true, false, false]
-  Calendar(workdays, Shift { opens: 9 * 60, closes: 17 * 60 }, days_off)
+  Calendar(workdays, Shift { opens: 9 * 60, closes: 17 * 60 }, days_off, calls)
 }
 
 pub type Hour = Int where 0 <= it <= 24
