@@ -17,20 +17,21 @@ pub data Mistake { line: Int?, message: Text }
 // A line about the dates may come anywhere, but the shop comes first, then people, then jobs.
 type Subject = dates | shop | person | job
 
-table Key  | word: Str  | subject: Subject | example: Str {
-  start    | "start"    | :dates           | "2027-03-01"
-  load_in  | "load-in"  | :dates           | "2027-03-19 08:00"
-  workdays | "workdays" | :shop            | "Mon, Wed to Sat"
-  hours    | "hours"    | :shop            | "9:00 to 17:00"
-  days_off | "days off" | :shop            | "2027-03-08, 2027-03-26 to 2027-03-29"
-  job      | "job"      | :job             | "Frame flats"
-  after    | "after"    | :job             | "Frame flats, Weld staircase"
-  takes    | "takes"    | :job             | "90min 6h 1.5d"
-  dries    | "dries"    | :job             | "90min 6h 1.5d"
-  who      | "who"      | :job             | "Dana, Sam"
-  person   | "person"   | :person          | "Dana"
-  works    | "works"    | :person          | "Mon, Wed to Sat"
-  away     | "away"     | :person          | "2027-03-08, 2027-03-26 to 2027-03-29"
+table Key  | word: Str    | subject: Subject | example: Str {
+  start    | "start"      | :dates           | "2027-03-01"
+  load_in  | "load-in"    | :dates           | "2027-03-19 08:00"
+  workdays | "workdays"   | :shop            | "Mon, Wed to Sat"
+  hours    | "hours"      | :shop            | "9:00 to 17:00"
+  days_off | "days off"   | :shop            | "2027-03-08, 2027-03-26 to 2027-03-29"
+  calls    | "work calls" | :shop            | "2027-03-13, 2027-03-20 to 2027-03-21"
+  job      | "job"        | :job             | "Frame flats"
+  after    | "after"      | :job             | "Frame flats, Weld staircase"
+  takes    | "takes"      | :job             | "90min 6h 1.5d"
+  dries    | "dries"      | :job             | "90min 6h 1.5d"
+  who      | "who"        | :job             | "Dana, Sam"
+  person   | "person"     | :person          | "Dana"
+  works    | "works"      | :person          | "Mon, Wed to Sat"
+  away     | "away"       | :person          | "2027-03-08, 2027-03-26 to 2027-03-29"
 }
 
 data Entry { line: Int, key: Key, value: Text }
@@ -126,7 +127,9 @@ fn read_calendar(entries: [Entry]) -> Calendar {
     none => Shift { opens: 9 * 60, closes: 17 * 60 }
   }
 
-  Calendar(workdays, shift, timeline.days_in(read_day_ranges(entries, :days_off)))
+  days_off = timeline.days_in(read_day_ranges(entries, :days_off))
+  calls = timeline.days_in(read_day_ranges(entries, :calls))
+  Calendar(workdays, shift, days_off, calls)
 }
 
 fn read_weekdays(entries: [Entry], key: Key) -> Workdays? {

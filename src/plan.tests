@@ -1,5 +1,5 @@
 import tasks
-import ./shop { march, nine_to_five }
+import ./shop { days_of_march, march, nine_to_five }
 import ./timeline { Day }
 
 const example: Str = embed "../examples/tempest.plan"
@@ -54,6 +54,14 @@ test "days off take no more memory for being listed again" {
   expect calendar_in_8_megabytes(line.repeat(100)) == calendar_in_8_megabytes(line)
 }
 
+test "work calls are read from every line, in any order, and each date is held once" {
+  lines = "Work Calls: 2027-03-20 to 2027-03-21, 2027-03-06\nwork calls:\nwork calls: 2027-03-20\n"
+  expect calendar_in_8_megabytes(lines) == nine_to_five(calls: days_of_march([6, 20, 21]))
+
+  line = "work calls: 2028-01-01 to 2128-01-01\n"
+  expect calendar_in_8_megabytes(line.repeat(100)) == calendar_in_8_megabytes(line)
+}
+
 // Counted from the plan's start. Few days make ranges that touch, nest and tie.
 type DaysIn = Int where 0 <= it <= 30
 data Closure { one_end: DaysIn, other_end: DaysIn, lasts_a_century: Bool, has_own_line: Bool }
@@ -95,6 +103,12 @@ test "a mistake in the shop's lines is explained" {
   expect mistake_in(dates) == "0: it has no jobs"
 }
 
+test "a work call that can't be read is refused" {
+  value = each("Sat", "2027-02-30", "2027-03-07 to 2027-03-06", "2027-03-06, 2027-03-07 9:00")
+  expect mistake_in("{dates}work calls: 2027-03-13\nwork calls: {value}")
+    == `4: expected something like "work calls: 2027-03-13, 2027-03-20 to 2027-03-21"`
+}
+
 test "none of the shop's settings is silently replaced by a second one" {
   (word, value) = each(("load-in", "2027-03-19"), ("workdays", "Mon"), ("hours", "9:00 to 12:00"))
   expect mistake_in("{word}: {value}\n{word}: {value}\n{dates}") == "2: \"{word}\" is given twice"
@@ -109,6 +123,7 @@ const other_lines = [
   ("hours", "18:00 to 22:00"),
   ("load-in", "2027-03-19"),
   ("days off", "2027-03-04"),
+  ("work calls", "2027-03-07"),
 ]
 
 // How one of the other lines is written, and how many of the jobs' lines are above it.
@@ -116,7 +131,7 @@ type LinesAbove = Int where 0 <= it <= 5
 data Placing { lines_above: LinesAbove, is_indented: Bool, is_upper_case: Bool }
 
 test "wherever its lines are put, a plan is the same, or the first shop line below a job is refused" (
-  placings: [Placing; 6],
+  placings: [Placing; 7],
 ) {
   var lines = List<Text>(), refusals = List<Text>()
   for lines_above in 0..=job_lines.size {
@@ -218,7 +233,12 @@ test "a person's line is refused below a job" {
 }
 
 test "a shop line below a person is sent above the people, even from below a job" {
-  (word, value) = each(("workdays", "Mon"), ("hours", "9:00 to 12:00"), ("days off", "2027-03-02"))
+  (word, value) = each(
+    ("workdays", "Mon"),
+    ("hours", "9:00 to 12:00"),
+    ("days off", "2027-03-02"),
+    ("work calls", "2027-03-06"),
+  )
   (between, line) = each(("", 4), (one_job, 6))
   expect mistake_in("{dates}person: Dana\n{between}{word}: {value}")
     == "{line}: \"{word}\" is for the whole shop, so it has to come above the first \"person:\" line"
