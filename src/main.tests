@@ -367,10 +367,17 @@ fn expect_model(production: Production, trim: Trim?) {
 }
 
 test "every figure in a report agrees with a slow model" (production: Production, trim: Trim?) {
-  expect_model(Production { ..production, hands: [] }, trim)
+  expect_model(Production { ..production.without_calls(), hands: [] }, trim)
 }
 
 test "with people, the figures and the orders agree with the slow model" (
+  production: Production,
+  trim: Trim?,
+) {
+  expect_model(production.without_calls(), trim)
+}
+
+test "with work calls, the figures and the orders agree with the slow model" (
   production: Production,
   trim: Trim?,
 ) {

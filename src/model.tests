@@ -73,16 +73,22 @@ fn Production.team(self, job: Int) -> Team {
     for day in 0..7 { shared[day] = team.shop.workdays[day] and hand.works[day] }
     team.shop.workdays = Workdays.of(shared) else continue
     team.shop.days_off.extend(hand.away)
+    team.shop.calls.retain(day => not hand.away.has(day))
     team.who.push(person)
   }
 
   team
 }
 
+pub fn Production.without_calls(self) -> Production {
+  Production { ..self, shop: Shop { ..@shop, calls: [] } }
+}
+
 pub fn Production.plan(self) -> Text {
   var text = "start: {moment(@start)}\nload-in: {moment(@load_in())}\n"
   text.add("workdays: {weekdays(@shop.workdays)}\nhours: {@shop.opens}:00 to {@shop.closes}:00\n")
   for day in @shop.days_off { text.add("days off: {date(day)}\n") }
+  for day in @shop.calls { text.add("work calls: {date(day)}\n") }
 
   for person, hand in @hands {
     text.add("person: p{person}\nworks: {weekdays(hand.works)}\n")

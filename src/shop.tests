@@ -21,12 +21,17 @@ pub type Hour = Int where 0 <= it <= 24
 pub type DayOfMarch = Int where 1 <= it <= 31
 
 // A shop whose shift is whole hours, so that the model can go an hour at a time.
-pub data Shop { workdays: Workdays, opens: Hour, closes: Hour, days_off: List<DayOfMarch> }
-  where opens < closes
+pub data Shop {
+  workdays: Workdays,
+  opens: Hour,
+  closes: Hour,
+  days_off: List<DayOfMarch>,
+  calls: List<DayOfMarch>,
+} where opens < closes
 
 pub fn Shop.calendar(self) -> Calendar {
   shift = Shift { opens: @opens * 60, closes: @closes * 60 }
-  Calendar(@workdays, shift, @days_off.map(day => Day(march(day, 0) / 1440)))
+  Calendar(@workdays, shift, days_of_march(@days_off), days_of_march(@calls))
 }
 
 // Watches the clock until the work is done. Times are in minutes since March began.
@@ -35,7 +40,8 @@ pub fn Shop.slow_finish(self, kind: Kind, minutes: Int, ready: Int) -> Int {
   while left > 0 {
     (day, hour) = (now / 1440, now / 60 % 24)
     rest_of_hour = 60 - now % 60
-    is_open = @workdays[day % 7] and not @days_off.any(day_off => day_off == day + 1)
+    is_usual = @workdays[day % 7] and not @days_off.any(day_off => day_off == day + 1)
+    is_open = is_usual or @calls.any(call => call == day + 1)
     if kind is :drying or (is_open and @opens <= hour < @closes) {
       if left <= rest_of_hour { return now + left }
       left -= rest_of_hour
