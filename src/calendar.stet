@@ -48,6 +48,25 @@ pub fn Calendar.new(
   Calendar { workdays, shift, lost: in_order(lost), calls: in_order(calls) }
 }
 
+// A call changes no date but its own, for the shop or for any of its people.
+pub proof fn calls_change_no_other_date(
+  workdays: Workdays,
+  shift: Shift,
+  days_off: [Day],
+  calls: [Day],
+  weekdays: [Bool; 7],
+  away: [Day],
+  day: Day,
+) {
+  require not calls.has(day)
+
+  spec usual = Calendar(workdays, shift, days_off)
+  spec called = Calendar(workdays, shift, days_off, calls)
+  claim called.shift == usual.shift and called.is_open(day) == usual.is_open(day)
+  claim usual.narrowed(weekdays, away)?.is_open(day)
+    == called.narrowed(weekdays, away)?.is_open(day)
+}
+
 fn in_order(take days: List<Day>) -> List<Day> {
   claim is_rising(result)
   claim every day: Day { result.has(day) == (old days).has(day) }

@@ -86,6 +86,19 @@ pub spec fn Forecast.respects(self, people: [Person]) -> Bool {
     }
 }
 
+// Whether no job moves in any minute of a day on which one of its people is away.
+pub spec fn Forecast.spares_the_away(self, people: [Person]) -> Bool {
+  every job in @build.network.jobs {
+    every minute: Minute {
+      if @build.calendar_of(job).is_working(job.kind, minute) {
+        every person in job.who {
+          person < people.size and not people[person].is_away(minute / minutes_per_day)
+        }
+      }
+    }
+  }
+}
+
 pub fn simulate_builds(build: Build, runs: Runs, seed: Int) -> Forecast {
   claim if succeeds { result.is_of(build, runs, seed) }
 

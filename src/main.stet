@@ -46,6 +46,14 @@ claim before report.of_comparison(shown, _, _, compared) {
   compared.planned.respects(shown.people) and compared.shortened.respects(shown.people)
 }
 
+// Whatever calls there are, no forecast that's shown counts on somebody who's away.
+claim before report.of_forecast(shown, _, planned) { planned.spares_the_away(shown.people) }
+
+claim before report.of_comparison(shown, _, _, compared) {
+  compared.planned.spares_the_away(shown.people)
+    and compared.shortened.spares_the_away(shown.people)
+}
+
 // Shows the chance that a set is built by load-in, and which jobs most often hold it up.
 data Options {
   plan: cli.File,       // the shop's calendar and its jobs
