@@ -43,3 +43,19 @@ awk 'BEGIN {
 }' > away
 timeout 60 "$PROGRAM" away --runs 500 > out
 grep -q '95% of builds by .* 9027-03-05 09:01' out
+
+# Every date is both a day off and a call, and the welder is away for centuries of them.
+cat > called <<'END'
+start: 2027-03-06
+load-in: 2027-03-19
+days off: 0001-01-01 to 9999-12-31
+work calls: 0001-01-01 to 9999-12-31
+person: Dana
+  works: Mon
+  away: 2027-03-07 to 9027-03-04
+job: Weld staircase
+  who: Dana
+  takes: 481min 481min 481min
+END
+timeout 60 "$PROGRAM" called > out
+grep -q '95% of builds by .* 9027-03-05 09:01' out
