@@ -69,8 +69,9 @@ job: Load truck
 
 - `start` and `load-in` are needed. Without a time, they mean the hour at which the shop opens. The
   shop works Mon to Fri, 9:00 to 17:00, unless you say otherwise.
-- `workdays`, `hours` and `days off` are for the whole shop, so they have to come above the first
-  `person:` or `job:` line, and are refused below it. `start` and `load-in` may come anywhere.
+- `workdays`, `hours`, `days off` and [`work calls`](#work-calls) are for the whole shop, so they
+  have to come above the first `person:` or `job:` line, and are refused below it. `start` and
+  `load-in` may come anywhere.
 - Each job has its best, likeliest and worst duration. A job that `takes` time only moves while the
   crew is in, and its `1d` is one shift. One that `dries` goes on through nights and days off, and
   its `1d` is 24 hours. So list putting paint on and letting it dry as two jobs.
@@ -118,7 +119,8 @@ job: Trial fit
 
 - People come below the shop's lines and above the first `job:` line. `works` is written like
   `workdays`, and `away` like `days off`. Both are optional, and `away` may be repeated. A person is
-  in whenever the shop is open, on the weekdays that they work, unless they're away.
+  in whenever the shop is open, on the weekdays that they work and at work calls, unless they're
+  away.
 - `who` lists the people that a job needs, all together. The job only moves while all of them are
   in, and holds them all from its first minute to its last, even while it pauses for one who's
   away. More people don't make it any shorter.
@@ -160,12 +162,39 @@ To have Sam paint the flats first, add `after: Paint flats` below `job: Paint fl
 leaves the orders and keeps only its `after` links, so the jobs on either side of it follow each
 other.
 
+## Work calls
+
+A work call is an extra day, with all hands. examples/crew.plan has an 87.7% chance. To try one
+Saturday, add this to the shop's lines:
+
+```
+work calls: 2027-03-13
+```
+
+```
+Chance of being ready for load-in on Mon 2027-03-22 13:00 (seed 1)
+  As planned   97.7% ███████████████████▌  9,770 of 10,000 builds
+…
+```
+
+- `work calls` is optional, is written like `days off`, and may be repeated. A date that's named
+  twice counts once, and one before the start does nothing.
+- On each of those dates the shop is open for its usual hours, even if that isn't one of its
+  workdays or is among its days off. No other date changes, and drying goes on as ever.
+- A call brings people in whichever weekdays they work. So one on a Friday adds no hours, but it
+  does bring in Sam, who works Mon to Thu.
+- **A call doesn't bring in someone who's `away`.** Their jobs wait, and the others move. If they
+  will come in, take that date off their `away` line.
+- Calls count when the running order is settled, so it may come out differently, and not always for
+  the better.
+- A job's people still have to share a weekday on which the shop works, whatever calls there are.
+
 ## What's proved
 
 The proofs run from the plan and the options as they were read, and from the numbers that Python
 returned, to the forecast that's handed to the report. They say what a forecast is, if one is given.
 
-- Merging the ranges of days off keeps just their days, each once.
+- Merging the ranges of days off, or of work calls, keeps just their days, each once.
 - Putting the jobs in order loses none, adds none, and changes no job's estimate, kind, people or
   `after` links. A job waits for just those links, and for the job before it for each of its people.
 - Nothing is drawn until the plan has been accepted.
@@ -178,9 +207,12 @@ returned, to the forecast that's handed to the report. They say what a forecast 
 - In every build, as planned or shortened, no crew job is finished without a minute of the shop's
   hours after all that it waits for, unless it's a marker or was dropped. Those take no time.
 - Crew work only moves in the shop's hours on its open days, and drying moves in every minute.
+  The open days are the work calls, and the workdays that aren't days off.
+- A work call changes no date but its own, for the shop or for any job's people.
 - In every build, as planned or shortened, nobody has two jobs going at once: of two jobs that share
   a person, one has room for all its work after the other is finished. A job with people moves just
-  while the shop is open and all of them are in.
+  while the shop is open and all of them are in. At a work call that's everyone who isn't away, and
+  no job ever moves on a day when one of its people is away.
 - All of a forecast's builds keep the same orders. That those are the likeliest build's orders is
   only tested.
 - In each of a forecast's builds, every job has room for all its work after the jobs that it waits
@@ -205,18 +237,20 @@ code 101, if one fails.
 
 ## What's only tested
 
-- Reading the plan and the options, including who each job needs and when they're in, and that no
-  line below a job or a person changes the shop's calendar.
+- Reading the plan and the options, including the dates of the work calls, who each job needs and
+  when they're in, and that no line below a job or a person changes the shop's calendar.
 - Settling the running order, and that it never makes a circle.
 - That the report of a plan with no people says nothing about them, and has the figures that it had
-  before people could be named.
+  before people could be named. Likewise, that a plan with no work calls gets the report that it got
+  before there were any.
+- That a job whose people share no weekday with the shop is refused, whatever calls there are.
 - Naming circles, and that a sound plan does get a forecast.
 - What Python is asked for and what it returns: that the draws follow PERT's whole distribution,
   that jobs are drawn independently, and that a seed repeats them, so that "As planned" is the same
   with and without `--shorten`.
 - That there's no forecast, and exit code 3, if Python dies while it's drawing.
 - The report: which figure goes in which row, the days that are charted, the digits of a percentage,
-  the bars, each person's row and the wording. On small generated plans, with people and without,
-  the whole command's tables are compared with those of a slow model, which settles the orders an
-  hour at a time and tries every chain of jobs.
+  the bars, each person's row and the wording. On small generated plans, with and without people and
+  work calls, the whole command's tables are compared with those of a slow model, which settles the
+  orders an hour at a time and tries every chain of jobs.
 - The examples on this page, which test/readme.sh runs as they're shown.

@@ -53,7 +53,12 @@ tmp/main overruled.plan > out
 expect_block 6
 
 tmp/main examples/crew.plan > out
+grep -q 'As planned   87.7% ' out
+
+block 7 | cat - examples/crew.plan > called.plan
+tmp/main called.plan > out
+expect_block 8
 
 # An example that's added to the README has to be added here too.
 test "$(grep -c '^    tmp/main ' "$readme")" = 2
-test "$(grep -c '^```' "$readme")" = 12
+test "$(grep -c '^```' "$readme")" = 16
