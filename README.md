@@ -191,43 +191,58 @@ Chance of being ready for load-in on Mon 2027-03-22 13:00 (seed 1)
 
 ## What's proved
 
-The proofs run from the plan and the options as they were read, and from the numbers that Python
-returned, to the forecast that's handed to the report. They say what a forecast is, if one is given.
+The proofs begin with the plan and the options as they were read, and with the numbers that Python
+returned. They end with the forecast that's handed to the report, and they don't promise that a plan
+gets one.
 
-- Merging the ranges of days off, or of work calls, keeps just their days, each once.
-- Putting the jobs in order loses none, adds none, and changes no job's estimate, kind, people or
-  `after` links. A job waits for just those links, and for the job before it for each of its people.
-- Nothing is drawn until the plan has been accepted.
-- Python's answer is accepted just when it has as many draws as were asked for, and each is a finite
-  number from 0 to 1. Each keeps its value, to a billionth. None is skipped or replaced, and there's
-  no other way to Python.
-- A forecast has as many builds as were asked for. In each, every job takes the draw that was
-  fetched for that job, that build and the chosen seed, scaled to a duration from its best to its
-  worst, and raised to a minute if it's crew work that isn't a marker and would have none.
-- In every build, as planned or shortened, no crew job is finished without a minute of the shop's
-  hours after all that it waits for, unless it's a marker or was dropped. Those take no time.
+They take each person's running order as given. Settling it is only tested, and **another order may
+finish sooner.** Editing the plan can change the order, so a work call or a shorter estimate can
+make the odds worse. `--shorten` can't, since it keeps the order.
+
+The calendar:
 - Crew work only moves in the shop's hours on its open days, and drying moves in every minute.
   The open days are the work calls, and the workdays that aren't days off.
+- Merging the ranges of days off, or of work calls, loses no day, adds none and counts none twice.
 - A work call changes no date but its own, for the shop or for any job's people.
-- In every build, as planned or shortened, nobody has two jobs going at once: of two jobs that share
-  a person, one has room for all its work after the other is finished. A job with people moves just
-  while the shop is open and all of them are in. At a work call that's everyone who isn't away, and
-  no job ever moves on a day when one of its people is away.
-- All of a forecast's builds keep the same orders. That those are the likeliest build's orders is
-  only tested.
-- In each of a forecast's builds, every job has room for all its work after the jobs that it waits
-  for, and no other way of laying out that work finishes any job sooner.
+- A job with people moves just while the shop is open and all of them are in. At a work call that's
+  everyone who isn't away. No job ever moves on a day when one of its people is away.
+
+The draws:
+- Nothing is drawn until the plan has been accepted.
+- Python's answer is accepted just when it has as many draws as were asked for, and each is a finite
+  number from 0 to 1. Each keeps its value, to a billionth. None is skipped or replaced, and nothing
+  from Python gets past this check.
+- A forecast has as many builds as were asked for. In each, a job takes its own draw for that build
+  and seed, scaled to a duration from its best to its worst. Crew work that would come to nothing
+  gets a minute, unless it's a marker.
+
+Every build, as planned or shortened:
+- Putting the jobs in order loses none, adds none, and changes no job's estimate, kind, people or
+  `after` links. A job waits for just those links, and for the job before it for each of its people.
+- Each job does all its work after the jobs that it waits for, and finishes as early as those waits
+  and its calendar allow.
+- No crew job is finished without a minute's work in the shop's hours, unless it's a marker or was
+  dropped. Those take no time.
+- Nobody has two jobs going at once, and all of a forecast's builds keep the same orders.
 - A job is counted as critical once for each build in which a chain through it holds up the end, so
-  ties all count. However much you shorten only the other jobs, that build ends no sooner.
-- Both sides of a comparison use the same draws and orders, and differ only by the cuts, each of
-  which takes off what it says, to the nearest minute, but never below nothing or the crew's one
-  minute. A dropped job also needs nobody. No build ends later than the same build as planned for
-  having jobs shortened or dropped. The gain is the number of builds that are on time only with the
-  cuts.
-- The count of builds that are done by some time is of those that ended by then. The time for a
-  percentage is the first by which that many had ended.
+  ties all count. However much you shorten the other jobs, that build ends no sooner. That last part
+  isn't proved for dropping them.
+
+`--shorten`:
+- Both sides use the same draws and orders, and differ only by the cuts. A dropped job also needs
+  nobody.
+- A cut takes off what it says, to the nearest minute. It leaves crew work at least a minute, unless
+  it drops the job.
+- No build ends later for having jobs shortened or dropped. The gain is the number of builds that
+  are on time only with the cuts.
+
+The figures:
+- A build counts as done by a given time just when it ended by then. A time such as "80% of builds
+  by" is the first by which that many had ended.
 - A share is written as 100% only if it's all of the builds, and as 0% only if it's none. It's never
-  written as 100.0% or 0.0%. That the report writes the forecast's own shares is only tested.
+  written as 100.0% or 0.0%.
+- That the report prints the right figure in each place, even the chance of making load-in, is only
+  tested.
 
 ## What's checked on every run
 
