@@ -892,7 +892,54 @@ test "calls open days off, count once, and do nothing before the start" {
     """
 }
 
-test "a call can change the running order" {
+test "a call that would let the props begin first doesn't put them ahead of the flats" {
+  text = """
+    start: 2027-03-05
+    load-in: 2027-03-14
+    work calls: 2027-03-05
+    person: Sam
+      works: Mon to Thu
+    job: Frame
+      takes: 1d 1d 1d
+    job: Paint flats
+      who: Sam
+      after: Frame
+      takes: 1d 1d 1d
+    job: Flats dry
+      after: Paint flats
+      dries: 5d 5d 5d
+    job: Paint props
+      who: Sam
+      takes: 2d 2d 2d
+    """
+
+  expect run_with(text, ["--runs", "1000"]) == 0
+  expect Stdout.out == """
+    Chance of being ready for load-in on Sun 2027-03-14 09:00 (seed 1)
+      As planned    100% ████████████████████  1,000 of 1,000 builds
+
+    When the set is finished
+      50% of builds by  Sat 2027-03-13 17:00
+      80% of builds by  Sat 2027-03-13 17:00
+      95% of builds by  Sat 2027-03-13 17:00
+
+    Chance of being finished by the end of the day
+      Sat 2027-03-13    100% ████████████████████
+      LOAD-IN ----->    100% ████████████████████
+
+    How often each job was critical
+      Frame          100% ████████████████████
+      Paint flats    100% ████████████████████
+      Flats dry      100% ████████████████████
+      Paint props      0% ····················
+
+    Each person's jobs, in order
+      Sam  Paint flats, Paint props
+
+    """
+}
+
+test "the running order is kept even where another would use a call better" {
   text = """
     start: 2027-03-05
     load-in: 2027-03-09 17:00
@@ -919,22 +966,22 @@ test "a call can change the running order" {
       As planned    100% ████████████████████  10,000 of 10,000 builds
 
     When the set is finished
-      50% of builds by  Mon 2027-03-08 13:00
-      80% of builds by  Mon 2027-03-08 13:00
-      95% of builds by  Mon 2027-03-08 13:00
+      50% of builds by  Tue 2027-03-09 11:00
+      80% of builds by  Tue 2027-03-09 11:00
+      95% of builds by  Tue 2027-03-09 11:00
 
     Chance of being finished by the end of the day
-      Mon 2027-03-08    100% ████████████████████
       LOAD-IN ----->    100% ████████████████████
+      Tue 2027-03-09    100% ████████████████████
 
     How often each job was critical
       Paint flats    100% ████████████████████
       Flats dry      100% ████████████████████
       Hang doors     100% ████████████████████
-      Fit treads       0% ····················
+      Fit treads     100% ████████████████████
 
     Each person's jobs, in order
-      Dana  Fit treads, Hang doors
+      Dana  Hang doors, Fit treads
 
     """
 }
