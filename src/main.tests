@@ -3,7 +3,8 @@ import glue
 import sim
 import system { FakeDisk, FakeEnv, FakeLog, FakeStdout }
 import ./beta { Beta }
-import ./model { Production, Trim }
+import ./model { BusyShop, Production, Trim }
+import ./timeline { Minute }
 
 with Env = FakeEnv.new(),
   Fs, Disk = FakeDisk.new(),
@@ -382,6 +383,37 @@ test "with work calls, the figures and the orders agree with the slow model" (
   trim: Trim?,
 ) {
   expect_model(production, trim)
+}
+
+test "in a busy shop, the figures and the orders agree with the slow model" (
+  busy: BusyShop,
+  trim: Trim?,
+) {
+  expect_model(busy.production(), trim)
+}
+
+// Each person's jobs, and when each build ends.
+fn orders_and_ends(production: Production) -> (List<List<Text>>, List<Minute>) {
+  build = plan.parse(production.plan()).build
+  orders = List.filled_by(production.hands.size, person => {
+    build.network.jobs.filter(job => job.who.has(person)).map(job => job.name)
+  })
+
+  with Beta = production.luck {
+    (orders, forecast.simulate_builds(build, model.builds, 1).ends)
+  }
+}
+
+test "adding a work call never changes a running order, or makes any build later" (busy: BusyShop) {
+  production = busy.production()
+  (orders, ends) = orders_and_ends(production)
+  for day in 1..=14 {
+    var called = copy production
+    called.shop.calls.push(day)
+    (called_orders, called_ends) = orders_and_ends(called)
+    expect called_orders == orders
+    for run, end in ends { expect called_ends[run] <= end }
+  }
 }
 
 test "shortening a job that isn't in the plan is refused" {

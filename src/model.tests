@@ -2,7 +2,7 @@
 // of its report from every chain of jobs, an hour at a time.
 import ./beta { Beta }
 import ./calendar { Workdays }
-import ./shop { DayOfMarch, Length, Shop, Sketches, all_chains, march, sketched_jobs }
+import ./shop { DayOfMarch, Length, Shop, Sketch, Sketches, all_chains, march, sketched_jobs }
 import ./timeline { day_text, minute_text }
 
 pub const builds = 5
@@ -33,6 +33,14 @@ pub data Production {
   first_listed: u8,
   luck: Luck,
   hands: Hands,
+}
+
+// Generated lists are mostly short. This always has seven jobs for three people, so that jobs often
+// compete for them.
+pub data BusyShop { rest: Production, sketches: [Sketch; 7], hands: [Hand; 3] }
+
+pub fn BusyShop.production(self) -> Production {
+  Production { ..@rest, sketches: copy @sketches[..], hands: copy @hands[..] }
 }
 
 // Takes up to four hours off one job, which is never more than its worst, or else all of it.
@@ -112,10 +120,10 @@ pub fn Production.plan(self) -> Text {
 }
 
 // Each person's jobs, as they begin in a build that's watched an hour at a time, with every job at
-// its likeliest.
+// its likeliest and no work calls.
 fn Production.orders(self) -> List<List<Int>> {
   jobs = sketched_jobs(@sketches)
-  teams = List.filled_by(jobs.size, at => @team(at))
+  teams = List.filled_by(jobs.size, at => @without_calls().team(at))
   var orders = List.filled(@hands.size, List<Int>()), finishes = Map<Int, Int>()
   var now = Int(@start) * 60
   while finishes.size < jobs.size {

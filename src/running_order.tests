@@ -83,3 +83,9 @@ test "the likeliest build only has to fit the calendar if there's an order to se
     job("a", "1h", "who: Dana"),
   ]) fails PastYear9999 {}
 }
+
+test "calls don't help the likeliest build to fit the calendar" {
+  calls_only = "days off: 2027-03-01 to 9999-12-31\nwork calls: 2027-03-01 to 2027-03-31\n{crew}"
+  expect plan.parse(calls_only + job("a", "1h")).build.network.jobs.size == 1
+  expect plan.parse(calls_only + job("a", "1h", "who: Sam")) fails PastYear9999 { .. }
+}
