@@ -1,11 +1,7 @@
 # Notes
 
 ## Open questions
-- **Does a work call bring in someone who's `away` on that date?** We say that it doesn't, so their
-  jobs wait while the others move. The ticket has a ready job move "whoever it needs", but it only
-  speaks of the weekdays that people work, and rule 10 has no job move while one of its people is
-  out. Counting on someone who's out of town would make the odds too hopeful. If they will come in,
-  take that date off their `away` line.
+None.
 
 ## Rules that must always hold
 1. No job starts before all that it waits for is done, and none waits longer than it has to. It
@@ -31,6 +27,8 @@
     nothing about people.
 13. A work call opens the shop for its usual hours on its own date, even a day off, and changes no
     other date. A plan with no calls is forecast by its workdays, days off and people alone.
+14. Adding a work call to a plan that has a forecast never changes a running order, or makes any
+    build later.
 
 ## Other rules
 - Time is counted in whole minutes of the shop's wall clock, and durations are rounded to the nearest
@@ -66,4 +64,4 @@
   build that ends on the stroke of midnight is finished on the day that's ending, though its time
   is written as 00:00 on the next.
 - If a simulated build runs past the year 9999, there's no forecast. Nor is there if some job has a
-  `who`, and the build that settles the running order runs past it.
+  `who`, and the build that settles the running order, which has no work calls, runs past it.

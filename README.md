@@ -141,10 +141,10 @@ Each person's jobs, in order
   Lee   (no jobs)
 ```
 
-It's settled before any draw, by laying out one build with every job at its likeliest duration.
-There, a job begins in the first minute in which all that it waits for is done and its people are
-all in and free. Jobs that could begin in the same minute get their people in the order that you
-listed the jobs. Nothing looks for the best order.
+It's settled before any draw, by laying out one build with every job at its likeliest duration,
+as if the plan had no work calls. There, a job begins in the first minute in which all that it waits
+for is done and its people are all in and free. Jobs that could begin in the same minute get their
+people in the order that you listed the jobs. Nothing looks for the best order.
 
 Every simulated build keeps those orders, whatever is drawn. So a job waits for the one before it in
 each of its people's orders, just as if `after` said so, and can be critical through that wait.
@@ -185,8 +185,8 @@ Chance of being ready for load-in on Mon 2027-03-22 13:00 (seed 1)
   does bring in Sam, who works Mon to Thu.
 - **A call doesn't bring in someone who's `away`.** Their jobs wait, and the others move. If they
   will come in, take that date off their `away` line.
-- Calls count when the running order is settled, so it may come out differently, and not always for
-  the better.
+- Calls don't count when the running order is settled, so adding one never changes an order or makes
+  a build later. Another order may use a call better, and `after` lets you choose it.
 - A job's people still have to share a weekday on which the shop works, whatever calls there are.
 
 ## What's proved
@@ -196,8 +196,8 @@ returned. They end with the forecast that's handed to the report, and they don't
 gets one.
 
 They take each person's running order as given. Settling it is only tested, and **another order may
-finish sooner.** Editing the plan can change the order, so a work call or a shorter estimate can
-make the odds worse. `--shorten` can't, since it keeps the order.
+finish sooner.** Editing the plan can change the order, so a shorter estimate can make the odds
+worse. `--shorten` can't, since it keeps the order.
 
 The calendar:
 - Crew work only moves in the shop's hours on its open days, and drying moves in every minute.

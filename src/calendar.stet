@@ -14,15 +14,16 @@ pub type Workdays = [Bool; 7] where it.has(true)  // From Monday to Sunday.
 pub type Calendar {
   workdays: Workdays,
   pub readonly shift: Shift,
-  lost: List<Day>,  // Workdays that are days off, or that are counted among the calls.
+  lost: Frozen<List<Day>>,  // Workdays that are days off. `without_calls` shares them.
   calls: List<Day>,
+  gained: List<Day>,  // The calls on days when the shop would otherwise be shut.
 }
   // Both lists are kept in order, and no day is counted twice, so that binary searches can count
   // the days that are lost and gained.
-  claim is_rising(@lost) and is_rising(@calls)
-  claim every day in @lost { @workdays[day % 7] }
-  claim every day in @calls {
-    if @workdays[day % 7] { @lost.has(day) }
+  claim is_rising(@lost) and is_rising(@gained)
+  claim every day in @lost.value { @workdays[day % 7] }
+  claim every day: Day {
+    @gained.has(day) == (@calls.has(day) and (not @workdays[day % 7] or @lost.has(day)))
   }
 
 spec fn is_rising(days: [Day]) -> Bool {
@@ -40,12 +41,23 @@ pub fn Calendar.new(
   claim result.shift == shift
   claim every day: Day { result.is_called(day) == calls.has(day) }
   claim every day: Day {
+    result.is_usual(day) == (workdays[day % 7] and not days_off.has(day))
+  }
+
+  claim every day: Day {
     result.is_open(day) == (calls.has(day) or (workdays[day % 7] and not days_off.has(day)))
   }
 
-  var lost = days_off + calls
-  lost.retain(day => workdays[day % 7])
-  Calendar { workdays, shift, lost: in_order(lost), calls: in_order(calls) }
+  lost = in_order(days_off.filter(day => workdays[day % 7]))
+  gained = in_order(calls.filter(day => not workdays[day % 7] or is_among(lost, day)))
+  Calendar { workdays, shift, lost: Frozen.of(lost), calls: in_order(calls), gained }
+}
+
+// The calendar that there would be if the plan had no work calls. It copies no days.
+pub fn Calendar.without_calls(self) -> Calendar {
+  claim result.shift == @shift and every day: Day { result.is_open(day) == @is_usual(day) }
+
+  Calendar { workdays: @workdays, shift: @shift, lost: @lost, calls: [], gained: [] }
 }
 
 // A call changes no date but its own, for the shop or for any of its people.
@@ -87,7 +99,7 @@ pub fn Calendar.narrowed(self, weekdays: [Bool; 7], away: [Day]) -> Calendar? {
   }
 
   workdays = try Workdays.of(shared_weekdays(@workdays, weekdays))
-  Calendar(workdays, @shift, @lost + away, without(@calls, away))
+  Calendar(workdays, @shift, @lost.value + away, without(@calls, away))
 }
 
 fn without(days: [Day], others: [Day]) -> List<Day> {
@@ -95,8 +107,11 @@ fn without(days: [Day], others: [Day]) -> List<Day> {
 
   if days.is_empty() { return [] }
   sorted = in_order(others)
-  days.filter(day => sorted.get(count_before(sorted, day)) != day)
+  days.filter(day => not is_among(sorted, day))
 }
+
+// `days` are in order.
+fn is_among(days: [Day], day: Day) -> Bool { days.get(count_before(days, day)) == day }
 
 // `days` are in order.
 fn count_before(days: [Day], day: Int) -> Int { days.partition_point(other => other < day) }
@@ -111,9 +126,12 @@ pub fn shared_weekdays(one: [Bool; 7], other: [Bool; 7]) -> [Bool; 7] {
 
 pub spec fn Calendar.is_called(self, day: Int) -> Bool { @calls.any(call => call == day) }
 
-pub spec fn Calendar.is_open(self, day: Int) -> Bool {
-  @is_called(day) or (day >= 0 and @workdays[day % 7] and not @lost.any(lost => lost == day))
+// Whether it would be open on this day without a call.
+pub spec fn Calendar.is_usual(self, day: Int) -> Bool {
+  day >= 0 and @workdays[day % 7] and not @lost.any(lost => lost == day)
 }
+
+pub spec fn Calendar.is_open(self, day: Int) -> Bool { @is_called(day) or @is_usual(day) }
 
 // Whether a job of this kind moves during this minute.
 pub spec fn Calendar.is_working(self, kind: Kind, minute: Int) -> Bool {
@@ -187,7 +205,7 @@ fn Calendar.workdays_before(self, weekday: Int) -> Int {
 fn Calendar.open_days_before(self, day: Size) -> Size {
   claim result == @open_days(day)
 
-  (lost, gained) = (count_before(@lost, day), count_before(@calls, day))
+  (lost, gained) = (count_before(@lost, day), count_before(@gained, day))
   proof open_days_by_weeks(self, day, lost, gained)
   day / 7 * @workdays_before(7) + @workdays_before(day % 7) - lost + gained
 }
@@ -196,12 +214,12 @@ fn Calendar.open_days_before(self, day: Size) -> Size {
 fn Calendar.nth_open_day(self, n: Size) -> Size {
   claim @is_open(result) and @open_days(result) == n
 
-  // It's somewhere from its week if only the calls came before it, to its week if only the lost
-  // days did.
-  var low = max(n - @calls.size, 0) / @workdays_before(7) * 7
+  // It's somewhere from its week if only the gained days came before it, to its week if only the
+  // lost ones did.
+  var low = max(n - @gained.size, 0) / @workdays_before(7) * 7
   var high = ((n + @lost.size) / @workdays_before(7) + 1) * 7
-  proof open_days_by_weeks(self, low, count_before(@lost, low), count_before(@calls, low))
-  proof open_days_by_weeks(self, high, count_before(@lost, high), count_before(@calls, high))
+  proof open_days_by_weeks(self, low, count_before(@lost, low), count_before(@gained, low))
+  proof open_days_by_weeks(self, high, count_before(@lost, high), count_before(@gained, high))
   while high - low > 1 {
     invariant 0 <= low < high and @open_days(low) <= n < @open_days(high)
 

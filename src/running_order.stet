@@ -1,5 +1,5 @@
 // Settles the order in which each person does their jobs, by laying out one build with every job at
-// its likeliest duration.
+// its likeliest duration, and with no work calls, so that adding one can't change an order.
 import ./calendar { Calendar }
 import ./network { Job, Network }
 import ./schedule { Build, PastYear9999 }
@@ -69,5 +69,5 @@ fn finish(build: Build, job: Job, work: Minutes, ready: Minute, turns: Map<Size,
     if turns.get(person) is some(turn) { free = max(free, turn.finish) }
   }
 
-  build.calendar_of(job).finish(job.kind, work, free) else fail PastYear9999 {}
+  build.calendar_of(job).without_calls().finish(job.kind, work, free) else fail PastYear9999 {}
 }

@@ -44,11 +44,12 @@ awk 'BEGIN {
 timeout 60 "$PROGRAM" away --runs 500 > out
 grep -q '95% of builds by .* 9027-03-05 09:01' out
 
-# Every date is both a day off and a call, and the welder is away for centuries of them.
+# For centuries every date is both a day off and a call, and the welder is away for most of them.
+# The running order is settled without the calls, so it needs the last years to be open.
 cat > called <<'END'
 start: 2027-03-06
 load-in: 2027-03-19
-days off: 0001-01-01 to 9999-12-31
+days off: 0001-01-01 to 9989-12-31
 work calls: 0001-01-01 to 9999-12-31
 person: Dana
   works: Mon

@@ -8,18 +8,18 @@ spec fn Calendar.open_days(self, day: Int) -> Int {
   @open_days(day - 1) + if @is_open(day - 1) { 1 } else { 0 }
 }
 
-// `lost` is the number of lost days before `day`, and `gained` the number of calls.
+// `lost` is the number of lost days before `day`, and `gained` the number of gained ones.
 proof fn open_days_by_weeks(calendar: Calendar, day: Int, lost: Int, gained: Int) {
-  require 0 <= day, 0 <= lost <= calendar.lost.size, 0 <= gained <= calendar.calls.size
-  require every i, other in calendar.lost { (i < lost) == (other < day) }
-  require every i, call in calendar.calls { (i < gained) == (call < day) }
+  require 0 <= day, 0 <= lost <= calendar.lost.size, 0 <= gained <= calendar.gained.size
+  require every i, other in calendar.lost.value { (i < lost) == (other < day) }
+  require every i, call in calendar.gained { (i < gained) == (call < day) }
   claim calendar.open_days(day)
     == day / 7 * calendar.workdays_before(7) + calendar.workdays_before(day % 7) - lost + gained
   decreases day
 
   if day > 0 {
     just_lost = if lost > 0 and calendar.lost[lost - 1] == day - 1 { 1 } else { 0 }
-    just_gained = if gained > 0 and calendar.calls[gained - 1] == day - 1 { 1 } else { 0 }
+    just_gained = if gained > 0 and calendar.gained[gained - 1] == day - 1 { 1 } else { 0 }
     open_days_by_weeks(calendar, day - 1, lost - just_lost, gained - just_gained)
   }
 }
