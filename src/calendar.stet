@@ -79,6 +79,24 @@ pub proof fn calls_change_no_other_date(
     == called.narrowed(weekdays, away)?.is_open(day)
 }
 
+// Whatever calls there are, `without_calls` gives the days of a plan that has none, for the shop
+// and for any of its people.
+pub proof fn calls_leave_no_trace(
+  workdays: Workdays,
+  shift: Shift,
+  days_off: [Day],
+  calls: [Day],
+  weekdays: [Bool; 7],
+  away: [Day],
+  day: Day,
+) {
+  spec usual = Calendar(workdays, shift, days_off)
+  spec called = Calendar(workdays, shift, days_off, calls)
+  claim called.without_calls().is_open(day) == usual.is_open(day)
+  claim called.narrowed(weekdays, away)?.without_calls().is_open(day)
+    == usual.narrowed(weekdays, away)?.is_open(day)
+}
+
 fn in_order(take days: List<Day>) -> List<Day> {
   claim is_rising(result)
   claim every day: Day { result.has(day) == (old days).has(day) }
