@@ -1117,7 +1117,22 @@ test "there's no forecast for a bad call, or for someone who could only come to 
 
 test "a build that would outlast the calendar is refused" {
   expect run_with(dates + "job: Carve\ntakes: 3000000d 3000000d 3000000d") == 1
-  expect Log.lines == ["set-ready: plan: the build can run past the year 9999"]
+  expect Log.lines == [`set-ready: plan: "Carve" can run past the year 9999`]
+}
+
+test "when Sam leaves for good, the refusal names the job and Sam" {
+  text = """
+    start: 2027-03-01
+    load-in: 2027-03-12
+    person: Sam
+      away: 2027-03-15 to 9999-12-31
+    job: Paint
+      who: Sam
+      takes: 2d 5d 14d
+    """
+
+  expect run_with(text, each([], ["--shorten", "Paint=100%"])) == 1 and Stdout.out == ""
+  expect Log.lines == [`set-ready: plan: "Paint", which needs Sam, can run past the year 9999`]
 }
 
 test "one bad draw stops the forecast" {
