@@ -3,7 +3,7 @@ import glue
 import sim
 import system { FakeDisk, FakeEnv, FakeLog, FakeStdout }
 import ./beta { Beta }
-import ./model { BusyShop, Production, Trim }
+import ./model { BusyShop, Luck, Production, Trim }
 import ./timeline { Minute }
 
 with Env = FakeEnv.new(),
@@ -1133,6 +1133,50 @@ test "when Sam leaves for good, the refusal names the job and Sam" {
 
   expect run_with(text, each([], ["--shorten", "Paint=100%"])) == 1 and Stdout.out == ""
   expect Log.lines == [`set-ready: plan: "Paint", which needs Sam, can run past the year 9999`]
+}
+
+test "a refusal names a job that ran past 9999 though its waits didn't, and all its people" (
+  busy: BusyShop,
+  is_endless: [Bool; 7],
+  is_likely: Bool,
+) {
+  // If the likeliest duration is endless too, the refusal comes while the order is being settled.
+  production = busy.production()
+  var lines = production.plan().lines().map(line => Text(line))
+  for job in 0..7 {
+    if not is_endless[job] { continue }
+    at = lines.find("job: {job}") else panic("every job is listed")
+    [word, best, likeliest, _] = lines[at + 1].words().list() else panic("its durations come next")
+    lines[at + 1] = "{word} {best} {if is_likely { "3000000d" } else { likeliest }} 3000000d"
+  }
+
+  with Beta = Luck { quarters: [[4; 7]; model.builds] } {
+    expect run_with(lines.join("\n"), ["--runs", "{model.builds}"])
+      == if is_endless.has(true) { 1 } else { 0 }
+  }
+
+  if is_endless.has(true) {
+    expect production.refusals(is_endless).any(right => Log.lines == ["set-ready: plan: {right}"])
+  }
+}
+
+test "a job that can't begin isn't named while one that's ahead of it runs past 9999" {
+  text = """
+    person: Sam
+    person: Dana
+      away: 2027-03-01 to 9999-12-31
+    job: Raise wall
+      who: Dana, Sam
+      takes: 1h 1h 1h
+    job: Carve
+      who: Sam
+      takes: LENGTH LENGTH LENGTH
+    """
+
+  (length, named) =
+    each(("1d", `"Raise wall", which needs Sam and Dana`), ("3000000d", `"Carve", which needs Sam`))
+  expect run_with(dates + text.replace("LENGTH", length)) == 1
+  expect Log.lines == ["set-ready: plan: {named}, can run past the year 9999"]
 }
 
 test "one bad draw stops the forecast" {

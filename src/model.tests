@@ -2,6 +2,7 @@
 // of its report from every chain of jobs, an hour at a time.
 import ./beta { Beta }
 import ./calendar { Workdays }
+import ./network { Job }
 import ./shop { DayOfMarch, Length, Shop, Sketch, Sketches, all_chains, march, sketched_jobs }
 import ./timeline { day_text, minute_text }
 
@@ -153,18 +154,45 @@ pub fn Production.order_rows(self) -> List<Text> {
   })
 }
 
+// The jobs, each of which also waits for the one before it in its people's orders.
+fn Production.ordered_jobs(self, dropped: Int? = none) -> List<Job> {
+  var jobs = sketched_jobs(@sketches)
+  for order in @orders() {
+    kept = order.filter(at => dropped != at)
+    for turn in 1..kept.size { jobs[kept[turn]].waits_for.push(kept[turn - 1]) }
+  }
+
+  jobs
+}
+
+// The refusals that would be right if these jobs never ended: one for each that waits for no other.
+pub fn Production.refusals(self, is_endless: [Bool]) -> List<Text> {
+  chains = all_chains(@ordered_jobs())
+  @listed()
+    .filter(job => is_endless[job])
+    .filter(
+      job => chains.all(chain => chain[0] == job or chain.last() != job or not is_endless[chain[0]])
+    )
+    .map(job => {
+      clause = match @team(job).who {
+        [] => ""
+        [one] => ", which needs p{one},"
+        [one, other] => ", which needs p{one} and p{other},"
+        else => ", which needs p0, p1 and p2,"
+      }
+
+      "\"{job}\"{clause} can run past the year 9999"
+    })
+}
+
 // `end` is in minutes since March began, as are the times below.
 data Outcome { end: Int, critical: Set<Int> }
 
 fn Production.outcomes(self, trim: Trim) -> List<Outcome> {
-  var jobs = sketched_jobs(@sketches)
-  trimmed = Int(trim.job) % jobs.size
-  is_dropped = trim.is_total or trim.hours == jobs[trimmed].estimate.best / 60 + 4
-  for order in @orders() {
-    kept = order.filter(at => not (is_dropped and at == trimmed))
-    for turn in 1..kept.size { jobs[kept[turn]].waits_for.push(kept[turn - 1]) }
-  }
-
+  trimmed = Int(trim.job) % @sketches.size
+  is_dropped =
+    trim.is_total or trim.hours == sketched_jobs(@sketches)[trimmed].estimate.best / 60 + 4
+  jobs = @ordered_jobs(if is_dropped { trimmed } else { none })
   shops = List.filled_by(jobs.size, at => @team(at).shop)
   chains = all_chains(jobs)
   @luck.quarters.map(drawn => {
