@@ -64,4 +64,6 @@ None.
   build that ends on the stroke of midnight is finished on the day that's ending, though its time
   is written as 00:00 on the next.
 - If a simulated build runs past the year 9999, there's no forecast. Nor is there if some job has a
-  `who`, and the build that settles the running order, which has no work calls, runs past it.
+  `who`, and the build that settles the running order, which has no work calls, runs past it. The
+  refusal names one job that ran past it although all that it waits for didn't, and that job's
+  people, as they're listed.

@@ -259,7 +259,8 @@ code 101, if one fails.
   before people could be named. Likewise, that a plan with no work calls gets the report that it got
   before there were any.
 - That a job whose people share no weekday with the shop is refused, whatever calls there are.
-- Naming circles, and that a sound plan does get a forecast.
+- Naming circles, naming a job that runs past the year 9999, and that a sound plan does get a
+  forecast.
 - What Python is asked for and what it returns: that the draws follow PERT's whole distribution,
   that jobs are drawn independently, and that a seed repeats them, so that "As planned" is the same
   with and without `--shorten`.

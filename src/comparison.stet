@@ -69,6 +69,7 @@ pub spec fn is_cut(jobs: [Job], durations: [Minutes], cuts: [Cut], shorter: [Min
 // Whether `lighter` has the same jobs in the same order, except that a dropped one needs nobody.
 pub spec fn is_cut_build(build: Build, cuts: [Cut], lighter: Build) -> Bool {
   lighter.calendar == build.calendar
+    and lighter.people == build.people
     and lighter.start == build.start
     and cuts.size == build.network.jobs.size
     and lighter.network.jobs.size == cuts.size

@@ -40,18 +40,18 @@ claim before report.of_comparison(_, _, _, compared) {
 }
 
 // In no forecast that's shown does anybody have two jobs going at once, or work while they're out.
-claim before report.of_forecast(shown, _, planned) { planned.respects(shown.people) }
+claim before report.of_forecast(shown, _, planned) { planned.respects(shown.build.people) }
 
 claim before report.of_comparison(shown, _, _, compared) {
-  compared.planned.respects(shown.people) and compared.shortened.respects(shown.people)
+  compared.planned.respects(shown.build.people) and compared.shortened.respects(shown.build.people)
 }
 
 // Whatever calls there are, no forecast that's shown counts on somebody who's away.
-claim before report.of_forecast(shown, _, planned) { planned.spares_the_away(shown.people) }
+claim before report.of_forecast(shown, _, planned) { planned.spares_the_away(shown.build.people) }
 
 claim before report.of_comparison(shown, _, _, compared) {
-  compared.planned.spares_the_away(shown.people)
-    and compared.shortened.spares_the_away(shown.people)
+  compared.planned.spares_the_away(shown.build.people)
+    and compared.shortened.spares_the_away(shown.build.people)
 }
 
 // Shows the chance that a set is built by load-in, and which jobs most often hold it up.
@@ -100,6 +100,17 @@ fn circle_text(names: [Text]) -> Text {
   "jobs wait in a circle: \"{first}\" waits for {waited_for}"
 }
 
+fn overrun_text(overrun: schedule.PastYear9999) -> Text {
+  names = overrun.people
+  clause = match names {
+    [] => ""
+    [only] => ", which needs {only},"
+    [.., last] => ", which needs {names[..names.size - 1].join(", ")} and {last},"
+  }
+
+  "\"{overrun.job}\"{clause} can run past the year 9999"
+}
+
 fn draw_problem_text(problem: draws.Problem) -> Text {
   match problem {
     :not_finite(draw) => "Python drew {draw}, which isn't a finite number"
@@ -127,7 +138,7 @@ fn main() -> u8 {
       }
       network.Circles(circles) =>
         refuse(1, circles.names.map(names => "{file}: {circle_text(names)}"))
-      schedule.PastYear9999(_) => refuse(1, ["{file}: the build can run past the year 9999"])
+      schedule.PastYear9999(overrun) => refuse(1, ["{file}: {overrun_text(overrun)}"])
       shortening.Refused(refused) =>
         refuse(2, ["--shorten \"{refused.request}\": {refused.reason}"])
       io.Error(error) => refuse(2, ["{error.unquoted()}"])

@@ -9,7 +9,7 @@ import ./running_order
 import ./schedule { Build }
 import ./timeline { DayRange, Minute }
 
-pub data Plan { build: Build, load_in: Minute, people: List<Person> = [] }
+pub data Plan { build: Build, load_in: Minute }
 
 // `line` is none if the mistake is that something's missing from the whole plan.
 pub data Mistake { line: Int?, message: Text }
@@ -47,7 +47,7 @@ fn Entry.unreadable(self) -> Mistake {
 
 // Fails with the first Mistake that it finds, with network.Circles or with schedule.PastYear9999.
 pub fn parse(text: Str) -> Plan {
-  claim if succeeds { result.build.is_staffed_by(result.people) }
+  claim if succeeds { result.build.is_staffed() }
 
   entries = read_entries(text)
   refuse_misplaced_lines(entries)
@@ -62,7 +62,7 @@ pub fn parse(text: Str) -> Plan {
   people_by_name = positions_by_name(person_blocks)
   people = person_blocks.map(block => read_person(block))
   jobs = read_jobs(blocks_under(entries, :job), calendar, people, people_by_name)
-  Plan { build: running_order.settle(calendar, start, jobs), load_in, people }
+  Plan { build: running_order.settle(calendar, people, start, jobs), load_in }
 }
 
 fn read_entries(text: Str) -> List<Entry> {

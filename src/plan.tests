@@ -192,7 +192,7 @@ const one_job = "job: a\ntakes: 1h 1h 1h\n"
 test "people are read as listed, each with the lines below them" {
   dana = "person: Dana\naway: 2027-03-10 to 2027-03-11\n{dates}Works: Sat to Mon\naway: 2027-03-02"
   first = march(1, 0) / 1440
-  expect parse("{dana}\nperson: A\n{one_job}").people == [
+  expect parse("{dana}\nperson: A\n{one_job}").build.people == [
     Person {
       name: "Dana",
       works: [true, false, false, false, false, true, true],
@@ -207,7 +207,8 @@ test "people are read as listed, each with the lines below them" {
 
 test "a person's lines neither open nor close the shop" {
   line = each("works: Sat", "away: 2027-03-02")
-  expect parse("{dates}person: Dana\n{line}\n{one_job}").build == parse(dates + one_job).build
+  build = parse("{dates}person: Dana\n{line}\n{one_job}").build
+  expect Build { ..build, people: [] } == parse(dates + one_job).build
 }
 
 test "a mistake in a person is explained" {

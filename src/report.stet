@@ -31,7 +31,7 @@ fn sections(plan: Plan, seed: Int, columns: [Column]) -> Text {
     critical_jobs(plan, columns),
   ]
 
-  if not plan.people.is_empty() { parts.push(running_orders(plan)) }
+  if not plan.build.people.is_empty() { parts.push(running_orders(plan)) }
   parts.join("\n")
 }
 
@@ -83,13 +83,16 @@ fn critical_jobs(plan: Plan, columns: [Column]) -> Text {
 
 // These are as planned, so they have any job that a comparison drops.
 fn running_orders(plan: Plan) -> Text {
-  var orders = List.filled(plan.people.size, List<Text>())
+  var orders = List.filled(plan.build.people.size, List<Text>())
   for job in plan.build.network.jobs {
     for person in job.who { orders[person].push(job.name) }
   }
 
   rows: List<List<Text>> = List.filled_by(orders.size, at => {
-    [plan.people[at].name, if orders[at].is_empty() { "(no jobs)" } else { orders[at].join(", ") }]
+    [
+      plan.build.people[at].name,
+      if orders[at].is_empty() { "(no jobs)" } else { orders[at].join(", ") },
+    ]
   })
 
   section("Each person's jobs, in order", rows)

@@ -2,18 +2,21 @@
 // its likeliest duration, and with no work calls, so that adding one can't change an order.
 import ./calendar { Calendar }
 import ./network { Job, Network }
-import ./schedule { Build, PastYear9999 }
-import ./timeline { Minute, Minutes }
+import ./people { Person }
+import ./schedule { Build }
+import ./timeline { Minute, Minutes, last_minute }
 
 // The build whose network has each person's jobs in their running order.
-pub fn settle(shop: Calendar, start: Minute, listed: [Job]) -> Build {
+pub fn settle(shop: Calendar, people: [Person], start: Minute, listed: [Job]) -> Build {
   claim if succeeds {
     result.calendar == shop
+      and result.people == people
       and result.start == start
       and network.are_same_jobs(listed, result.network.jobs)
   }
 
-  var build = Build { calendar: shop, start, network: Network(listed) }  // This names any circles.
+  // This names any circles.
+  var build = Build { calendar: shop, start, network: Network(listed), people }
   if listed.any(job => not job.who.is_empty()) {
     ahead = jobs_ahead(build, listed)
     build.network = Network(listed, ahead) catch network.Circles(_) {
@@ -39,14 +42,18 @@ fn jobs_ahead(build: Build, listed: [Job]) -> List<List<Size>> {
   var waits_left = listed.map(job => job.waits_for.size)
   var candidates = List.filled_by(listed.size, at => Size(at)).filter(at => waits_left[at] == 0)
   while not candidates.is_empty() {
-    // A job that needs nobody goes first, since it may let another begin in this very minute.
+    // A job that needs nobody goes first, since it may let another begin in this very minute. One
+    // that can't begin by the year 9999 goes last, so it isn't blamed for a job that's ahead of it.
     next = candidates.find_where(at => listed[at].who.is_empty())
-      else candidates.find_min_by(at => (finish(build, listed[at], 1, ready[at], turns), at))
+      else candidates.find_min_by(
+        at => (finish(build, listed[at], 1, ready[at], turns) else last_minute + 1, at)
+      )
       else panic("there's a candidate")
 
     at = candidates.swap_remove(next)
     job = listed[at]
     done = finish(build, job, max(job.estimate.likeliest, job.least_duration()), ready[at], turns)
+      else fail build.overrun(job)
     for person in job.who {
       if turns.get(person) is some(turn) { ahead[at].push(turn.job) }
       turns[person] = Turn { job: at, finish: done }
@@ -63,11 +70,12 @@ fn jobs_ahead(build: Build, listed: [Job]) -> List<List<Size>> {
 }
 
 // When this much of a job would be done, if it's ready at `ready` and it's next for all its people.
-fn finish(build: Build, job: Job, work: Minutes, ready: Minute, turns: Map<Size, Turn>) -> Minute {
+// It's none if that's after the year 9999.
+fn finish(build: Build, job: Job, work: Minutes, ready: Minute, turns: Map<Size, Turn>) -> Minute? {
   var free = ready
   for person in job.who {
     if turns.get(person) is some(turn) { free = max(free, turn.finish) }
   }
 
-  build.calendar_of(job).without_calls().finish(job.kind, work, free) else fail PastYear9999 {}
+  build.calendar_of(job).without_calls().finish(job.kind, work, free)
 }

@@ -1,5 +1,6 @@
 import ./network { Circles }
 import ./plan
+import ./schedule { PastYear9999 }
 
 // From Monday morning, and Dana doesn't work on Mondays.
 const crew =
@@ -77,11 +78,11 @@ test "a circle of `after` lines is named without the people's waits" {
 test "the likeliest build only has to fit the calendar if there's an order to settle" {
   carve = "job: carve\ntakes: 0h 3000000d 3000000d\n"
   expect sams_order([carve]) == []
-  expect sams_order([carve + "who: Sam"]) fails PastYear9999 {}
+  expect sams_order([carve + "who: Sam"]) fails PastYear9999 { job: "carve", people: ["Sam"] }
   expect sams_order([
     "away: 2027-03-01 to 9999-12-31\n",
     job("a", "1h", "who: Dana"),
-  ]) fails PastYear9999 {}
+  ]) fails PastYear9999 { job: "a", people: ["Dana"] }
 }
 
 test "calls don't help the likeliest build to fit the calendar" {

@@ -6,18 +6,23 @@ import ./timeline { Minute, Minutes }
 
 part proofs/schedule
 
-// The shop, the jobs and the time at which the first of them can begin.
-pub data Build { calendar: Calendar, start: Minute, network: Network }
+// The shop, its people, the jobs and the time at which the first of them can begin.
+pub data Build { calendar: Calendar, start: Minute, network: Network, people: List<Person> = [] }
 
-pub data PastYear9999 {}
+// Names a job that ran past that year although all that it waits for didn't, and its people.
+pub data PastYear9999 { job: Text, people: List<Text> }
+
+pub fn Build.overrun(self, job: Job) -> PastYear9999 {
+  PastYear9999 { job: job.name, people: job.who.map(person => @people[person].name) }
+}
 
 // The calendar by which a job moves: that of its people, or else the shop's.
 pub fn Build.calendar_of(self, job: Job) -> read Calendar {
   if job.calendar is some(own) { own.value } else { @calendar }
 }
 
-pub spec fn Build.is_staffed_by(self, people: [Person]) -> Bool {
-  every job in @network.jobs { is_staffed(job, @calendar, people) }
+pub spec fn Build.is_staffed(self) -> Bool {
+  every job in @network.jobs { is_staffed(job, @calendar, @people) }
 }
 
 // Whether the jobs could finish at these times: each has room for all of its work after the start,
@@ -83,7 +88,7 @@ pub fn Build.lay_out(self, durations: [Minutes]) -> List<Minute> {
     }
 
     ready = @ready_time(@network.waits[at], finishes)
-    finish = @calendar_of(job).finish(job.kind, durations[at], ready) else fail PastYear9999 {}
+    finish = @calendar_of(job).finish(job.kind, durations[at], ready) else fail @overrun(job)
     finishes.push(finish)
   }
 

@@ -21,7 +21,7 @@ test "the floor dries over the weekend, and the load waits for the slower chain"
 
 test "a build that runs past the last date is refused" {
   build = from_friday([fixed_job("carve", :crew, 24 * 365 * 5000)])
-  expect build.lay_out(build.durations()) fails PastYear9999 {}
+  expect build.lay_out(build.durations()) fails PastYear9999 { job: "carve", people: [] }
 }
 
 test "each job finishes with the slowest chain that leads to it" (
