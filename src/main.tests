@@ -1115,6 +1115,82 @@ test "there's no forecast for a bad call, or for someone who could only come to 
   expect Stdout.out == "" and Beta.draw.calls.is_empty()
 }
 
+test "jobs that are critical equally often are shown as listed, whatever order `after` has" {
+  text = """
+    start: 2027-03-01
+    load-in: 2027-03-12
+    job: Load truck
+      after: Weld, Frame
+      takes: 1h 1h 1h
+    job: Frame
+      takes: 1d 1d 1d
+    job: Weld
+      takes: 1d 1d 1d
+    """
+
+  expect run_with(text, ["--runs", "1000"]) == 0
+  expect Stdout.out == """
+    Chance of being ready for load-in on Fri 2027-03-12 09:00 (seed 1)
+      As planned    100% ████████████████████  1,000 of 1,000 builds
+
+    When the set is finished
+      50% of builds by  Tue 2027-03-02 10:00
+      80% of builds by  Tue 2027-03-02 10:00
+      95% of builds by  Tue 2027-03-02 10:00
+
+    Chance of being finished by the end of the day
+      Tue 2027-03-02    100% ████████████████████
+      LOAD-IN ----->    100% ████████████████████
+
+    How often each job was critical
+      Frame         100% ████████████████████
+      Weld          100% ████████████████████
+      Load truck    100% ████████████████████
+
+    """
+}
+
+test "a tied job isn't held back by a wait for one that's less often critical" {
+  text = """
+    start: 2027-03-01
+    load-in: 2027-03-12
+    job: Hang doors
+      after: Buy hinges, Frame
+      takes: 1d 1d 1d
+    job: Weld
+      takes: 3d 3d 3d
+    job: Frame
+      takes: 2d 2d 2d
+    job: Buy hinges
+      takes: 1h 1h 1h
+    job: Sweep
+      takes: 1h 1h 1h
+    """
+
+  expect run_with(text, ["--runs", "1000"]) == 0
+  expect Stdout.out == """
+    Chance of being ready for load-in on Fri 2027-03-12 09:00 (seed 1)
+      As planned    100% ████████████████████  1,000 of 1,000 builds
+
+    When the set is finished
+      50% of builds by  Wed 2027-03-03 17:00
+      80% of builds by  Wed 2027-03-03 17:00
+      95% of builds by  Wed 2027-03-03 17:00
+
+    Chance of being finished by the end of the day
+      Wed 2027-03-03    100% ████████████████████
+      LOAD-IN ----->    100% ████████████████████
+
+    How often each job was critical
+      Weld          100% ████████████████████
+      Frame         100% ████████████████████
+      Hang doors    100% ████████████████████
+      Buy hinges      0% ····················
+      Sweep           0% ····················
+
+    """
+}
+
 test "a build that would outlast the calendar is refused" {
   expect run_with(dates + "job: Carve\ntakes: 3000000d 3000000d 3000000d") == 1
   expect Log.lines == [`set-ready: plan: "Carve" can run past the year 9999`]
