@@ -351,6 +351,15 @@ test "the planned side of a comparison is the plain forecast for the same seed a
   for row in plain { expect compared.any(wider => wider.starts_with(row)) }
 }
 
+// The first word of each row of figures in one of a report's tables.
+fn labels_under(title: Str, report: Str) -> List<Text> {
+  (_, some(rest)) = report.cut_text("\n{title}\n") else return []
+  rest.cut_text("\n\n").0
+    .lines()
+    .filter(line => line.contains("%"))
+    .map(line => Text(line.trim().cut(' ').0))
+}
+
 fn expect_model(production: Production, trim: Trim?) {
   var options: List<Text> = ["--runs", "{model.builds}"]
   if trim is some(given) { options.extend(["--shorten", production.option_for(given)]) }
@@ -362,6 +371,7 @@ fn expect_model(production: Production, trim: Trim?) {
   })
 
   expect rows.sorted() == production.rows(trim)
+  expect labels_under("How often each job was critical", report) == production.critical_order()
   (_, orders) = report.cut_text("\nEach person's jobs, in order\n")
   expect (orders is none) == production.hands.is_empty()
   expect (orders else "").lines().map(line => Text(line)) == production.order_rows()
@@ -1189,6 +1199,31 @@ test "a tied job isn't held back by a wait for one that's less often critical" {
       Sweep           0% ····················
 
     """
+}
+
+test "a tied job comes after one that it waits for through other jobs and a running order" {
+  // Paint only waits for Weld through Sweep, which is the one job that isn't critical.
+  text = """
+    person: Sam
+    job: Frame
+      takes: 1d 1d 1d
+    job: Paint
+      after: Sweep, Frame
+      takes: 1d 1d 1d
+    job: Weld
+      who: Sam
+      takes: 1h 1h 1h
+    job: Sweep
+      who: Sam
+      takes: 1h 1h 1h
+    job: Grind
+      after: Weld
+      takes: 15h 15h 15h
+    """
+
+  expect run_with(dates + text, ["--runs", "1"]) == 0
+  expect labels_under("How often each job was critical", Stdout.out.utf8_lossy())
+    == ["Frame", "Weld", "Paint", "Grind", "Sweep"]
 }
 
 test "a build that would outlast the calendar is refused" {

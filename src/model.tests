@@ -47,6 +47,8 @@ pub fn BusyShop.production(self) -> Production {
 // Takes up to four hours off one job, which is never more than its worst, or else all of it.
 pub data Trim { job: u8, hours: Quarters, is_total: Bool }
 
+const no_trim = Trim { job: 0, hours: 0, is_total: false }
+
 pub fn Production.option_for(self, trim: Trim) -> Text {
   "{Int(trim.job) % @sketches.size}={if trim.is_total { "100%" } else { "{trim.hours}h" }}"
 }
@@ -238,9 +240,29 @@ fn row(label: Str, sides: [List<Outcome>], cell: fn([Outcome]) -> Text) -> Text 
   "{label} {sides.map(side => cell(side)).join(" ")}"
 }
 
+// The jobs' names, from the top of the critical table down.
+pub fn Production.critical_order(self) -> List<Text> {
+  planned = @outcomes(no_trim)
+  counts =
+    List.filled_by(@sketches.size, job => planned.count(outcome => outcome.critical.has(job)))
+  chains = all_chains(@ordered_jobs())
+  var left = @listed(), shown = List<Text>()
+  while left.map(job => counts[job]).max() is some(most) {
+    tied = left.filter(job => counts[job] == most)
+    next = tied.first_where(job => {
+      not chains.any(chain => chain.size > 1 and chain.last() == job and tied.has(chain[0]))
+    }) else panic("there's no circle")
+
+    shown.push("{next}")
+    left.retain(job => job != next)
+  }
+
+  shown
+}
+
 // The report's rows of figures, sorted, without their bars, and with single spaces.
 pub fn Production.rows(self, trim: Trim?) -> List<Text> {
-  var sides: List<List<Outcome>> = [@outcomes(Trim { job: 0, hours: 0, is_total: false })]
+  var sides: List<List<Outcome>> = [@outcomes(no_trim)]
   if trim is some(given) { sides.push(@outcomes(given)) }
 
   var rows = List<Text>()
