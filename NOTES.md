@@ -47,8 +47,8 @@ None.
   names and each job's details, so it may not be the one nearest the top.
 - Someone who works on none of the shop's weekdays is only a mistake once a `who` names them. It's
   one even if work calls would give them time for the job.
-- Jobs that were critical equally often are shown in the order that I listed them, except that a job
-  comes after all that it waits for, including the jobs before it in its people's orders.
+- Among jobs that are critical equally often as planned, the next one shown is the first listed that
+  waits for none of those still to be shown. Waits through other jobs and running orders count too.
 - Circles are reported together, as many as it takes to name every job that's on one, but not a job
   that's only stuck behind one.
 - Lines end with LF or CR LF. A comment with another kind of line break inside it is refused, since

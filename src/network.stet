@@ -13,6 +13,7 @@ pub data Job {
   waits_for: List<Size>,  // What `after` names, as positions in the list that the job is in.
   who: List<Size> = [],  // Positions in the plan's list of people.
   calendar: Frozen<Calendar>? = none,  // When they're all in, if it needs anybody.
+  listed_at: Size = 0,  // How many jobs are above it in the plan.
 }
 
 // However fast the crew works, they have to come in to do it. A job whose worst is nothing is only
@@ -165,6 +166,30 @@ pub fn Network.of_sorted(take jobs: List<Job>) -> Network {
   }
 
   Network { jobs, waits }
+}
+
+// Orders the jobs at these positions: next comes the first listed that waits for none of those that
+// are left, even through other jobs.
+pub fn Network.as_listed(self, chosen: [Int]) -> List<Int> {
+  if chosen.size <= 1 { return chosen }
+  var is_chosen = List.filled(@jobs.size, false)
+  for at in chosen { is_chosen[at] = true }
+
+  // The other jobs go as soon as they can, so they only pass on their waits.
+  rank = List.filled_by(@jobs.size, at => (is_chosen[at], @jobs[at].listed_at))
+  followers = Graph.of(@waits, (edit edges, waits) => edges.add_all(waits)).reversed()
+  var waits_left = @waits.map(waits => waits.size), order = List<Int>()
+  first = List.filled_by(@jobs.size, at => at).filter(at => waits_left[at] == 0)
+  var free = Heap.of(first, (one, other) => rank[one] < rank[other])
+  while free.pop((one, other) => rank[one] < rank[other]) is some(at) {
+    if is_chosen[at] { order.push(at) }
+    for follower in followers.successors(at) {
+      waits_left[follower] -= 1
+      if waits_left[follower] == 0 { free.push(follower, (one, other) => rank[one] < rank[other]) }
+    }
+  }
+
+  order
 }
 
 // The shortest circle through each job that's on one, unless an earlier circle has that job.

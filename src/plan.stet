@@ -189,13 +189,14 @@ fn read_jobs(
   if blocks.is_empty() { fail Mistake { line: none, message: "it has no jobs" } }
   positions = positions_by_name(blocks)
   var jobs = List<Job>(), teams = Teams(shop, people)
-  for block in blocks {
+  for listed_at, block in blocks {
     (kind, estimate) = read_estimate(block, shop.shift)
     var job = Job {
       name: block.heading.value,
       kind,
       estimate,
       waits_for: read_waits(block, positions),
+      listed_at,
     }
 
     if single(block.details, :who) is some(entry) {

@@ -72,10 +72,11 @@ fn chance_by_day(plan: Plan, columns: [Column]) -> Text {
 }
 
 fn critical_jobs(plan: Plan, columns: [Column]) -> Text {
-  jobs = plan.build.network.jobs
+  network = plan.build.network
   counts = columns[0].forecast.times_critical
-  rows = List.filled_by(jobs.size, at => at).sorted_by(at => -counts[at]).map(at => {
-    row(jobs[at].name, columns, forecast => chart.bar(forecast.critical_share(at)))
+  by_count = List.filled_by(counts.size, at => at).sorted_by(at => -counts[at])
+  rows = by_count.chunks_by(at => counts[at]).flat_map(tied => network.as_listed(tied)).map(at => {
+    row(network.jobs[at].name, columns, forecast => chart.bar(forecast.critical_share(at)))
   })
 
   section("How often each job was critical", with_headings(columns, rows))
