@@ -2,6 +2,7 @@
 import glue
 import sim
 import system { FakeDisk, FakeEnv, FakeLog, FakeStdout }
+import tasks
 import ./beta { Beta }
 import ./model { BusyShop, Luck, Production, Trim }
 import ./timeline { Minute }
@@ -1351,6 +1352,36 @@ test "however and whenever Python lets a forecast down, the command says so and 
   }
 
   expect Log.lines.size == 1 and Log.lines[0].starts_with("set-ready: Python ")
+}
+
+// Takes `busy` to answer for one batch of one job. Before that, the whole run is suspended for each
+// of the pauses, as by Ctrl-Z.
+data SlowPython { batch: Int, job: Text, pauses: List<Duration> = [], busy: Duration = 1ms }
+
+SlowPython is Beta {
+  fn draw(self, stream: Str, _alpha: F64, _beta: F64, count: Int) -> Beta.draw {
+    if stream.ends_with("/{@batch}/{@job}") {
+      for pause in @pauses {
+        sim.block_core(pause)
+        if tasks.sleep(1ms) is not :woke { return :canceled }
+      }
+
+      if tasks.sleep(@busy) is not :woke { return :canceled }
+    }
+
+    :ok(List.filled_by(count, run => F64(run) / F64(count)))
+  }
+}
+
+fn report_with(python: SlowPython, options: [Text]) -> Text {
+  Stdout.out.clear()
+  with Beta = python { expect run_with(dates + jobs, options) == 0 }
+  Stdout.out.utf8_lossy()
+}
+
+test "a run that's suspended for 65 seconds gives the same report" {
+  python = SlowPython { batch: 0, job: "Weld staircase" }
+  expect report_with(SlowPython { ..python, pauses: [65s] }, []) == report_with(python, [])
 }
 
 test "a mistake in the whole plan has no line" {
