@@ -1384,6 +1384,24 @@ test "a run that's suspended for 65 seconds gives the same report" {
   expect report_with(SlowPython { ..python, pauses: [65s] }, []) == report_with(python, [])
 }
 
+test "wherever, however long and however often a run is suspended, its report is the same" {
+  options: List<Text> = ["--runs", "1001"] + each([], ["--shorten", "Weld staircase=1h"])
+  python = SlowPython { batch: each(0, 1), job: each("Paint floor", "Load truck"), busy: 30s }
+  pauses = List.filled(each(1, 2, 10), each(31s, 65s, 72h))
+  expect report_with(SlowPython { ..python, pauses }, options) == report_with(python, options)
+}
+
+test "a Python that never answers still gets only a minute, apart from any pauses" {
+  pauses = List.filled(each(0, 1, 3), 1h)
+  began = Clock.monotonic()
+  with Beta = SlowPython { batch: 0, job: "Floor dries", pauses, busy: 9999h } {
+    expect run_with(dates + jobs) == 3 and Stdout.out == ""
+  }
+
+  expect 55s <= Clock.monotonic() - began - 1h * pauses.size <= 61s
+  expect Log.lines == ["set-ready: Python gave no answer"]
+}
+
 test "a mistake in the whole plan has no line" {
   expect run_with(dates) == 1 and Log.lines == ["set-ready: plan: it has no jobs"]
 }
