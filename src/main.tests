@@ -1,6 +1,6 @@
 // These tests run the real main, with the real Python unless they say otherwise, on a fake disk.
 import glue
-import sim
+import sim { Sim }
 import system { FakeDisk, FakeEnv, FakeLog, FakeStdout }
 import tasks
 import ./beta { Beta }
@@ -1362,7 +1362,7 @@ SlowPython is Beta {
   fn draw(self, stream: Str, _alpha: F64, _beta: F64, count: Int) -> Beta.draw {
     if stream.ends_with("/{@batch}/{@job}") {
       for pause in @pauses {
-        sim.block_core(pause)
+        sim.pause(Sim.caller(), pause)
         if tasks.sleep(1ms) is not :woke { return :canceled }
       }
 
@@ -1373,9 +1373,14 @@ SlowPython is Beta {
   }
 }
 
+// Only a simulated process can be suspended.
+fn run_as_process(python: SlowPython, options: [Text] = []) -> u8? {
+  with Beta = python { sim.process(() => run_with(dates + jobs, options)) }
+}
+
 fn report_with(python: SlowPython, options: [Text]) -> Text {
   Stdout.out.clear()
-  with Beta = python { expect run_with(dates + jobs, options) == 0 }
+  expect run_as_process(python, options) == 0
   Stdout.out.utf8_lossy()
 }
 
@@ -1394,10 +1399,8 @@ test "wherever, however long and however often a run is suspended, its report is
 test "a Python that never answers still gets only a minute, apart from any pauses" {
   pauses = List.filled(each(0, 1, 3), 1h)
   began = Clock.monotonic()
-  with Beta = SlowPython { batch: 0, job: "Floor dries", pauses, busy: 9999h } {
-    expect run_with(dates + jobs) == 3 and Stdout.out == ""
-  }
-
+  python = SlowPython { batch: 0, job: "Floor dries", pauses, busy: 9999h }
+  expect run_as_process(python) == 3 and Stdout.out == ""
   expect 55s <= Clock.monotonic() - began - 1h * pauses.size <= 61s
   expect Log.lines == ["set-ready: Python gave no answer"]
 }
