@@ -63,6 +63,8 @@ None.
 - The chart of days has at most 16 of them, evenly spaced, and ends on the last build's day. A
   build that ends on the stroke of midnight is finished on the day that's ending, though its time
   is written as 00:00 on the next.
+- Python has a minute for each batch of a job's draws. Suspending the run, as Ctrl-Z does, takes at
+  most a second off that minute, however long the pause is.
 - If a simulated build runs past the year 9999, there's no forecast. Nor is there if some job has a
   `who`, and the build that settles the running order, which has no work calls, runs past it. The
   refusal names one job that ran past it although all that it waits for didn't, and that job's

@@ -264,7 +264,8 @@ code 101, if one fails.
 - What Python is asked for and what it returns: that the draws follow PERT's whole distribution,
   that jobs are drawn independently, and that a seed repeats them, so that "As planned" is the same
   with and without `--shorten`.
-- That there's no forecast, and exit code 3, if Python dies while it's drawing.
+- That there's no forecast, and exit code 3, if Python dies while it's drawing or never answers, and
+  that a run that's suspended and resumed gives the same report.
 - The report: which figure goes in which row, the order of the rows, the days that are charted, the digits of a percentage,
   the bars, each person's row and the wording. On small generated plans, with and without people and
   work calls, the whole command's tables are compared with those of a slow model, which settles the

@@ -3,7 +3,8 @@ import glue
 
 pub port Beta {
   // The same stream always gives the same draws. They're plain floats here, since draws.stet checks
-  // them and can say what was wrong.
-  draw(stream: Str, alpha: F64, beta: F64, count: Int) readonly within 60s
+  // them and can say what was wrong. A time limit here would keep running while the program is
+  // suspended, so draws.stet has that too.
+  draw(stream: Str, alpha: F64, beta: F64, count: Int) readonly within forever
     -> ok(List<F64>) | failed(glue.LibraryError)
 }

@@ -1,4 +1,5 @@
 // Gets seeded draws from Python, checks them, and scales them to a job's estimate.
+import tasks
 import ./beta { Beta }
 import ./network { Estimate, Job }
 import ./timeline { Minutes }
@@ -89,7 +90,9 @@ pub fn for_job(job: Job, seed: Int, batch: Int, count: BatchCount) -> List<Draw>
   }
 
   (alpha, beta) = shape(job.estimate)
-  fractions = match Beta.draw("{seed}/{batch}/{job.name}", alpha, beta, count) {
+  stream = "{seed}/{batch}/{job.name}"
+  answer = tasks.cancel_when(() => Beta.draw(stream, alpha, beta, count), () => wait_a_minute())
+  fractions = match answer {
     :ok(fractions) => fractions
     :failed(error) => fail Problem.failed("{error.message}")
     :timed_out | :canceled | :malformed => fail Problem.no_answer
@@ -97,4 +100,12 @@ pub fn for_job(job: Job, seed: Int, batch: Int, count: BatchCount) -> List<Draw>
 
   if fractions.size != count { fail Problem.wrong_count(fractions.size) }
   fractions.map(fraction => Draw.checked(fraction))
+}
+
+// Python's time limit. It's counted a second at a time, so that suspending the program uses up at
+// most a second of it, however long the pause is.
+fn wait_a_minute() {
+  for _ in 0..60 {
+    if tasks.sleep(1s) is not :woke { return }
+  }
 }
