@@ -585,6 +585,9 @@ test "three people build The Tempest" {
       Fit treads             27.1% █████▍··············
       Floor dries               0% ····················
 
+    How often a critical job waited for someone who was away
+      Dana   27.1% █████▍··············
+
     Each person's jobs, in order
       Dana  Weld staircase, Trial fit, Load truck
       Lee   Buy lumber and steel, Frame flats, Fit treads, Trial fit, Load truck
@@ -632,6 +635,9 @@ test "a job holds all its people while it pauses for one, and someone may have n
       Hang cyc        100% ████████████████████
       Paint border    100% ████████████████████
       Sew legs          0% ····················
+
+    How often a critical job waited for someone who was away
+      Dana    100% ████████████████████
 
     Each person's jobs, in order
       Dana  Hang cyc
@@ -1084,6 +1090,10 @@ test "calls count on both sides of a comparison" {
       Weld staircase   53.5% ██████████▊·········   28.8% █████▊··············
       Paint flats      46.6% █████████▎··········   71.3% ██████████████▎·····
 
+    How often a critical job waited for someone who was away
+            As planned                   Shortened
+      Dana   53.5% ██████████▊·········   28.8% █████▊··············
+
     Each person's jobs, in order
       Dana  Weld staircase, Trial fit
       Sam   Paint flats, Trial fit
@@ -1225,6 +1235,171 @@ test "a tied job comes after one that it waits for through other jobs and a runn
   expect run_with(dates + text, ["--runs", "1"]) == 0
   expect labels_under("How often each job was critical", Stdout.out.utf8_lossy())
     == ["Frame", "Weld", "Paint", "Grind", "Sweep"]
+}
+
+test "when the wait is for someone who's away, the report says who" {
+  text = """
+    start: 2027-03-01
+    load-in: 2027-03-24
+    person: Dana
+      away: 2027-03-01 to 2027-03-19
+    job: Buy bolts
+      takes: 1h 2h 3h
+    job: Cut steel
+      takes: 3d 5d 8d
+    job: Weld
+      who: Dana
+      after: Buy bolts, Cut steel
+      takes: 1d 2d 4d
+    """
+
+  expect run_with(text) == 0
+  expect Stdout.out == """
+    Chance of being ready for load-in on Wed 2027-03-24 09:00 (seed 1)
+      As planned   41.7% ████████▍···········  4,166 of 10,000 builds
+
+    When the set is finished
+      50% of builds by  Wed 2027-03-24 10:01
+      80% of builds by  Wed 2027-03-24 14:15
+      95% of builds by  Thu 2027-03-25 10:03
+
+    Chance of being finished by the end of the day
+      Tue 2027-03-23   41.7% ████████▍···········
+      LOAD-IN ----->   41.7% ████████▍···········
+      Wed 2027-03-24   91.9% ██████████████████▍·
+      Thu 2027-03-25    100% ████████████████████
+
+    How often each job was critical
+      Buy bolts    100% ████████████████████
+      Cut steel    100% ████████████████████
+      Weld         100% ████████████████████
+
+    How often a critical job waited for someone who was away
+      Dana    100% ████████████████████
+
+    Each person's jobs, in order
+      Dana  Weld
+
+    """
+}
+
+test "only a critical job's lost working time counts as a wait, on each side" {
+  text = """
+    start: 2027-03-01
+    load-in: 2027-03-10
+    person: Lee
+      away: 2027-03-01
+    person: Sam
+      works: Mon to Thu
+      away: 2027-03-05 to 2027-03-07
+    person: Dana
+      away: 2027-03-08
+    job: Frame flats
+      who: Sam
+      takes: 3d 4d 7d
+    job: Weld staircase
+      who: Dana
+      takes: 3d 5d 8d
+    job: Buy casters
+      who: Lee
+      takes: 1h 2h 3h
+    """
+
+  expect run_with(text, ["--runs", "2000", "--shorten", "Frame flats=2d"]) == 0
+  expect Stdout.out == """
+    Shortening Frame flats by 2d gets 29 more builds in on time.
+
+    Chance of being ready for load-in on Wed 2027-03-10 09:00 (seed 1)
+      As planned   78.6% ███████████████▊····  1,572 of 2,000 builds
+      Shortened    80.1% ████████████████····  1,601 of 2,000 builds
+
+    When the set is finished
+                        As planned            Shortened
+      50% of builds by  Tue 2027-03-09 11:26  Tue 2027-03-09 10:11
+      80% of builds by  Wed 2027-03-10 09:18  Tue 2027-03-09 16:58
+      95% of builds by  Wed 2027-03-10 15:16  Wed 2027-03-10 15:16
+
+    Chance of being finished by the end of the day
+                      As planned                   Shortened
+      Thu 2027-03-04    4.7% █···················   12.0% ██▍·················
+      Fri 2027-03-05   17.1% ███▍················   43.9% ████████▊···········
+      Sat 2027-03-06   17.1% ███▍················   43.9% ████████▊···········
+      Sun 2027-03-07   17.1% ███▍················   43.9% ████████▊···········
+      Mon 2027-03-08   36.6% ███████▎············   44.8% █████████···········
+      Tue 2027-03-09   78.6% ███████████████▊····   80.1% ████████████████····
+      LOAD-IN ----->   78.6% ███████████████▊····   80.1% ████████████████····
+      Wed 2027-03-10   97.3% ███████████████████▌   97.3% ███████████████████▌
+      Thu 2027-03-11    100% ████████████████████    100% ████████████████████
+
+    How often each job was critical
+                      As planned                   Shortened
+      Weld staircase   67.0% █████████████▍······   98.9% ███████████████████▊
+      Frame flats      33.1% ██████▋·············    1.1% ▎···················
+      Buy casters         0% ····················      0% ····················
+
+    How often a critical job waited for someone who was away
+            As planned                   Shortened
+      Dana   52.0% ██████████▍·········   55.2% ███████████·········
+
+    Each person's jobs, in order
+      Lee   Buy casters
+      Sam   Frame flats
+      Dana  Weld staircase
+
+    """
+}
+
+test "two people who are away in the same minute both count, but a dropped job needs nobody" {
+  text = """
+    start: 2027-03-01
+    load-in: 2027-03-05
+    person: Lee
+      away: 2027-03-02
+    person: Dana
+      away: 2027-03-02 to 2027-03-03
+    job: Trial fit
+      who: Dana, Lee
+      takes: 4h 1d 2d
+    job: Paint floor
+      takes: 1d 2d 3d
+    """
+
+  expect run_with(text, ["--runs", "2000", "--shorten", "Trial fit=100%"]) == 0
+  expect Stdout.out == """
+    Shortening Trial fit by 100% gets 0 more builds in on time.
+
+    Chance of being ready for load-in on Fri 2027-03-05 09:00 (seed 1)
+      As planned    100% ████████████████████  2,000 of 2,000 builds
+      Shortened     100% ████████████████████  2,000 of 2,000 builds
+
+    When the set is finished
+                        As planned            Shortened
+      50% of builds by  Thu 2027-03-04 09:31  Tue 2027-03-02 16:56
+      80% of builds by  Thu 2027-03-04 11:39  Wed 2027-03-03 11:47
+      95% of builds by  Thu 2027-03-04 13:31  Wed 2027-03-03 14:13
+
+    Chance of being finished by the end of the day
+                      As planned                   Shortened
+      Tue 2027-03-02   21.5% ████▎···············   50.6% ██████████▏·········
+      Wed 2027-03-03   42.8% ████████▌···········    100% ████████████████████
+      Thu 2027-03-04    100% ████████████████████    100% ████████████████████
+      LOAD-IN ----->    100% ████████████████████    100% ████████████████████
+
+    How often each job was critical
+                   As planned                   Shortened
+      Trial fit     57.2% ███████████▌········      0% ····················
+      Paint floor   42.8% ████████▌···········    100% ████████████████████
+
+    How often a critical job waited for someone who was away
+            As planned                   Shortened
+      Lee    57.2% ███████████▌········      0% ····················
+      Dana   57.2% ███████████▌········      0% ····················
+
+    Each person's jobs, in order
+      Lee   Trial fit
+      Dana  Trial fit
+
+    """
 }
 
 test "a build that would outlast the calendar is refused" {
