@@ -373,6 +373,10 @@ fn expect_model(production: Production, trim: Trim?) {
 
   expect rows.sorted() == production.rows(trim)
   expect labels_under("How often each job was critical", report) == production.critical_order()
+  waits_title = "How often a critical job waited for someone who was away"
+  waited_for = rows.filter(row => row.starts_with("p")).map(row => Text(row.cut(' ').0))
+  expect labels_under(waits_title, report) == waited_for.sorted()
+  expect report.contains(waits_title) == not waited_for.is_empty()
   (_, orders) = report.cut_text("\nEach person's jobs, in order\n")
   expect (orders is none) == production.hands.is_empty()
   expect (orders else "").lines().map(line => Text(line)) == production.order_rows()
@@ -401,6 +405,21 @@ test "in a busy shop, the figures and the orders agree with the slow model" (
   trim: Trim?,
 ) {
   expect_model(busy.production(), trim)
+}
+
+test "with people who are often away, the waits for them agree with the slow model" (
+  busy: BusyShop,
+  is_away: [[Bool; 14]; 3],
+  trim: Trim?,
+) {
+  var production = busy.production()
+  for person in 0..3 {
+    for day in 1..=14 {
+      if is_away[person][day - 1] { production.hands[person].away.push(day) }
+    }
+  }
+
+  expect_model(production, trim)
 }
 
 // Each person's jobs, and when each build ends.
@@ -1400,6 +1419,38 @@ test "two people who are away in the same minute both count, but a dropped job n
       Dana  Trial fit
 
     """
+}
+
+test "one lost minute is a wait, and a day away that costs the job nothing isn't" {
+  // Dana's job is ready as the primer is done. She's never in on Wednesdays.
+  (shop, primer, weld, away, is_wait) = each(
+    ("", "479min", "1h", "2027-03-01", true),
+    ("", "480min", "1h", "2027-03-01", false),
+    ("", "1h", "420min", "2027-03-02", false),
+    ("", "1h", "421min", "2027-03-02", true),
+    ("", "1h", "9d", "2027-03-03, 2027-03-06 to 2027-03-07", false),
+    ("work calls: 2027-03-03", "1h", "9d", "2027-03-03", true),
+    ("work calls: 2027-03-07", "1h", "9d", "2027-03-06 to 2027-03-07", true),
+    ("days off: 2027-03-02", "1h", "9d", "2027-03-02", false),
+    ("", "4d", "1h", "2027-03-02, 2027-02-01 to 2027-03-05, 2027-03-01", true),
+  )
+  text = """
+    start: 2027-03-01
+    load-in: 2027-03-12
+    {shop}
+    person: Dana
+      works: Thu to Tue
+      away: {away}
+    job: Prime
+      takes: {primer} {primer} {primer}
+    job: Weld
+      after: Prime
+      who: Dana
+      takes: {weld} {weld} {weld}
+    """
+
+  expect run_with(text, ["--runs", "1"]) == 0
+  expect Stdout.out.contains("who was away\n  Dana    100% ") == is_wait
 }
 
 test "a build that would outlast the calendar is refused" {

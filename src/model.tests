@@ -188,7 +188,24 @@ pub fn Production.refusals(self, is_endless: [Bool]) -> List<Text> {
 }
 
 // `end` is in minutes since March began, as are the times below.
-data Outcome { end: Int, critical: Set<Int> }
+data Outcome { end: Int, critical: Set<Int>, waited_for: Set<Int> }
+
+// The job's people who were away in some hour, or part of one, between `ready` and `finish`, in
+// which it would have moved if nobody were away.
+fn Production.missed_by(self, job: Int, ready: Int, finish: Int) -> List<Int> {
+  all_in = Production { ..self, hands: @hands.map(hand => Hand { ..hand, away: [] }) }.team(job)
+  var missed = List<Int>(), now = ready
+  while now < finish {
+    away = all_in.who.filter(person => @hands[person].away.any(day => day == now / 1440 + 1))
+    if not away.is_empty() and all_in.shop.slow_finish(:crew, 1, now) == now + 1 {
+      missed.extend(away)
+    }
+
+    now += 60 - now % 60
+  }
+
+  missed
+}
 
 fn Production.outcomes(self, trim: Trim) -> List<Outcome> {
   trimmed = Int(trim.job) % @sketches.size
@@ -219,7 +236,20 @@ fn Production.outcomes(self, trim: Trim) -> List<Outcome> {
       if finishes[at] == end { critical.extend(chain) }
     }
 
-    Outcome { end, critical }
+    var done = List.filled(jobs.size, 0), waited_for = Set<Int>()
+    for at, chain in chains {
+      last = chain[chain.size - 1]
+      done[last] = max(done[last], finishes[at])
+    }
+
+    for job in critical {
+      ready = jobs[job].waits_for.map(earlier => done[earlier]).max() else Int(@start) * 60
+      if not (is_dropped and job == trimmed) {
+        waited_for.extend(@missed_by(job, ready, done[job]))
+      }
+    }
+
+    Outcome { end, critical, waited_for }
   })
 }
 
@@ -290,6 +320,14 @@ pub fn Production.rows(self, trim: Trim?) -> List<Text> {
   rows.push(row("LOAD-IN ----->", sides, side => share(done_by(side, @load_in() * 60))))
   for job in 0..@sketches.size {
     rows.push(row("{job}", sides, side => share(side.count(outcome => outcome.critical.has(job)))))
+  }
+
+  for person in 0..@hands.size {
+    if sides.any(side => side.any(outcome => outcome.waited_for.has(person))) {
+      rows.push(row("p{person}", sides, side => {
+        share(side.count(outcome => outcome.waited_for.has(person)))
+      }))
+    }
   }
 
   rows.sorted()
