@@ -29,6 +29,8 @@ None.
     other date. A plan with no calls is forecast by its workdays, days off and people alone.
 14. Adding a work call to a plan that has a forecast never changes a running order, or makes any
     build later.
+15. A build only counts as waiting for someone if a critical job lost working time on a day when
+    they were away.
 
 ## Other rules
 - Time is counted in whole minutes of the shop's wall clock, and durations are rounded to the nearest

@@ -162,6 +162,45 @@ To have Sam paint the flats first, add `after: Paint flats` below `job: Paint fl
 leaves the orders and keeps only its `after` links, so the jobs on either side of it follow each
 other.
 
+### Waiting for someone who's away
+
+Jobs can be critical though hurrying them gains nothing, because the real wait is for a person.
+
+```
+start: 2027-03-01
+load-in: 2027-03-24
+
+person: Dana
+  away: 2027-03-01 to 2027-03-19
+
+job: Buy bolts
+  takes: 1h 2h 3h
+
+job: Weld
+  who: Dana
+  after: Buy bolts
+  takes: 1d 2d 4d
+```
+
+The report says so below the critical jobs:
+
+```
+…
+How often each job was critical
+  Buy bolts    100% ████████████████████
+  Weld         100% ████████████████████
+
+How often a critical job waited for someone who was away
+  Dana    100% ████████████████████
+…
+```
+
+A build counts once for a person if a job that needs them, and is critical in that build, lost a
+minute to their absence. That's a minute on one of their days `away` in which the job was ready or
+under way, and would have moved if nobody were away. It's ready once all that it waits for is done,
+running orders included. If two of its people are away in that minute, both count. A dropped job
+needs nobody. Anyone for whom no build counts is left out, and so is the section if that's everyone.
+
 ## Work calls
 
 A work call is an extra day, with all hands. examples/crew.plan has an 87.7% chance. To try one

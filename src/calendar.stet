@@ -191,6 +191,14 @@ pub fn Calendar.cutoff(self, kind: Kind, work: Minutes, limit: Minute) -> Minute
   if spare < 0 { 0 } else { @nth_working_minute(kind, spare) + 1 }
 }
 
+// Whether crew work would move in some minute from `from` until just before `to`.
+pub fn Calendar.moves_between(self, from: Minute, to: Minute) -> Bool {
+  claim result == any minute in from..to { @is_working(:crew, minute) }
+
+  proof worked_rises_when_working(self, from, to)
+  @working_minutes_before(:crew, from) < @working_minutes_before(:crew, to)
+}
+
 fn Shift.length(self) -> Int { @closes - @opens }
 
 fn Calendar.working_minutes_before(self, kind: Kind, minute: Minute) -> Size {

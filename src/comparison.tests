@@ -31,9 +31,10 @@ fn weld_and_sew() -> Build {
   Build { calendar: nine_to_five(), start: march(1, 9), network }
 }
 
-// A Forecast has no `==`, since it has fields that only proofs keep. These are all the others.
+// A Forecast has no `==`, since it has fields that only proofs keep. These are all its figures.
 fn expect_same(one: Forecast, other: Forecast) {
   expect one.ends == other.ends and one.times_critical == other.times_critical
+  expect one.times_waited_for == other.times_waited_for
 }
 
 test "both sides use the draws of the plain forecast" {

@@ -1,5 +1,7 @@
-// Simulates many builds, and keeps when each ended and how often each job was critical.
+// Simulates many builds, and keeps when each ended, how often each job was critical, and how often
+// a critical job waited for each person.
 import tasks
+import ./absence { Absences }
 import ./critical
 import ./draws { Draw, batch_size }
 import ./people { Person }
@@ -19,10 +21,18 @@ pub spec fn Run.is_critical(self, build: Build, job: Int) -> Bool {
     and critical.holds_up(build, @durations, build.end(@finishes), job, @finishes[job])
 }
 
-// Only proofs keep `build` and `runs`, which say what the two real lists stand for.
+pub spec fn Run.waited_for(self, build: Build, person: Int) -> Bool {
+  any job in 0..build.network.jobs.size {
+    @is_critical(build, job) and absence.lost_a_minute(build, @finishes, job, person)
+  }
+}
+
+// Only proofs keep `build` and `runs`, which say what the real lists stand for.
 pub type Forecast {
   pub readonly ends: List<Minute>,
   pub readonly times_critical: List<Size>,
+  pub readonly times_waited_for: List<Size>,
+  absences: Absences,
   pub readonly build: ProofOnly<Build>,
   pub readonly runs: ProofOnly<List<Run>>,
 }
@@ -36,6 +46,12 @@ pub type Forecast {
   // A job is counted once for each build that it held up, and for no other.
   claim every job, count in @times_critical {
     count == @runs.count(run => run.is_critical(@build, job))
+  }
+  // A person is counted once for each build in which a critical job lost a minute to their absence,
+  // and for no other.
+  claim @absences.build == @build and @times_waited_for.size == @build.people.size
+  claim every person, count in @times_waited_for {
+    count == @runs.count(run => run.waited_for(@build, person))
   }
 
 // Whether this has `count` builds of `build`, which took the durations that were drawn for them.
@@ -155,6 +171,8 @@ pub fn Forecast.new(build: Build) -> Forecast {
   Forecast {
     ends: [],
     times_critical: List.filled(build.network.jobs.size, Size(0)),
+    times_waited_for: List.filled(build.people.size, Size(0)),
+    absences: Absences(build),
     build: proof_only(build),
     runs: proof_only([]),
   }
@@ -171,8 +189,13 @@ pub fn Forecast.add(edit self, build: Build, durations: [Minutes], finishes: [Mi
   proof schedule.nobody_is_double_booked(build, durations, finishes)
   @runs = proof_only(@runs + [Run { durations, finishes }])
   @ends.push(build.end(finishes))
-  for at, is_critical in critical.critical_jobs(build, durations, finishes) {
+  are_critical = critical.critical_jobs(build, durations, finishes)
+  for at, is_critical in are_critical {
     if is_critical { @times_critical[at] += 1 }
+  }
+
+  for person, is_waited_for in @absences.waited_for(build, finishes, are_critical) {
+    if is_waited_for { @times_waited_for[person] += 1 }
   }
 }
 
@@ -191,6 +214,13 @@ pub fn Forecast.critical_share(self, job: Size) -> Share {
   claim result.count == @runs.count(run => run.is_critical(@build, job))
 
   Share { count: @times_critical[job], total: @ends.size }
+}
+
+pub fn Forecast.waiting_share(self, person: Size) -> Share {
+  claim result.total == @runs.size
+  claim result.count == @runs.count(run => run.waited_for(@build, person))
+
+  Share { count: @times_waited_for[person], total: @ends.size }
 }
 
 // The earliest time by which this percentage of the builds had ended.

@@ -31,6 +31,7 @@ fn sections(plan: Plan, seed: Int, columns: [Column]) -> Text {
     critical_jobs(plan, columns),
   ]
 
+  if waits_for_people(plan, columns) is some(waits) { parts.push(waits) }
   if not plan.build.people.is_empty() { parts.push(running_orders(plan)) }
   parts.join("\n")
 }
@@ -80,6 +81,19 @@ fn critical_jobs(plan: Plan, columns: [Column]) -> Text {
   })
 
   section("How often each job was critical", with_headings(columns, rows))
+}
+
+// It's none if no build waited for anybody.
+fn waits_for_people(plan: Plan, columns: [Column]) -> Text? {
+  var rows = List<List<Text>>()
+  for at, person in plan.build.people {
+    if columns.any(column => column.forecast.times_waited_for[at] > 0) {
+      rows.push(row(person.name, columns, forecast => chart.bar(forecast.waiting_share(at))))
+    }
+  }
+
+  if rows.is_empty() { return none }
+  section("How often a critical job waited for someone who was away", with_headings(columns, rows))
 }
 
 // These are as planned, so they have any job that a comparison drops.

@@ -95,7 +95,8 @@ pub fn Build.lay_out(self, durations: [Minutes]) -> List<Minute> {
   finishes
 }
 
-fn Build.ready_time(self, waits: [Size], finishes: [Minute]) -> Minute {
+// When a job with these waits can begin.
+pub fn Build.ready_time(self, waits: [Size], finishes: [Minute]) -> Minute {
   require every earlier in waits { earlier < finishes.size }
 
   claim @start <= result and every earlier in waits { finishes[earlier] <= result }

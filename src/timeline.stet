@@ -29,6 +29,40 @@ pub fn day_finished(end: Minute) -> Day {
   max(end - 1, 0) / minutes_per_day
 }
 
+pub spec fn covers(ranges: [DayRange], day: Int) -> Bool {
+  any range in ranges { range.first <= day <= range.last }
+}
+
+// Whether each range is over before the later ones begin.
+pub spec fn are_apart(ranges: [DayRange]) -> Bool {
+  every i in 0..ranges.size {
+    every j in 0..i { ranges[j].last < ranges[i].first }
+  }
+}
+
+// The same days, as ranges that are in order and don't overlap.
+pub fn merged(ranges: [DayRange]) -> List<DayRange> {
+  claim are_apart(result) and every day: Day { covers(result, day) == covers(ranges, day) }
+
+  in_order = ranges.sorted_by(range => range.first)
+  var apart = List<DayRange>(), next = 0
+  for at, range in in_order {
+    invariant every day: Day {
+      covers(apart, day) == any done in 0..at { in_order[done].first <= day <= in_order[done].last }
+    }
+
+    invariant are_apart(apart) and every kept in apart { kept.last < next }
+    invariant next == 0 or any done in 0..at { in_order[done].last + 1 == next }
+
+    if range.last >= next {
+      apart.push(DayRange { first: max(range.first, next), last: range.last })
+      next = range.last + 1
+    }
+  }
+
+  apart
+}
+
 // The days that are in any of these ranges.
 pub fn days_in(ranges: [DayRange]) -> List<Day> {
   claim every day: Day {
@@ -38,27 +72,23 @@ pub fn days_in(ranges: [DayRange]) -> List<Day> {
   // However the ranges overlap, no day is held twice.
   claim every at in 1..result.size { result[at - 1] < result[at] }
 
-  in_order = ranges.sorted_by(range => range.first)
-  var days = List<Day>(), next = 0
-  for at, range in in_order {
+  apart = merged(ranges)
+  var days = List<Day>()
+  for at, range in apart {
     invariant every day: Day {
-      days.has(day) == any done in 0..at { in_order[done].first <= day <= in_order[done].last }
+      days.has(day) == any done in 0..at { apart[done].first <= day <= apart[done].last }
     }
 
-    invariant every day in days { day < next }
-    invariant next == 0 or any done in 0..at { in_order[done].last + 1 == next }
+    invariant every day in days { at > 0 and day <= apart[at - 1].last }
 
     spec before = days
-    from = max(range.first, next)
-    for day in from..range.last + 1 {
+    for day in range.first..range.last + 1 {
       invariant every other: Day {
-        days.has(other) == (before.has(other) or from <= other < day)
+        days.has(other) == (before.has(other) or range.first <= other < day)
       }
 
       days.push(day)
     }
-
-    next = max(next, range.last + 1)
   }
 
   days

@@ -52,13 +52,17 @@ awk '{ print } $0 == "job: Paint floor" { print "after: Paint flats" }' people.p
 tmp/main overruled.plan > out
 expect_block 6
 
+block 7 > away.plan
+tmp/main away.plan > out
+expect_block 8
+
 tmp/main examples/crew.plan > out
 grep -q 'As planned   87.7% ' out
 
-block 7 | cat - examples/crew.plan > called.plan
+block 9 | cat - examples/crew.plan > called.plan
 tmp/main called.plan > out
-expect_block 8
+expect_block 10
 
 # An example that's added to the README has to be added here too.
 test "$(grep -c '^    tmp/main ' "$readme")" = 2
-test "$(grep -c '^```' "$readme")" = 16
+test "$(grep -c '^```' "$readme")" = 20
