@@ -243,6 +243,8 @@ The calendar:
   The open days are the work calls, and the workdays that aren't days off.
 - Merging the ranges of days off, or of work calls, loses no day, adds none and counts none twice.
 - A work call changes no date but its own, for the shop or for any job's people.
+- With its calls taken out, as they are to settle the order, a calendar has just the days of a plan
+  that never had any.
 - A job with people moves just while the shop is open and all of them are in. At a work call that's
   everyone who isn't away. No job ever moves on a day when one of its people is away.
 
@@ -266,6 +268,9 @@ Every build, as planned or shortened:
 - A job is counted as critical once for each build in which a chain through it holds up the end, so
   ties all count. However much you shorten the other jobs, that build ends no sooner. That last part
   isn't proved for dropping them.
+- A person is counted as waited for once for each build in which a critical job lost a minute to
+  their absence, and for no other. In that minute the shop was open, they were away, and their
+  unfinished job stood still.
 
 `--shorten`:
 - Both sides use the same draws and orders, and differ only by the cuts. A dropped job also needs
@@ -293,7 +298,8 @@ code 101, if one fails.
 
 - Reading the plan and the options, including the dates of the work calls, who each job needs and
   when they're in, and that no line below a job or a person changes the shop's calendar.
-- Settling the running order, and that it never makes a circle.
+- Settling the running order, that it never makes a circle, and that adding a work call never
+  changes it or makes a build later.
 - That the report of a plan with no people says nothing about them, and has the figures that it had
   before people could be named. Likewise, that a plan with no work calls gets the report that it got
   before there were any.
@@ -305,8 +311,8 @@ code 101, if one fails.
   with and without `--shorten`.
 - That there's no forecast, and exit code 3, if Python dies while it's drawing or never answers, and
   that a run that's suspended and resumed gives the same report.
-- The report: which figure goes in which row, the order of the rows, the days that are charted, the digits of a percentage,
-  the bars, each person's row and the wording. On small generated plans, with and without people and
-  work calls, the whole command's tables are compared with those of a slow model, which settles the
-  orders an hour at a time and tries every chain of jobs.
+- The report: which figure goes in which row, the order of the rows, the days that are charted, the
+  digits of a percentage, the bars, each person's rows and the wording. On small generated plans,
+  with and without people and work calls, the whole command's tables are compared with those of a
+  slow model, which settles the orders an hour at a time and tries every chain of jobs.
 - The examples on this page, which test/readme.sh runs as they're shown.

@@ -30,6 +30,20 @@ pub spec fn lost_a_minute(build: Build, finishes: [Minute], at: Int, person: Int
     }
 }
 
+// Nobody is blamed unless their unfinished job stood still, with the shop open, while they were
+// away.
+pub proof fn a_wait_cost_working_time(build: Build, finishes: [Minute], at: Int, person: Int) {
+  require build.is_staffed(), lost_a_minute(build, finishes, at, person)
+
+  spec job = build.network.jobs[at]
+  claim job.who.has(person) and any minute: Minute {
+    build.start <= minute < finishes[at]
+      and build.people[person].is_away(minute / minutes_per_day)
+      and build.calendar.is_working(:crew, minute)
+      and not build.calendar_of(job).is_working(job.kind, minute)
+  }
+}
+
 // What's worked out once for all the builds of a forecast.
 pub type Absences {
   pub readonly build: ProofOnly<Build>,
