@@ -42,8 +42,8 @@ None.
 - Drying starts as soon as what it waits for is done, at any hour.
 - Whether a job is a marker, or is dropped by a cut, goes by the rounded minutes. So a job whose
   worst is `0.4min` is a marker.
-- Jobs' and people's names are compared without regard to case, and can't have a comma or a control
-  character. A person may have the same name as a job.
+- Jobs' and people's names are compared without regard to case, within README.md's limits, and can't
+  have a comma or a control character. A person may have the same name as a job.
 - Only a plan's first mistake is reported. Lines that can't be read at all come first, then the
   first shop's or person's line that's too far down, the shop's other lines, the people, the jobs'
   names and each job's details, so it may not be the one nearest the top.

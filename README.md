@@ -228,6 +228,14 @@ Chance of being ready for load-in on Mon 2027-03-22 13:00 (seed 1)
   a build later. Another order may use a call better, and `after` lets you choose it.
 - A job's people still have to share a weekday on which the shop works, whatever calls there are.
 
+## Limits
+
+- Times use the 24-hour clock, so `hours: 1:00 to 9:00` begins at 1 a.m.
+- Names are matched without regard to case, but that doesn't cover Turkish's dotted and dotless i.
+  `who: IŞIK` doesn't find `person: Işık`.
+- Ranges of dates that last centuries take much memory, since each of their days is held for each
+  team of people that it affects. That can come to gigabytes.
+
 ## What's proved
 
 The proofs begin with the plan and the options as they were read, and with the numbers that Python
