@@ -42,6 +42,7 @@ awk 'BEGIN {
   for (job = 1; job <= 481; job++) print "job: " job "\nwho: Dana\ntakes: 1min 1min 1min"
 }' > away
 timeout 60 "$PROGRAM" away --runs 500 > out
+grep -q '^  Dana  *100% ' out
 grep -q '95% of builds by .* 9027-03-05 09:01' out
 
 # For centuries every date is both a day off and a call, and the welder is away for most of them.
@@ -60,3 +61,17 @@ job: Weld staircase
 END
 timeout 60 "$PROGRAM" called > out
 grep -q '95% of builds by .* 9027-03-05 09:01' out
+
+# Sam is away on 5,000 Saturdays, which cost 500 jobs nothing, and then for good.
+python3 - > saturdays <<'END'
+from datetime import date, timedelta
+print("start: 2027-03-01\nload-in: 2027-03-19\nperson: Sam")
+for week in range(5000): print("away:", date(2027, 3, 6) + timedelta(weeks=week))
+print("away: 2200-01-01 to 9999-12-31")
+for job in range(500): print(f"job: {job}\nwho: Sam\ntakes: 50d 50d 50d")
+END
+timeout 60 "$PROGRAM" saturdays --runs 500 > out
+test "$(grep -c 'who was away' out)" = 0
+printf 'job: Carve\nwho: Sam\ntakes: 30000d 30000d 30000d\n' >> saturdays
+if "$PROGRAM" saturdays 2> err; then exit 1; fi
+grep -q '"Carve", which needs Sam, can run past the year 9999' err
