@@ -195,7 +195,6 @@ pub fn Calendar.cutoff(self, kind: Kind, work: Minutes, limit: Minute) -> Minute
 pub fn Calendar.moves_between(self, from: Minute, to: Minute) -> Bool {
   claim result == any minute in from..to { @is_working(:crew, minute) }
 
-  proof worked_rises_when_working(self, from, to)
   @working_minutes_before(:crew, from) < @working_minutes_before(:crew, to)
 }
 

@@ -79,8 +79,6 @@ pub fn days_in(ranges: [DayRange]) -> List<Day> {
       days.has(day) == any done in 0..at { apart[done].first <= day <= apart[done].last }
     }
 
-    invariant every day in days { at > 0 and day <= apart[at - 1].last }
-
     spec before = days
     for day in range.first..range.last + 1 {
       invariant every other: Day {

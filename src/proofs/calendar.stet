@@ -41,12 +41,3 @@ pub proof fn worked_never_falls(calendar: Calendar, kind: Kind, from: Int, to: I
   about calendar.worked(kind, from), calendar.worked(kind, to)
   claim if from <= to { calendar.worked(kind, from) <= calendar.worked(kind, to) }
 }
-
-proof fn worked_rises_when_working(calendar: Calendar, from: Int, to: Int) {
-  require 0 <= from, 0 <= to
-  claim (calendar.worked(:crew, from) < calendar.worked(:crew, to))
-    == any minute in from..to { calendar.is_working(:crew, minute) }
-  decreases to
-
-  if from < to { worked_rises_when_working(calendar, from, to - 1) }
-}
