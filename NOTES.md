@@ -1,17 +1,15 @@
 # Notes
 
-## Open questions
-None.
-
 ## Rules that must always hold
 1. No job starts before all that it waits for is done, and none waits longer than it has to. It
-   waits for what `after` names, and for the job before it in each of its people's orders.
+   waits for what `after` names, and for the job before it in each of its people's running orders.
+   Those orders are settled before any draw, and every build keeps them.
 2. Carpentry only moves while the crew is in the shop. Paint dries through nights and days off.
 3. A job is critical just when it's on a chain of work that finishes last. If chains tie, all count.
 4. A draw that isn't a finite number from 0 to 1 never reaches a forecast, and no job takes less
    than its best or more than its worst.
 5. Shortening or dropping a job is tried on the same draws and the same orders, so it never makes
-   any build later.
+   any build later. A job that I drop needs nobody, so it leaves the orders.
 6. If `after` lines make a circle, I'm told which jobs are on it, and I get no forecast. A running
    order never makes one.
 7. The chance is the share of builds that were done by load-in. I'm never shown 100% if one was
@@ -19,17 +17,11 @@ None.
 8. No crew job is finished without a minute's work in the shop's hours, unless it's a marker or I
    dropped it.
 9. A line that I wrote below a job or a person never changes the shop's calendar.
-10. Nobody has two jobs going at once, and no job moves while one of its people is out. A work call
-    brings in everyone who isn't away, whichever weekdays they work.
-11. Each person's order is settled before any draw, and every build keeps it. A job that I drop
-    needs nobody, so it leaves the orders.
-12. A plan with no people is forecast as if there were as many hands as jobs, and its report says
-    nothing about people.
-13. A work call opens the shop for its usual hours on its own date, even a day off, and changes no
-    other date. A plan with no calls is forecast by its workdays, days off and people alone.
-14. Adding a work call to a plan that has a forecast never changes a running order, or makes any
-    build later.
-15. A build only counts as waiting for someone if a critical job lost working time on a day when
+10. Nobody has two jobs going at once, and no job moves while one of its people is out.
+11. A work call opens the shop for its usual hours on its own date, even a day off, and changes no
+    other date. It brings in everyone who isn't away, whichever weekdays they work. Adding one to a
+    plan that has a forecast never changes a running order, or makes any build later.
+12. A build only counts as waiting for someone if a critical job lost working time on a day when
     they were away.
 
 ## Other rules
@@ -42,13 +34,12 @@ None.
 - Drying starts as soon as what it waits for is done, at any hour.
 - Whether a job is a marker, or is dropped by a cut, goes by the rounded minutes. So a job whose
   worst is `0.4min` is a marker.
-- Jobs' and people's names are compared without regard to case, within README.md's limits, and can't
-  have a comma or a control character. A person may have the same name as a job.
+- A job's or a person's name can't have a comma or a control character. A person may have the same
+  name as a job.
 - Only a plan's first mistake is reported. Lines that can't be read at all come first, then the
   first shop's or person's line that's too far down, the shop's other lines, the people, the jobs'
   names and each job's details, so it may not be the one nearest the top.
-- Someone who works on none of the shop's weekdays is only a mistake once a `who` names them. It's
-  one even if work calls would give them time for the job.
+- Someone who works on none of the shop's weekdays is only a mistake once a `who` names them.
 - Among jobs that are critical equally often as planned, the next one shown is the first listed that
   waits for none of those still to be shown. Waits through other jobs and running orders count too.
 - Circles are reported together, as many as it takes to name every job that's on one, but not a job

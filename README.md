@@ -127,7 +127,8 @@ job: Trial fit
 - A job with no `who` needs only the shop. A job that dries and a marker can't have one, and a job's
   people have to share a weekday on which the shop works.
 
-examples/crew.plan is the first example again, with three people.
+If a plan has no people, its report says nothing about them. examples/crew.plan is
+examples/tempest.plan again, with three people.
 
 ### The running order
 
