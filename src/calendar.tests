@@ -1,4 +1,5 @@
-import ./shop { Shop, days_of_march, march, nine_to_five }
+import ./fixtures { days_of_march, march, nine_to_five }
+import ./model { Shop }
 
 test "carpentry waits for the crew to return, while paint keeps drying" {
   calendar = nine_to_five()

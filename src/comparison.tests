@@ -1,7 +1,7 @@
 import ./calendar { Kind }
 import ./network { Estimate, Job, Network }
 import ./plan
-import ./shop { fixed_job, march, nine_to_five }
+import ./fixtures { fixed_job, march, nine_to_five }
 
 fn four_hours_at_worst(kind: Kind) -> Job {
   Job { name: "a", kind, estimate: Estimate { best: 0, likeliest: 120, worst: 240 }, waits_for: [] }

@@ -1,5 +1,6 @@
 import ./network { Job, Network }
-import ./shop { Shop, Sketches, all_chains, fixed_job, march, nine_to_five, sketched_jobs }
+import ./fixtures { fixed_job, march, nine_to_five }
+import ./model { Shop, Sketches, all_chains, sketched_jobs }
 
 fn critical_names(build: Build) -> List<Text> {
   jobs = build.network.jobs

@@ -1,5 +1,5 @@
 import ./network { Estimate, Job, Network }
-import ./shop { fixed_job, march, nine_to_five }
+import ./fixtures { fixed_job, march, nine_to_five }
 
 fn from_monday(jobs: [Job]) -> Build {
   Build { calendar: nine_to_five(), start: march(1, 9), network: Network(jobs) }

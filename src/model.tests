@@ -1,10 +1,88 @@
-// A slow model of the whole command, for main.tests: it writes a small plan, and works out the rows
-// of its report from every chain of jobs, an hour at a time.
+// The slow model that the program is compared with. It watches the clock an hour at a time, and
+// tries every chain of jobs. It's kept apart from the code that it checks, however alike they look,
+// so that one slip can't change both.
 import ./beta { Beta }
-import ./calendar { Workdays }
+import ./calendar { Calendar, Kind, Shift, Workdays }
+import ./fixtures { DayOfMarch, days_of_march, fixed_job, march }
 import ./network { Job }
-import ./shop { DayOfMarch, Length, Shop, Sketch, Sketches, all_chains, march, sketched_jobs }
 import ./timeline { day_text, minute_text }
+
+pub type Hour = Int where 0 <= it <= 24
+
+// A shop whose shift is whole hours, so that the model can go an hour at a time.
+pub data Shop {
+  workdays: Workdays,
+  opens: Hour,
+  closes: Hour,
+  days_off: List<DayOfMarch>,
+  calls: List<DayOfMarch>,
+} where opens < closes
+
+pub fn Shop.calendar(self) -> Calendar {
+  shift = Shift { opens: @opens * 60, closes: @closes * 60 }
+  Calendar(@workdays, shift, days_of_march(@days_off), days_of_march(@calls))
+}
+
+// Watches the clock until the work is done. Times are in minutes since March began.
+pub fn Shop.slow_finish(self, kind: Kind, minutes: Int, ready: Int) -> Int {
+  var now = ready, left = minutes
+  while left > 0 {
+    (day, hour) = (now / 1440, now / 60 % 24)
+    rest_of_hour = 60 - now % 60
+    is_usual = @workdays[day % 7] and not @days_off.any(day_off => day_off == day + 1)
+    is_open = is_usual or @calls.any(call => call == day + 1)
+    if kind is :drying or (is_open and @opens <= hour < @closes) {
+      if left <= rest_of_hour { return now + left }
+      left -= rest_of_hour
+    }
+
+    now += rest_of_hour
+  }
+
+  now
+}
+
+// Few lengths are possible, so that chains often tie.
+pub type Length = Int where 0 <= it <= 5
+pub data Sketch { kind: Kind, length: Length, waits_for: [Bool; 6] }
+pub type Sketches = List<Sketch> where 1 <= it.size <= 7
+
+pub fn sketched_jobs(sketches: Sketches) -> List<Job> {
+  List.filled_by(sketches.size, at => {
+    sketch = sketches[at]
+    earlier = List.filled_by(at, other => Size(other)).filter(other => sketch.waits_for[other])
+    fixed_job("{at}", sketch.kind, [0, 1, 2, 8, 16, 40][sketch.length], earlier)
+  })
+}
+
+// Every run of jobs in which each waits for the one before it.
+pub fn all_chains(jobs: [Job]) -> List<List<Int>> {
+  var chains: List<List<Int>> = List.filled_by(jobs.size, at => [at]), next = 0
+  while next < chains.size {
+    for at, job in jobs {
+      if job.waits_for.any(earlier => chains[next].last() == earlier) {
+        chains.push(chains[next] + [at])
+      }
+    }
+
+    next += 1
+  }
+
+  chains
+}
+
+// When a chain would finish if it were the only work, in minutes since March began.
+pub fn Shop.chain_finish(self, jobs: [Job], chain: [Int], start_hour: Int) -> Int {
+  var now = start_hour * 60
+  for at in chain {
+    now = @slow_finish(jobs[at].kind, jobs[at].estimate.best, now)
+  }
+
+  now
+}
+
+// The rest of this file models the whole command: it writes a small plan, and works out the rows of
+// its report.
 
 pub const builds = 5
 

@@ -1,4 +1,4 @@
-import ./shop { DayOfMarch, days_of_march, march, nine_to_five }
+import ./fixtures { DayOfMarch, days_of_march, march, nine_to_five }
 
 fn days(first: Int, last: Int) -> DayRange {
   DayRange { first: march(first, 0) / 1440, last: march(last, 0) / 1440 }

@@ -1,4 +1,4 @@
-import ./shop { march }
+import ./fixtures { march }
 import ./timeline { Day }
 
 const nine_to_five = Shift { opens: 540, closes: 1020 }

@@ -1,5 +1,5 @@
 import tasks
-import ./shop { days_of_march, march, nine_to_five }
+import ./fixtures { days_of_march, march, nine_to_five }
 import ./timeline { Day }
 
 const example: Str = embed "../examples/tempest.plan"

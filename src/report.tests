@@ -1,7 +1,7 @@
 import ./network { Network }
 import ./phrases
 import ./schedule { Build }
-import ./shop { fixed_job, march, nine_to_five }
+import ./fixtures { fixed_job, march, nine_to_five }
 import ./timeline { Minutes, minutes_per_day }
 
 // Paint dries at any hour, so this build can be made to end in any minute of March.

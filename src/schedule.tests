@@ -1,4 +1,5 @@
-import ./shop { Shop, Sketches, all_chains, fixed_job, march, nine_to_five, sketched_jobs }
+import ./fixtures { fixed_job, march, nine_to_five }
+import ./model { Shop, Sketches, all_chains, sketched_jobs }
 
 fn Build.durations(self) -> List<Minutes> { @network.jobs.map(job => job.estimate.best) }
 

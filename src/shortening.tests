@@ -1,5 +1,5 @@
 import ./network { Network }
-import ./shop { fixed_job, march, nine_to_five }
+import ./fixtures { fixed_job, march, nine_to_five }
 
 fn shorten(requests: [Text]) -> Shortening {
   jobs = [fixed_job("Weld", :crew, 16), fixed_job("Dry", :drying, 48), fixed_job("E=mc²", :crew, 1)]

@@ -1,0 +1,26 @@
+// Short ways for the tests to write times, calendars and jobs.
+import ./calendar { Calendar, Kind, Shift }
+import ./network { Estimate, Job }
+import ./timeline { Day, Minute }
+
+// A time in March 2027, which begins on a Monday.
+pub fn march(day: Int, hour: Int, minute: Int = 0) -> Minute {
+  first = timeline.parse_day("2027-03-01") else panic("that's a date")
+  (first + day - 1) * 1440 + hour * 60 + minute
+}
+
+pub type DayOfMarch = Int where 1 <= it <= 31
+
+pub fn days_of_march(days: [DayOfMarch]) -> List<Day> { days.map(day => Day(march(day, 0) / 1440)) }
+
+// Open from nine to five on weekdays.
+pub fn nine_to_five(days_off: [Day] = [], calls: [Day] = []) -> Calendar {
+  workdays = [true, true, true, true, true, false, false]
+  Calendar(workdays, Shift { opens: 9 * 60, closes: 17 * 60 }, days_off, calls)
+}
+
+// A job that always takes this many hours.
+pub fn fixed_job(name: Str, kind: Kind, hours: Int, waits_for: [Size] = []) -> Job {
+  estimate = Estimate { best: hours * 60, likeliest: hours * 60, worst: hours * 60 }
+  Job { name, kind, estimate, waits_for }
+}
