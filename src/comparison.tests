@@ -1,14 +1,8 @@
-import ./calendar { Kind }
-import ./network { Estimate, Job, Network }
+import ./fixtures { build_from, estimated_job, fixed_job, march }
 import ./plan
-import ./fixtures { fixed_job, march, nine_to_five }
-
-fn four_hours_at_worst(kind: Kind) -> Job {
-  Job { name: "a", kind, estimate: Estimate { best: 0, likeliest: 120, worst: 240 }, waits_for: [] }
-}
 
 test "a cut takes off minutes or a percentage, and never goes below nothing" {
-  dry = four_hours_at_worst(:drying)
+  dry = estimated_job("dry", :drying, [0, 120, 240])
   expect Cut.minutes(60).applied_to(dry, 200) == 140
   expect Cut.minutes(60).applied_to(dry, 45) == 0
   expect Cut.percent(25).applied_to(dry, 201) == 151
@@ -16,7 +10,7 @@ test "a cut takes off minutes or a percentage, and never goes below nothing" {
 }
 
 test "a cut leaves the crew a minute's work, unless it drops the job" {
-  load = four_hours_at_worst(:crew)
+  load = estimated_job("load", :crew, [0, 120, 240])
   expect Cut.minutes(60).applied_to(load, 200) == 140
   expect Cut.percent(25).applied_to(load, 201) == 151
   expect each(Cut.minutes(45), :minutes(239), :percent(99)).applied_to(load, 45) == 1
@@ -25,10 +19,8 @@ test "a cut leaves the crew a minute's work, unless it drops the job" {
 
 // The welding takes from two to six hours, and the sewing just three.
 fn weld_and_sew() -> Build {
-  estimate = Estimate { best: 120, likeliest: 240, worst: 360 }
-  weld = Job { name: "weld", kind: :crew, estimate, waits_for: [] }
-  network = Network([weld, fixed_job("sew", :crew, 3)])
-  Build { calendar: nine_to_five(), start: march(1, 9), network }
+  weld = estimated_job("weld", :crew, [120, 240, 360])
+  build_from(march(1, 9), [weld, fixed_job("sew", :crew, 3)])
 }
 
 // A Forecast has no `==`, since it has fields that only proofs keep. These are all its figures.

@@ -1,6 +1,7 @@
-import ./network { Job, Network }
-import ./fixtures { fixed_job, march, nine_to_five }
+import ./fixtures { build_from, fixed_job, march }
 import ./model { Shop, Sketches, all_chains, sketched_jobs }
+
+const friday = march(5, 9)
 
 fn critical_names(build: Build) -> List<Text> {
   jobs = build.network.jobs
@@ -13,37 +14,38 @@ fn critical_names(build: Build) -> List<Text> {
   names.sorted()
 }
 
-fn critical_from_friday(jobs: [Job]) -> List<Text> {
-  critical_names(Build { calendar: nine_to_five(), start: march(5, 9), network: Network(jobs) })
-}
-
 test "two chains that tie for last are both critical, and a shorter one isn't" {
-  expect critical_from_friday([
+  build = build_from(friday, [
     fixed_job("frame", :crew, 3),
     fixed_job("skin", :crew, 9, [0]),
     fixed_job("weld", :crew, 12),
     fixed_job("sew", :crew, 11),
-  ]) == ["frame", "skin", "weld"]
+  ])
+
+  expect critical_names(build) == ["frame", "skin", "weld"]
 }
 
 test "the path goes on through a weekend on which the paint was dry early" {
-  expect critical_from_friday([
+  build = build_from(friday, [
     fixed_job("paint", :crew, 4),
     fixed_job("dry", :drying, 20, [0]),
     fixed_job("seal", :crew, 2, [1]),
     fixed_job("sew", :crew, 7),
-  ]) == ["dry", "paint", "seal"]
+  ])
+
+  expect critical_names(build) == ["dry", "paint", "seal"]
 }
 
 test "chains tie if each alone would leave the last job until Monday" {
   weld_hours = each(7, 8)
-  names = critical_from_friday([
+  build = build_from(friday, [
     fixed_job("dry", :drying, 30),
     fixed_job("weld", :crew, weld_hours),
     fixed_job("load", :crew, 2, [0, 1]),
   ])
 
-  expect names == if weld_hours == 8 { ["dry", "load", "weld"] } else { ["dry", "load"] }
+  expect critical_names(build)
+    == if weld_hours == 8 { ["dry", "load", "weld"] } else { ["dry", "load"] }
 }
 
 test "the critical jobs are those of the chains that finish last" (
@@ -55,7 +57,7 @@ test "the critical jobs are those of the chains that finish last" (
   chains = all_chains(jobs)
   end = chains.map(chain => shop.chain_finish(jobs, chain, start)).max()
   last_chains = chains.filter(chain => shop.chain_finish(jobs, chain, start) == end)
-  build = Build { calendar: shop.calendar(), start: march(1, start), network: Network(jobs) }
+  build = build_from(march(1, start), jobs, shop.calendar())
   expect critical_names(build)
     == Set.of(last_chains.flat_map(chain => chain.map(at => jobs[at].name))).keys().sorted()
 }

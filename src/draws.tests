@@ -1,10 +1,11 @@
 // These tests call the real Python, unless they set its answer.
+import ./fixtures { estimated_job }
 
-const skewed = Estimate { best: 60, likeliest: 120, worst: 660 }
+const weld = estimated_job("weld", :crew, [60, 120, 660])
 
-fn job(name: Str) -> Job { Job { name, kind: :crew, estimate: skewed, waits_for: [] } }
-
-fn five_draws(name: Str, seed: Int, batch: Int) -> List<Draw> { for_job(job(name), seed, batch, 5) }
+fn five_draws(name: Str, seed: Int, batch: Int) -> List<Draw> {
+  for_job(Job { ..weld, name }, seed, batch, 5)
+}
 
 test "the draws depend on the seed, the batch and the job, and on nothing else" {
   first = five_draws("weld", 1, 0)
@@ -19,7 +20,7 @@ test "no two seeds, batches or jobs share a stream, however alike they look" {
   for seed in [Int.min_value(), -1, 0, 1, 11, 1 + (1 << 32), Int.max_value()] {
     for batch in [0, 1, 10, 11, 101, 1001, 65_537] {
       for name in ["1", "11", "1/1", "a1", "a 1", "{long}1", "{long}2"] {
-        _ = for_job(job(name), seed, batch, 0)
+        _ = for_job(Job { ..weld, name }, seed, batch, 0)
       }
     }
   }
@@ -30,7 +31,7 @@ test "no two seeds, batches or jobs share a stream, however alike they look" {
 test "durations have PERT's mean" {
   var total = 0
   for batch in 0..20 {
-    total += for_job(job("weld"), 1, batch, 1000).sum(draw => draw.scaled_to(skewed))
+    total += for_job(weld, 1, batch, 1000).sum(draw => draw.scaled_to(weld.estimate))
   }
 
   expect 197 <= total / 20_000 <= 203  // (60 + 4 * 120 + 660) / 6 is 200.
@@ -59,7 +60,7 @@ test "durations have PERT's whole distribution, and so its spread" {
   estimate = Estimate { best: 60, likeliest, worst: 6060 }
   var times_drawn = List.filled(estimate.worst + 1, 0)
   for batch in 0..20 {
-    for draw in for_job(Job { ..job("weld"), estimate }, 1, batch, 1000) {
+    for draw in for_job(Job { ..weld, estimate }, 1, batch, 1000) {
       times_drawn[draw.scaled_to(estimate)] += 1
     }
   }
@@ -81,28 +82,29 @@ test "the distribution leans toward the likeliest duration" {
 }
 
 test "a draw is scaled to the nearest minute, from the best to the worst" {
-  expect [0.0, 0.0008, 0.0009, 0.5, 1.0].map(fraction => Draw.checked(fraction).scaled_to(skewed))
-    == [60, 60, 61, 360, 660]
+  expect [0.0, 0.0008, 0.0009, 0.5, 1.0].map(
+    fraction => Draw.checked(fraction).scaled_to(weld.estimate)
+  ) == [60, 60, 61, 360, 660]
 }
 
 test "a draw that isn't finite is refused" {
   Beta.draw.answer_next(:ok([0.5, each(F64.nan(), F64.infinity(), -F64.infinity())]))
-  expect for_job(job("weld"), 1, 0, 2) fails :not_finite(_)
+  expect for_job(weld, 1, 0, 2) fails :not_finite(_)
 }
 
 test "a draw that's out of bounds is refused" {
   Beta.draw.answer_next(:ok([0.5, each(-1e-300, 1.0 + F64.epsilon())]))
-  expect for_job(job("weld"), 1, 0, 2) fails :out_of_bounds(_)
+  expect for_job(weld, 1, 0, 2) fails :out_of_bounds(_)
 }
 
 test "too few draws, or too many, are refused" {
   Beta.draw.answer_next(:ok([0.5, 0.5]))
-  expect for_job(job("weld"), 1, 0, each(1, 3)) fails :wrong_count(2)
+  expect for_job(weld, 1, 0, each(1, 3)) fails :wrong_count(2)
 }
 
 test "a late answer is refused" {
   Beta.draw.answer_next(:timed_out)
-  expect for_job(job("weld"), 1, 0, 2) fails :no_answer
+  expect for_job(weld, 1, 0, 2) fails :no_answer
 }
 
 test "an exception in Python comes back as a failure" {

@@ -1,7 +1,8 @@
-// Short ways for the tests to write times, calendars and jobs.
+// Short ways for the tests to write times, calendars, jobs and builds.
 import ./calendar { Calendar, Kind, Shift }
-import ./network { Estimate, Job }
-import ./timeline { Day, Minute }
+import ./network { Estimate, Job, Network }
+import ./schedule { Build }
+import ./timeline { Day, Minute, Minutes }
 
 // A time in March 2027, which begins on a Monday.
 pub fn march(day: Int, hour: Int, minute: Int = 0) -> Minute {
@@ -19,8 +20,18 @@ pub fn nine_to_five(days_off: [Day] = [], calls: [Day] = []) -> Calendar {
   Calendar(workdays, Shift { opens: 9 * 60, closes: 17 * 60 }, days_off, calls)
 }
 
-// A job that always takes this many hours.
+// A job that needs nobody, with its best, likeliest and worst number of minutes.
+pub fn estimated_job(name: Str, kind: Kind, minutes: [Minutes; 3], waits_for: [Size] = []) -> Job {
+  [best, likeliest, worst] = minutes
+  Job { name, kind, estimate: Estimate { best, likeliest, worst }, waits_for }
+}
+
+// One that always takes this many hours.
 pub fn fixed_job(name: Str, kind: Kind, hours: Int, waits_for: [Size] = []) -> Job {
-  estimate = Estimate { best: hours * 60, likeliest: hours * 60, worst: hours * 60 }
-  Job { name, kind, estimate, waits_for }
+  estimated_job(name, kind, [Minutes(hours * 60); 3], waits_for)
+}
+
+// A build with no people.
+pub fn build_from(start: Minute, jobs: [Job], calendar: Calendar = nine_to_five()) -> Build {
+  Build { calendar, start, network: Network(jobs) }
 }

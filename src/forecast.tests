@@ -1,24 +1,16 @@
-import ./network { Estimate, Job, Network }
-import ./fixtures { fixed_job, march, nine_to_five }
+import ./fixtures { build_from, estimated_job, fixed_job, march }
 
-fn from_monday(jobs: [Job]) -> Build {
-  Build { calendar: nine_to_five(), start: march(1, 9), network: Network(jobs) }
-}
+const monday = march(1, 9)
 
-fn uncertain_job(name: Str) -> Job {
-  Job {
-    name,
-    kind: :crew,
-    estimate: Estimate { best: 0, likeliest: 480, worst: 960 },
-    waits_for: [],
-  }
-}
+// Each is as likely as not to be done in a day.
+const frame = estimated_job("frame", :crew, [0, 480, 960])
+const weld = estimated_job("weld", :crew, [0, 480, 960])
 
 test "ends and critical jobs are counted, and ending right at the deadline is on time" {
-  build = from_monday([uncertain_job("frame"), uncertain_job("weld")])
+  build = build_from(monday, [frame, weld])
   var forecast = Forecast(build)
-  for (frame, weld) in [(240, 60), (60, 120), (60, 60), (180, 0)] {
-    forecast.add(build, [frame, weld], build.lay_out([frame, weld]))
+  for (framing, welding) in [(240, 60), (60, 120), (60, 60), (180, 0)] {
+    forecast.add(build, [framing, welding], build.lay_out([framing, welding]))
   }
 
   expect forecast.times_critical == [3, 2]
@@ -30,23 +22,21 @@ test "ends and critical jobs are counted, and ending right at the deadline is on
 
 test "as many builds are simulated as were asked for, and jobs that always tie always count" {
   runs = each(1, 999, 1000, 1001, 2500)
-  build = from_monday([fixed_job("frame", :crew, 3), fixed_job("weld", :crew, 3)])
+  build = build_from(monday, [fixed_job("frame", :crew, 3), fixed_job("weld", :crew, 3)])
   forecast = simulate_builds(build, runs, 1)
   expect forecast.ends == List.filled(runs, march(1, 12))
   expect forecast.times_critical == [runs, runs]
 }
 
 test "two independent jobs with even odds are both done a quarter of the time" {
-  forecast =
-    simulate_builds(from_monday([uncertain_job("frame"), uncertain_job("weld")]), 10_000, 1)
+  forecast = simulate_builds(build_from(monday, [frame, weld]), 10_000, 1)
   expect 2350 <= forecast.done_by(march(1, 17)).count <= 2650
   expect forecast.times_critical.all(count => 4850 <= count <= 5150)
   expect forecast.ends[..batch_size] != forecast.ends[batch_size..2 * batch_size]
 }
 
 test "a job's draws don't depend on the other jobs, or on the number of builds" {
-  alone = simulate_builds(from_monday([uncertain_job("weld")]), 1200, 7)
-  beside =
-    simulate_builds(from_monday([fixed_job("sweep", :crew, 0), uncertain_job("weld")]), 1500, 7)
+  alone = simulate_builds(build_from(monday, [weld]), 1200, 7)
+  beside = simulate_builds(build_from(monday, [fixed_job("sweep", :crew, 0), weld]), 1500, 7)
   expect beside.ends[..1200] == alone.ends
 }

@@ -1,12 +1,8 @@
+import ./fixtures { fixed_job }
+
 // Jobs named "0", "1" and so on, which wait for the jobs at these positions.
 fn numbered(waits: [List<Size>]) -> List<Job> {
-  estimate = Estimate { best: 1, likeliest: 2, worst: 3 }
-  List.filled_by(waits.size, at => Job {
-    name: "{at}",
-    kind: :crew,
-    estimate,
-    waits_for: waits[at],
-  })
+  List.filled_by(waits.size, at => fixed_job("{at}", :crew, 1, waits[at]))
 }
 
 test "a job may be listed before what it waits for" {

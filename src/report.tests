@@ -1,14 +1,10 @@
-import ./network { Network }
 import ./phrases
 import ./schedule { Build }
-import ./fixtures { fixed_job, march, nine_to_five }
+import ./fixtures { build_from, fixed_job, march }
 import ./timeline { Minutes, minutes_per_day }
 
 // Paint dries at any hour, so this build can be made to end in any minute of March.
-fn drying_only() -> Build {
-  network = Network([fixed_job("dry", :drying, 0)])
-  Build { calendar: nine_to_five(), start: march(1, 0), network }
-}
+fn drying_only() -> Build { build_from(march(1, 0), [fixed_job("dry", :drying, 0)]) }
 
 fn ending_at(ends: [Minute]) -> Forecast {
   build = drying_only()

@@ -1,14 +1,12 @@
-import ./fixtures { fixed_job, march, nine_to_five }
+import ./fixtures { build_from, fixed_job, march }
 import ./model { Shop, Sketches, all_chains, sketched_jobs }
+
+const friday = march(5, 9)
 
 fn Build.durations(self) -> List<Minutes> { @network.jobs.map(job => job.estimate.best) }
 
-fn from_friday(jobs: [Job]) -> Build {
-  Build { calendar: nine_to_five(), start: march(5, 9), network: Network(jobs) }
-}
-
 test "the floor dries over the weekend, and the load waits for the slower chain" {
-  build = from_friday([
+  build = build_from(friday, [
     fixed_job("paint", :crew, 6),
     fixed_job("dry", :drying, 48, [0]),
     fixed_job("weld", :crew, 10),
@@ -21,7 +19,7 @@ test "the floor dries over the weekend, and the load waits for the slower chain"
 }
 
 test "a build that runs past the last date is refused" {
-  build = from_friday([fixed_job("carve", :crew, 24 * 365 * 5000)])
+  build = build_from(friday, [fixed_job("carve", :crew, 24 * 365 * 5000)])
   expect build.lay_out(build.durations()) fails PastYear9999 { job: "carve", people: [] }
 }
 
@@ -30,12 +28,7 @@ test "each job finishes with the slowest chain that leads to it" (
   start: u8,
   sketches: Sketches,
 ) {
-  build = Build {
-    calendar: shop.calendar(),
-    start: march(1, start),
-    network: Network(sketched_jobs(sketches)),
-  }
-
+  build = build_from(march(1, start), sketched_jobs(sketches), shop.calendar())
   jobs = build.network.jobs
   for at, finish in build.lay_out(build.durations()) {
     chains = all_chains(jobs).filter(chain => chain.last() == at)

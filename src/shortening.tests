@@ -1,9 +1,8 @@
-import ./network { Network }
-import ./fixtures { fixed_job, march, nine_to_five }
+import ./fixtures { build_from, fixed_job, march }
 
 fn shorten(requests: [Text]) -> Shortening {
   jobs = [fixed_job("Weld", :crew, 16), fixed_job("Dry", :drying, 48), fixed_job("E=mc²", :crew, 1)]
-  parse(Build { calendar: nine_to_five(), start: march(1, 9), network: Network(jobs) }, requests)
+  parse(build_from(march(1, 9), jobs), requests)
 }
 
 test "each amount is read in the days of its own job" {
@@ -15,9 +14,8 @@ test "each amount is read in the days of its own job" {
 
 test "a day that is cut from a job is one of this shop's shifts" {
   evenings = calendar.Calendar([true; 7], Shift { opens: 18 * 60, closes: 22 * 60 }, [])
-  network = Network([fixed_job("Weld", :crew, 16)])
-  expect parse(Build { calendar: evenings, start: march(1, 18), network }, ["Weld=1d"]).cuts
-    == [:minutes(240)]
+  build = build_from(march(1, 18), [fixed_job("Weld", :crew, 16)], evenings)
+  expect parse(build, ["Weld=1d"]).cuts == [:minutes(240)]
 }
 
 fn refusal(requests: [Text]) -> Text {
