@@ -1,5 +1,8 @@
-// These tests call the real Python, unless they set its answer.
+// These tests call the real Python, unless they set its answer or use a stand-in from beta.tests.
+import sim
+import ./beta { Fault, FaultyPython, SlowPython }
 import ./fixtures { estimated_job }
+import ./main { run_command, weekend_plan }
 
 const weld = estimated_job("weld", :crew, [60, 120, 660])
 
@@ -109,4 +112,51 @@ test "a late answer is refused" {
 
 test "an exception in Python comes back as a failure" {
   expect Beta.draw("weld", -1.0, 1.0, 1) is :failed(_)
+}
+
+test "however and whenever Python lets a forecast down, the command says how and exits with 3" {
+  sim.allow_panics(1)
+  options: List<Text> = ["--runs", "1001"] + each([], ["--shorten", "Weld staircase=1h"])
+  (fault, batch) = (each(Fault.all), each(0, 1))
+  job = each("Paint floor", "Floor dries", "Weld staircase", "Load truck")
+  with Beta = FaultyPython { fault, batch, job } {
+    refusal = run_command(weekend_plan, options).refusal(3)
+    match fault {
+      :killed | :late | :broken => expect refusal == "Python gave no answer"
+      :raises => expect refusal.starts_with("Python failed: ")
+      :not_finite => expect refusal == "Python drew NaN, which isn't a finite number"
+      :out_of_bounds => expect refusal == "Python drew 1.5, which isn't between 0 and 1"
+      :too_few => expect refusal == "Python gave the wrong number of draws ({[999, 0][batch]})"
+    }
+  }
+}
+
+fn report_with(python: SlowPython, options: [Text]) -> Text {
+  with Beta = python {
+    ending = run_command(weekend_plan, options, can_pause: true)
+    expect ending.exit_code == 0
+    ending.output
+  }
+}
+
+test "a run that's suspended for 65 seconds gives the same report" {
+  python = SlowPython { batch: 0, job: "Weld staircase" }
+  expect report_with(SlowPython { ..python, pauses: [65s] }, []) == report_with(python, [])
+}
+
+test "wherever, however long and however often a run is suspended, its report is the same" {
+  options: List<Text> = ["--runs", "1001"] + each([], ["--shorten", "Weld staircase=1h"])
+  python = SlowPython { batch: each(0, 1), job: each("Paint floor", "Load truck"), busy: 30s }
+  pauses = List.filled(each(1, 2, 10), each(31s, 65s, 72h))
+  expect report_with(SlowPython { ..python, pauses }, options) == report_with(python, options)
+}
+
+test "a Python that never answers still gets only a minute, apart from any pauses" {
+  pauses = List.filled(each(0, 1, 3), 1h)
+  began = Clock.monotonic()
+  with Beta = SlowPython { batch: 0, job: "Floor dries", pauses, busy: 9999h } {
+    expect run_command(weekend_plan, can_pause: true).refusal(3) == "Python gave no answer"
+  }
+
+  expect 55s <= Clock.monotonic() - began - 1h * pauses.size <= 61s
 }

@@ -1,8 +1,6 @@
 // These tests run the real main, with the real Python unless they say otherwise, on a fake disk.
-import glue
-import sim { Sim }
+import sim
 import system { FakeDisk, FakeEnv, FakeLog, FakeStdout }
-import tasks
 import ./beta { Beta }
 import ./model { BusyShop, Luck, Production, Trim }
 import ./timeline { Minute }
@@ -13,9 +11,9 @@ with Env = FakeEnv.new(),
   Stdout, Console = FakeStdout.new()
 
 // From a Friday morning to noon on Monday.
-const dates = "start: 2027-03-05\nload-in: 2027-03-08 12:00\n"
+pub const weekend = "start: 2027-03-05\nload-in: 2027-03-08 12:00\n"
 
-const jobs = """
+pub const weekend_plan = weekend + """
   job: Paint floor
     takes: 2h 4h 8h
   job: Floor dries
@@ -27,6 +25,36 @@ const jobs = """
     after: Floor dries, Weld staircase
     takes: 2h 2h 2h
   """
+
+// `errors` has the lines of standard error.
+pub data Ending { exit_code: u8, output: Text, errors: List<Text> }
+
+// Runs the real main on a fake disk, with `text` in a file named "plan". Only a simulated process
+// can be suspended, so `can_pause` makes it one.
+pub fn run_command(text: Str, options: [Text] = [], can_pause: Bool = false) -> Ending {
+  with Env = FakeEnv.new(),
+      Fs, Disk = FakeDisk.new(),
+      Log = FakeLog.new(),
+      Stdout, Console = FakeStdout.new() {
+    Fs.files["plan"] = copy text.bytes
+    Env.arguments = ["plan"]
+    Env.arguments.extend(options)
+    exit_code = if can_pause { sim.process(() => main()) else panic("it crashed") } else { main() }
+    Ending { exit_code, output: Stdout.out.utf8_lossy(), errors: Log.lines }
+  }
+}
+
+pub fn report_of(text: Str, options: [Text] = []) -> Text {
+  ending = run_command(text, options)
+  expect ending.exit_code == 0
+  ending.output
+}
+
+// The one line with which the command refused, after its own name. It mustn't print a report.
+pub fn Ending.refusal(self, exit_code: u8) -> Text {
+  expect @exit_code == exit_code and @output == "" and @errors.size == 1
+  @errors[0].strip_prefix("set-ready: ") else panic("a refusal begins with the command's name")
+}
 
 fn run_with(text: Str, options: [Text] = []) -> u8 {
   Fs.files["plan"] = copy text.bytes
@@ -44,7 +72,7 @@ fn set_four_draws() {
 
 test "a forecast that was worked out by hand" {
   set_four_draws()
-  expect run_with(dates + jobs, ["--runs", "4"]) == 0
+  expect run_with(weekend_plan, ["--runs", "4"]) == 0
   expect Stdout.out == """
     Chance of being ready for load-in on Mon 2027-03-08 12:00 (seed 1)
       As planned   75.0% ███████████████·····  3 of 4 builds
@@ -69,7 +97,7 @@ test "a forecast that was worked out by hand" {
 
 test "a comparison that was worked out by hand, from one set of draws" {
   set_four_draws()
-  expect run_with(dates + jobs, ["--runs", "4", "--shorten", "weld staircase=3h"]) == 0
+  expect run_with(weekend_plan, ["--runs", "4", "--shorten", "weld staircase=3h"]) == 0
   expect Beta.draw.calls.size == 4
   expect Stdout.out == """
     Shortening Weld staircase by 3h gets 1 more build in on time.
@@ -285,8 +313,8 @@ test "whatever is drawn or cut, only drying, a marker or a dropped job ends with
   (best, worst) = each((0, 0), (0, 1), (1, 1), (0, 3), (2, 3))
   cut = each("0%", "50%", "99%", "100%", "0min", "{worst / 2}min", "{worst}min")
   Beta.draw.answer_next(:ok([0.0, 0.1, 0.5, 1.0]))
-  weekend = "start: 2027-03-06\nload-in: 2027-03-08 9:00\n"
-  text = "{weekend}job: a\n{word}: {best}min {best}min {worst}min"
+  saturday = "start: 2027-03-06\nload-in: 2027-03-08 9:00\n"
+  text = "{saturday}job: a\n{word}: {best}min {best}min {worst}min"
   expect run_with(text, ["--runs", "4", "--shorten", "a={cut}"]) == 0
 
   needs_crew = word == "takes" and worst > 0
@@ -340,7 +368,7 @@ test "one build in 10,000 that's a minute late, or just in time, shows in every 
 // The rows of a report's tables, without their headings.
 fn report_rows(options: [Text]) -> List<Text> {
   Stdout.out.clear()
-  expect run_with(dates + jobs, options) == 0
+  expect run_with(weekend_plan, options) == 0
   Stdout.out.utf8_lossy().lines().filter(line => line.contains("%")).map(line => Text(line))
 }
 
@@ -447,13 +475,13 @@ test "adding a work call never changes a running order, or makes any build later
 }
 
 test "shortening a job that isn't in the plan is refused" {
-  expect run_with(dates + jobs, ["--shorten", "Sew=1h"]) == 2 and Stdout.out == ""
+  expect run_with(weekend_plan, ["--shorten", "Sew=1h"]) == 2 and Stdout.out == ""
   expect Log.lines == [`set-ready: --shorten "Sew=1h": the plan has no such job`]
 }
 
 test "circles are named, and nothing is drawn or forecast" {
   circles = "job: Sew\ntakes: 1h 1h 1h\nafter: Sew"
-  expect run_with("{dates}{jobs.replace("8h\n", "8h\nafter: Load truck\n")}\n{circles}") == 1
+  expect run_with("{weekend_plan.replace("8h\n", "8h\nafter: Load truck\n")}\n{circles}") == 1
   expect Log.lines == [
     `set-ready: plan: jobs wait in a circle: "Paint floor" waits for "Load truck", which waits for `
       + `"Floor dries", which waits for "Paint floor"`,
@@ -463,7 +491,7 @@ test "circles are named, and nothing is drawn or forecast" {
 }
 
 test "a mistake is reported with its line" {
-  expect run_with(dates + "job: Sew\ntakes: 1h 1h 1h\nafter: Dye") == 1
+  expect run_with(weekend + "job: Sew\ntakes: 1h 1h 1h\nafter: Dye") == 1
   expect Log.lines == [`set-ready: plan:5: no job is named "Dye"`] and Stdout.out == ""
 }
 
@@ -509,11 +537,11 @@ test "a job pauses while its welder is away, and another goes on" {
 test "one painter's jobs follow each other, and are critical, just as if `after` said so" {
   floor = "job: Paint floor\ntakes: 2h 4h 8h\n"
   flats = "job: Weld staircase\ntakes: 4h 8h 12h\njob: Paint flats\ntakes: 2h 4h 8h\n"
-  expect run_with("{dates}{floor}{flats}after: Paint floor", ["--runs", "100"]) == 0
+  expect run_with("{weekend}{floor}{flats}after: Paint floor", ["--runs", "100"]) == 0
   with_after = Stdout.out.utf8_lossy()
 
   Stdout.out.clear()
-  expect run_with("{dates}person: Sam\n{floor}who: Sam\n{flats}who: Sam", ["--runs", "100"]) == 0
+  expect run_with("{weekend}person: Sam\n{floor}who: Sam\n{flats}who: Sam", ["--runs", "100"]) == 0
   expect Stdout.out
     == "{with_after}\nEach person's jobs, in order\n  Sam  Paint floor, Paint flats\n"
 }
@@ -1251,7 +1279,7 @@ test "a tied job comes after one that it waits for through other jobs and a runn
       takes: 15h 15h 15h
     """
 
-  expect run_with(dates + text, ["--runs", "1"]) == 0
+  expect run_with(weekend + text, ["--runs", "1"]) == 0
   expect labels_under("How often each job was critical", Stdout.out.utf8_lossy())
     == ["Frame", "Weld", "Paint", "Grind", "Sweep"]
 }
@@ -1454,7 +1482,7 @@ test "one lost minute is a wait, and a day away that costs the job nothing isn't
 }
 
 test "a build that would outlast the calendar is refused" {
-  expect run_with(dates + "job: Carve\ntakes: 3000000d 3000000d 3000000d") == 1
+  expect run_with(weekend + "job: Carve\ntakes: 3000000d 3000000d 3000000d") == 1
   expect Log.lines == [`set-ready: plan: "Carve" can run past the year 9999`]
 }
 
@@ -1513,126 +1541,12 @@ test "a job that can't begin isn't named while one that's ahead of it runs past 
 
   (length, named) =
     each(("1d", `"Raise wall", which needs Sam and Dana`), ("3000000d", `"Carve", which needs Sam`))
-  expect run_with(dates + text.replace("LENGTH", length)) == 1
+  expect run_with(weekend + text.replace("LENGTH", length)) == 1
   expect Log.lines == ["set-ready: plan: {named}, can run past the year 9999"]
 }
 
-test "one bad draw stops the forecast" {
-  (draw, message) = each(
-    (F64.nan(), "Python drew NaN, which isn't a finite number"),
-    (1.5, "Python drew 1.5, which isn't between 0 and 1"),
-  )
-  Beta.draw.answer_next(:ok([0.5, draw]))
-  expect run_with(dates + jobs, ["--runs", "2"]) == 3
-  expect Log.lines == ["set-ready: {message}"] and Stdout.out == ""
-}
-
-test "there's no forecast if Python fails, is late or gives too few draws" {
-  (answer, message) = each(
-    (Beta.draw("weld", -1.0, 1.0, 1), "set-ready: Python failed: "),
-    (:timed_out, "set-ready: Python gave no answer"),
-    (:ok([0.5]), "set-ready: Python gave the wrong number of draws (1)"),
-  )
-  Beta.draw.answer_next(answer)
-  expect run_with(dates + jobs, ["--runs", "2"]) == 3 and Stdout.out == ""
-  expect Log.lines.size == 1 and Log.lines[0].starts_with(message)
-}
-
-type Fault = killed | late | broken | raises | not_finite | out_of_bounds | too_few
-
-// Gives sound draws, except for one batch of one job.
-data FaultyPython { fault: Fault, batch: Int, job: Text }
-
-FaultyPython is Beta {
-  fn draw(self, stream: Str, _alpha: F64, _beta: F64, count: Int) -> Beta.draw {
-    if not stream.ends_with("/{@batch}/{@job}") { return :ok(List.filled(count, 0.5)) }
-    all_but_one = List.filled(count - 1, 0.5)
-    match @fault {
-      :killed => panic("the library's process ended")  // As the real call does.
-      :late => :timed_out
-      :broken => :malformed
-      :raises => :failed(glue.LibraryError { message: "ValueError" })
-      :not_finite => :ok(all_but_one + [F64.nan()])
-      :out_of_bounds => :ok(all_but_one + [1.5])
-      :too_few => :ok(all_but_one)
-    }
-  }
-}
-
-test "there's no forecast if Python is killed" {
-  sim.allow_panics(1)
-  with Beta = FaultyPython { fault: :killed, batch: 0, job: "Paint floor" } {
-    expect run_with(dates + jobs) == 3 and Stdout.out == ""
-  }
-
-  expect Log.lines == ["set-ready: Python gave no answer"]
-}
-
-test "however and whenever Python lets a forecast down, the command says so and exits with 3" {
-  sim.allow_panics(1)
-  var options: List<Text> = ["--runs", "1001"]
-  if each(false, true) { options.extend(["--shorten", "Weld staircase=1h"]) }
-  job = each("Paint floor", "Floor dries", "Weld staircase", "Load truck")
-  with Beta = FaultyPython { fault: each(Fault.all), batch: each(0, 1), job } {
-    expect run_with(dates + jobs, options) == 3 and Stdout.out == ""
-  }
-
-  expect Log.lines.size == 1 and Log.lines[0].starts_with("set-ready: Python ")
-}
-
-// Takes `busy` to answer for one batch of one job. Before that, the whole run is suspended for each
-// of the pauses, as by Ctrl-Z.
-data SlowPython { batch: Int, job: Text, pauses: List<Duration> = [], busy: Duration = 1ms }
-
-SlowPython is Beta {
-  fn draw(self, stream: Str, _alpha: F64, _beta: F64, count: Int) -> Beta.draw {
-    if stream.ends_with("/{@batch}/{@job}") {
-      for pause in @pauses {
-        sim.pause(Sim.caller(), pause)
-        if tasks.sleep(1ms) is not :woke { return :canceled }
-      }
-
-      if tasks.sleep(@busy) is not :woke { return :canceled }
-    }
-
-    :ok(List.filled_by(count, run => F64(run) / F64(count)))
-  }
-}
-
-// Only a simulated process can be suspended.
-fn run_as_process(python: SlowPython, options: [Text] = []) -> u8? {
-  with Beta = python { sim.process(() => run_with(dates + jobs, options)) }
-}
-
-fn report_with(python: SlowPython, options: [Text]) -> Text {
-  Stdout.out.clear()
-  expect run_as_process(python, options) == 0
-  Stdout.out.utf8_lossy()
-}
-
-test "a run that's suspended for 65 seconds gives the same report" {
-  python = SlowPython { batch: 0, job: "Weld staircase" }
-  expect report_with(SlowPython { ..python, pauses: [65s] }, []) == report_with(python, [])
-}
-
-test "wherever, however long and however often a run is suspended, its report is the same" {
-  options: List<Text> = ["--runs", "1001"] + each([], ["--shorten", "Weld staircase=1h"])
-  python = SlowPython { batch: each(0, 1), job: each("Paint floor", "Load truck"), busy: 30s }
-  pauses = List.filled(each(1, 2, 10), each(31s, 65s, 72h))
-  expect report_with(SlowPython { ..python, pauses }, options) == report_with(python, options)
-}
-
-test "a Python that never answers still gets only a minute, apart from any pauses" {
-  pauses = List.filled(each(0, 1, 3), 1h)
-  began = Clock.monotonic()
-  python = SlowPython { batch: 0, job: "Floor dries", pauses, busy: 9999h }
-  expect run_as_process(python) == 3 and Stdout.out == ""
-  expect 55s <= Clock.monotonic() - began - 1h * pauses.size <= 61s
-  expect Log.lines == ["set-ready: Python gave no answer"]
-}
-
 test "a mistake in the whole plan has no line" {
-  expect run_with(dates) == 1 and Log.lines == ["set-ready: plan: it has no jobs"]
+  expect run_with(weekend) == 1 and Log.lines == ["set-ready: plan: it has no jobs"]
 }
 
 test "a missing plan is reported" {
@@ -1641,5 +1555,5 @@ test "a missing plan is reported" {
 }
 
 test "at least one build has to be simulated" {
-  expect run_with(dates + jobs, ["--runs", "0"]) == 2 and Stdout.out == ""
+  expect run_with(weekend_plan, ["--runs", "0"]) == 2 and Stdout.out == ""
 }
