@@ -2,7 +2,7 @@
 import sim
 import system { FakeDisk, FakeEnv, FakeLog, FakeStdout }
 import ./beta { Beta }
-import ./model { BusyShop, Luck, Production, Trim }
+import ./model { BusyShop, Luck, Production }
 import ./timeline { Minute }
 
 with Env = FakeEnv.new(),
@@ -54,6 +54,15 @@ pub fn report_of(text: Str, options: [Text] = []) -> Text {
 pub fn Ending.refusal(self, exit_code: u8) -> Text {
   expect @exit_code == exit_code and @output == "" and @errors.size == 1
   @errors[0].strip_prefix("set-ready: ") else panic("a refusal begins with the command's name")
+}
+
+// The first word of each row of figures in one of a report's tables.
+pub fn labels_under(title: Str, report: Str) -> List<Text> {
+  (_, some(rest)) = report.cut_text("\n{title}\n") else return []
+  rest.cut_text("\n\n").0
+    .lines()
+    .filter(line => line.contains("%"))
+    .map(line => Text(line.trim().cut(' ').0))
 }
 
 fn run_with(text: Str, options: [Text] = []) -> u8 {
@@ -378,76 +387,6 @@ test "the planned side of a comparison is the plain forecast for the same seed a
   compared = report_rows(options + ["--shorten", "Weld staircase=1h"])
   expect Stdout.out.contains("(seed {options[3]})") and plain[0].ends_with(" of 1,500 builds")
   for row in plain { expect compared.any(wider => wider.starts_with(row)) }
-}
-
-// The first word of each row of figures in one of a report's tables.
-fn labels_under(title: Str, report: Str) -> List<Text> {
-  (_, some(rest)) = report.cut_text("\n{title}\n") else return []
-  rest.cut_text("\n\n").0
-    .lines()
-    .filter(line => line.contains("%"))
-    .map(line => Text(line.trim().cut(' ').0))
-}
-
-fn expect_model(production: Production, trim: Trim?) {
-  var options: List<Text> = ["--runs", "{model.builds}"]
-  if trim is some(given) { options.extend(["--shorten", production.option_for(given)]) }
-  with Beta = production.luck { expect run_with(production.plan(), options) == 0 }
-
-  report = Stdout.out.utf8_lossy()
-  rows = report.lines().filter(line => line.starts_with("  ") and line.contains("%")).map(line => {
-    line.words().filter(word => word.is_ascii()).join(" ")  // The bars aren't ASCII.
-  })
-
-  expect rows.sorted() == production.rows(trim)
-  expect labels_under("How often each job was critical", report) == production.critical_order()
-  waits_title = "How often a critical job waited for someone who was away"
-  waited_for = rows.filter(row => row.starts_with("p")).map(row => Text(row.cut(' ').0))
-  expect labels_under(waits_title, report) == waited_for.sorted()
-  expect report.contains(waits_title) == not waited_for.is_empty()
-  (_, orders) = report.cut_text("\nEach person's jobs, in order\n")
-  expect (orders is none) == production.hands.is_empty()
-  expect (orders else "").lines().map(line => Text(line)) == production.order_rows()
-}
-
-test "every figure in a report agrees with a slow model" (production: Production, trim: Trim?) {
-  expect_model(Production { ..production.without_calls(), hands: [] }, trim)
-}
-
-test "with people, the figures and the orders agree with the slow model" (
-  production: Production,
-  trim: Trim?,
-) {
-  expect_model(production.without_calls(), trim)
-}
-
-test "with work calls, the figures and the orders agree with the slow model" (
-  production: Production,
-  trim: Trim?,
-) {
-  expect_model(production, trim)
-}
-
-test "in a busy shop, the figures and the orders agree with the slow model" (
-  busy: BusyShop,
-  trim: Trim?,
-) {
-  expect_model(busy.production(), trim)
-}
-
-test "with people who are often away, the waits for them agree with the slow model" (
-  busy: BusyShop,
-  is_away: [[Bool; 14]; 3],
-  trim: Trim?,
-) {
-  var production = busy.production()
-  for person in 0..3 {
-    for day in 1..=14 {
-      if is_away[person][day - 1] { production.hands[person].away.push(day) }
-    }
-  }
-
-  expect_model(production, trim)
 }
 
 // Each person's jobs, and when each build ends.
