@@ -65,6 +65,15 @@ pub fn labels_under(title: Str, report: Str) -> List<Text> {
     .map(line => Text(line.trim().cut(' ').0))
 }
 
+const saved_reports = embed "reports/"
+
+// A whole report, as it's kept in src/reports.
+pub fn saved_report(name: Str) -> Text {
+  (_, contents) = saved_reports.first_where(((file, _)) => file == "{name}.txt")
+    else panic("no such report is saved")
+  contents.utf8_lossy()
+}
+
 fn run_with(text: Str, options: [Text] = []) -> u8 {
   Fs.files["plan"] = copy text.bytes
   Env.arguments = ["plan"]
@@ -140,200 +149,6 @@ test "work that ends as an evening shift closes at 24:00 is finished on that day
   shop = "start: 2027-03-05\nload-in: 2027-03-08\nhours: 18:00 to 24:00\n"
   expect run_with(shop + "job: Hang drops\ntakes: 1d 1d 1d", ["--runs", "1"]) == 0
   expect Stdout.out.contains("  Fri 2027-03-05    100% ")
-}
-
-// The floor is dry at 03:00 on Saturday, and the shop is shut until Monday.
-const wet_floor = """
-  start: 2027-03-05
-  job: Paint floor
-    takes: 6h 6h 6h
-  job: Floor dries
-    after: Paint floor
-    dries: 12h 12h 12h
-
-  """
-
-// Load-in is that same Saturday evening.
-fn saturday_truck(takes: Str) -> Text {
-  "load-in: 2027-03-06 18:00\n{wet_floor}job: Load truck\nafter: Floor dries\ntakes: {takes}\n"
-}
-
-test "a truck isn't loaded with the shop shut when a cut takes off all that was drawn" {
-  expect run_with(saturday_truck("1h 2h 4h"), ["--shorten", "Load truck=2h"]) == 0
-  expect Stdout.out == """
-    Shortening Load truck by 2h gets 0 more builds in on time.
-
-    Chance of being ready for load-in on Sat 2027-03-06 18:00 (seed 1)
-      As planned      0% ····················  0 of 10,000 builds
-      Shortened       0% ····················  0 of 10,000 builds
-
-    When the set is finished
-                        As planned            Shortened
-      50% of builds by  Mon 2027-03-08 11:07  Mon 2027-03-08 09:07
-      80% of builds by  Mon 2027-03-08 11:39  Mon 2027-03-08 09:39
-      95% of builds by  Mon 2027-03-08 12:08  Mon 2027-03-08 10:08
-
-    Chance of being finished by the end of the day
-                      As planned                   Shortened
-      LOAD-IN ----->      0% ····················      0% ····················
-      Mon 2027-03-08    100% ████████████████████    100% ████████████████████
-
-    How often each job was critical
-                   As planned                   Shortened
-      Paint floor    100% ████████████████████    100% ████████████████████
-      Floor dries    100% ████████████████████    100% ████████████████████
-      Load truck     100% ████████████████████    100% ████████████████████
-
-    """
-}
-
-test "a crew job that's drawn as 0 minutes still waits for the crew" {
-  touch_up = "job: Touch up\nafter: Floor dries\ntakes: 0min 0min 10min"
-  expect run_with("load-in: 2027-03-08\n{wet_floor}{touch_up}", ["--runs", "1000"]) == 0
-  expect Stdout.out == """
-    Chance of being ready for load-in on Mon 2027-03-08 09:00 (seed 1)
-      As planned      0% ····················  0 of 1,000 builds
-
-    When the set is finished
-      50% of builds by  Mon 2027-03-08 09:01
-      80% of builds by  Mon 2027-03-08 09:03
-      95% of builds by  Mon 2027-03-08 09:04
-
-    Chance of being finished by the end of the day
-      LOAD-IN ----->      0% ····················
-      Mon 2027-03-08    100% ████████████████████
-
-    How often each job was critical
-      Paint floor    100% ████████████████████
-      Floor dries    100% ████████████████████
-      Touch up       100% ████████████████████
-
-    """
-}
-
-test "a percentage that rounds a crew job down to nothing leaves it a minute" {
-  options: List<Text> = ["--runs", "100", "--shorten", "Load truck=99%"]
-  expect run_with(saturday_truck("30min 30min 30min"), options) == 0
-  expect Stdout.out == """
-    Shortening Load truck by 99% gets 0 more builds in on time.
-
-    Chance of being ready for load-in on Sat 2027-03-06 18:00 (seed 1)
-      As planned      0% ····················  0 of 100 builds
-      Shortened       0% ····················  0 of 100 builds
-
-    When the set is finished
-                        As planned            Shortened
-      50% of builds by  Mon 2027-03-08 09:30  Mon 2027-03-08 09:01
-      80% of builds by  Mon 2027-03-08 09:30  Mon 2027-03-08 09:01
-      95% of builds by  Mon 2027-03-08 09:30  Mon 2027-03-08 09:01
-
-    Chance of being finished by the end of the day
-                      As planned                   Shortened
-      LOAD-IN ----->      0% ····················      0% ····················
-      Mon 2027-03-08    100% ████████████████████    100% ████████████████████
-
-    How often each job was critical
-                   As planned                   Shortened
-      Paint floor    100% ████████████████████    100% ████████████████████
-      Floor dries    100% ████████████████████    100% ████████████████████
-      Load truck     100% ████████████████████    100% ████████████████████
-
-    """
-}
-
-test "a job that's cut by its worst or by 100% is dropped, and doesn't wait for the crew" {
-  text = saturday_truck("1h 2h 4h") + "job: Strap load\nafter: Load truck\ntakes: 10min 20min 1h"
-  cuts: List<Text> = ["--shorten", "Load truck=4h", "--shorten", "Strap load=100%"]
-  expect run_with(text, cuts + ["--runs", "100"]) == 0
-  expect Stdout.out == """
-    Shortening Load truck by 4h and Strap load by 100% gets 100 more builds in on time.
-
-    Chance of being ready for load-in on Sat 2027-03-06 18:00 (seed 1)
-      As planned      0% ····················  0 of 100 builds
-      Shortened     100% ████████████████████  100 of 100 builds
-
-    When the set is finished
-                        As planned            Shortened
-      50% of builds by  Mon 2027-03-08 11:36  Sat 2027-03-06 03:00
-      80% of builds by  Mon 2027-03-08 12:01  Sat 2027-03-06 03:00
-      95% of builds by  Mon 2027-03-08 12:23  Sat 2027-03-06 03:00
-
-    Chance of being finished by the end of the day
-                      As planned                   Shortened
-      LOAD-IN ----->      0% ····················    100% ████████████████████
-      Sat 2027-03-06      0% ····················    100% ████████████████████
-      Sun 2027-03-07      0% ····················    100% ████████████████████
-      Mon 2027-03-08    100% ████████████████████    100% ████████████████████
-
-    How often each job was critical
-                   As planned                   Shortened
-      Paint floor    100% ████████████████████    100% ████████████████████
-      Floor dries    100% ████████████████████    100% ████████████████████
-      Load truck     100% ████████████████████    100% ████████████████████
-      Strap load     100% ████████████████████    100% ████████████████████
-
-    """
-}
-
-test "drying can shrink to nothing, and a marker doesn't wait for the crew" {
-  text = """
-    start: 2027-03-05
-    job: Paint floor
-      takes: 1d 1d 1d
-    job: Floor dries
-      after: Paint floor
-      dries: 1h 2h 4h
-    job: Floor ready
-      after: Floor dries
-      takes: 0min 0min 0min
-    load-in: 2027-03-05 17:00
-    """
-
-  expect run_with(text, ["--runs", "1000", "--shorten", "Floor dries=2h"]) == 0
-  expect Stdout.out == """
-    Shortening Floor dries by 2h gets 442 more builds in on time.
-
-    Chance of being ready for load-in on Fri 2027-03-05 17:00 (seed 1)
-      As planned      0% ····················  0 of 1,000 builds
-      Shortened    44.2% ████████▉···········  442 of 1,000 builds
-
-    When the set is finished
-                        As planned            Shortened
-      50% of builds by  Fri 2027-03-05 19:06  Fri 2027-03-05 17:06
-      80% of builds by  Fri 2027-03-05 19:37  Fri 2027-03-05 17:37
-      95% of builds by  Fri 2027-03-05 20:06  Fri 2027-03-05 18:06
-
-    Chance of being finished by the end of the day
-                      As planned                   Shortened
-      LOAD-IN ----->      0% ····················   44.2% ████████▉···········
-      Fri 2027-03-05    100% ████████████████████    100% ████████████████████
-
-    How often each job was critical
-                   As planned                   Shortened
-      Paint floor    100% ████████████████████    100% ████████████████████
-      Floor dries    100% ████████████████████    100% ████████████████████
-      Floor ready    100% ████████████████████    100% ████████████████████
-
-    """
-}
-
-test "whatever is drawn or cut, only drying, a marker or a dropped job ends with the shop shut" {
-  word = each("takes", "dries")
-  (best, worst) = each((0, 0), (0, 1), (1, 1), (0, 3), (2, 3))
-  cut = each("0%", "50%", "99%", "100%", "0min", "{worst / 2}min", "{worst}min")
-  Beta.draw.answer_next(:ok([0.0, 0.1, 0.5, 1.0]))
-  saturday = "start: 2027-03-06\nload-in: 2027-03-08 9:00\n"
-  text = "{saturday}job: a\n{word}: {best}min {best}min {worst}min"
-  expect run_with(text, ["--runs", "4", "--shorten", "a={cut}"]) == 0
-
-  needs_crew = word == "takes" and worst > 0
-  is_dropped = cut == "100%" or cut == "{worst}min"
-  [planned, shortened] = Stdout.out.utf8_lossy().lines().filter(line => line.ends_with(" builds"))
-    else panic("each side has a headline")
-  expect planned.ends_with(if needs_crew { " 0 of 4 builds" } else { " 4 of 4 builds" })
-  expect shortened.ends_with(
-    if needs_crew and not is_dropped { " 0 of 4 builds" } else { " 4 of 4 builds" }
-  )
 }
 
 // Gives every job the `usual` draw, except in the very first build.
