@@ -41,3 +41,17 @@ pub SlowPython is Beta {
     :ok(List.filled_by(count, run => F64(run) / F64(count)))
   }
 }
+
+// Gives every job the `usual` draw, except in the very first build.
+pub data OneOddBuild { usual: F64 }
+
+pub OneOddBuild is Beta {
+  fn draw(self, stream: Str, _alpha: F64, _beta: F64, count: Int) -> Beta.draw {
+    is_first_batch = stream.contains("/0/")
+    :ok(List.filled_by(count, run => if is_first_batch and run == 0 {
+      1.0 - @usual
+    } else {
+      @usual
+    }))
+  }
+}

@@ -1,4 +1,5 @@
 import ./fixtures { build_from, estimated_job, fixed_job, march }
+import ./main { report_of, saved_report, weekend_plan }
 import ./plan
 
 test "a cut takes off minutes or a percentage, and never goes below nothing" {
@@ -88,4 +89,67 @@ test "a dropped job keeps its `after` links, but doesn't pass on its people's wa
   (line, end) = each(("", march(6, 9)), ("  after: a\n", march(7, 17)))
   text = sams_week.replace("job: b\n", "job: b\n{line}") + "job: e\nafter: b\ndries: 5d 5d 5d"
   expect compare(plan.parse(text).build, cuts, 1, 1).shortened.ends == [end]
+}
+
+test "the planned side of a comparison is the plain forecast for the same seed and runs" {
+  seed = each("0", "1", "7")
+  options: List<Text> = ["--runs", "1500", "--seed", seed]
+  plain = report_of(weekend_plan, options)
+  compared = report_of(weekend_plan, options + ["--shorten", "Weld staircase=1h"])
+  rows = plain.lines().filter(line => line.contains("%"))
+  expect compared.contains("(seed {seed})") and rows[0].ends_with(" of 1,500 builds")
+  for row in rows { expect compared.lines().any(wider => wider.starts_with(row)) }
+}
+
+test "shortening a job keeps the orders" {
+  text = """
+    start: 2027-03-01
+    load-in: 2027-03-05 12:00
+    person: Sam
+    job: Frame flats
+      takes: 4h 10h 14h
+    job: Order glaze
+      takes: 6h 8h 12h
+    job: Paint floor
+      after: Order glaze
+      who: Sam
+      takes: 2h 4h 6h
+    job: Floor dries
+      after: Paint floor
+      dries: 2d 2.5d 3d
+    job: Paint flats
+      after: Frame flats
+      who: Sam
+      takes: 1d 2d 3d
+    """
+
+  report = report_of(text, ["--runs", "1000", "--shorten", "Frame flats=50%"])
+  expect report.contains("gets 0 more builds in on time")
+  expect report.contains("  Sam  Paint floor, Paint flats\n")
+  expect report == saved_report("cut_keeps_orders")
+}
+
+test "a dropped job leaves the orders, but the report shows them as planned" {
+  text = """
+    start: 2027-03-01
+    load-in: 2027-03-04 17:00
+    person: Sam
+    job: Paint floor
+      who: Sam
+      takes: 1d 2d 3d
+    job: Fetch gold leaf
+      takes: 1d 2d 6d
+    job: Gild frame
+      after: Fetch gold leaf
+      who: Sam
+      takes: 4h 1d 2d
+    job: Paint flats
+      who: Sam
+      takes: 1d 1.5d 2d
+    """
+
+  report = report_of(text, ["--runs", "1000", "--shorten", "Gild frame=100%"])
+  expect report.contains("gets 761 more builds in on time")
+  expect report.contains("  Sam  Paint floor, Gild frame, Paint flats\n")
+  expect report == saved_report("dropped_leaves_orders")
 }

@@ -81,129 +81,6 @@ fn run_with(text: Str, options: [Text] = []) -> u8 {
   main()
 }
 
-// Four builds, in which the welding takes 4, 8, 9 and 12 hours.
-fn set_four_draws() {
-  for fractions in [[0.5; 4], [0.5; 4], [0.0, 0.5, 0.625, 1.0], [0.5; 4]] {
-    Beta.draw.answer_next(:ok(fractions))
-  }
-}
-
-test "a forecast that was worked out by hand" {
-  set_four_draws()
-  expect run_with(weekend_plan, ["--runs", "4"]) == 0
-  expect Stdout.out == """
-    Chance of being ready for load-in on Mon 2027-03-08 12:00 (seed 1)
-      As planned   75.0% ███████████████·····  3 of 4 builds
-
-    When the set is finished
-      50% of builds by  Mon 2027-03-08 11:00
-      80% of builds by  Mon 2027-03-08 15:00
-      95% of builds by  Mon 2027-03-08 15:00
-
-    Chance of being finished by the end of the day
-      LOAD-IN ----->   75.0% ███████████████·····
-      Mon 2027-03-08    100% ████████████████████
-
-    How often each job was critical
-      Load truck        100% ████████████████████
-      Weld staircase   75.0% ███████████████·····
-      Paint floor      50.0% ██████████··········
-      Floor dries      50.0% ██████████··········
-
-    """
-}
-
-test "a comparison that was worked out by hand, from one set of draws" {
-  set_four_draws()
-  expect run_with(weekend_plan, ["--runs", "4", "--shorten", "weld staircase=3h"]) == 0
-  expect Beta.draw.calls.size == 4
-  expect Stdout.out == """
-    Shortening Weld staircase by 3h gets 1 more build in on time.
-
-    Chance of being ready for load-in on Mon 2027-03-08 12:00 (seed 1)
-      As planned   75.0% ███████████████·····  3 of 4 builds
-      Shortened     100% ████████████████████  4 of 4 builds
-
-    When the set is finished
-                        As planned            Shortened
-      50% of builds by  Mon 2027-03-08 11:00  Mon 2027-03-08 11:00
-      80% of builds by  Mon 2027-03-08 15:00  Mon 2027-03-08 12:00
-      95% of builds by  Mon 2027-03-08 15:00  Mon 2027-03-08 12:00
-
-    Chance of being finished by the end of the day
-                      As planned                   Shortened
-      LOAD-IN ----->   75.0% ███████████████·····    100% ████████████████████
-      Mon 2027-03-08    100% ████████████████████    100% ████████████████████
-
-    How often each job was critical
-                      As planned                   Shortened
-      Load truck        100% ████████████████████    100% ████████████████████
-      Weld staircase   75.0% ███████████████·····   25.0% █████···············
-      Paint floor      50.0% ██████████··········   75.0% ███████████████·····
-      Floor dries      50.0% ██████████··········   75.0% ███████████████·····
-
-    """
-}
-
-test "work that ends as an evening shift closes at 24:00 is finished on that day" {
-  shop = "start: 2027-03-05\nload-in: 2027-03-08\nhours: 18:00 to 24:00\n"
-  expect run_with(shop + "job: Hang drops\ntakes: 1d 1d 1d", ["--runs", "1"]) == 0
-  expect Stdout.out.contains("  Fri 2027-03-05    100% ")
-}
-
-// Gives every job the `usual` draw, except in the very first build.
-data OneOddBuild { usual: F64 }
-
-OneOddBuild is Beta {
-  fn draw(self, stream: Str, _alpha: F64, _beta: F64, count: Int) -> Beta.draw {
-    is_first_batch = stream.contains("/0/")
-    :ok(List.filled_by(count, run => if is_first_batch and run == 0 {
-      1.0 - @usual
-    } else {
-      @usual
-    }))
-  }
-}
-
-test "one build in 10,000 that's a minute late, or just in time, shows in every table" {
-  // The flats are dry at load-in, and the floor a minute before it or a minute after.
-  text = """
-    start: 2027-03-05 9:00
-    load-in: 2027-03-05 24:00
-    job: Flats
-      dries: 900min 900min 900min
-    job: Floor
-      dries: 899min 900min 901min
-    """
-
-  (usual, on_time, late, gain) =
-    each((0.0, ">99.9%", "<0.1%", "1 more build"), (1.0, "<0.1%", ">99.9%", "9,999 more builds"))
-  with Beta = OneOddBuild { usual } { expect run_with(text, ["--shorten", "Floor=1min"]) == 0 }
-
-  lines = Stdout.out.utf8_lossy().lines().map(line => line.words().list().join(" "))
-  expect lines[0] == "Shortening Floor by 1min gets {gain} in on time."
-  for label in ["As planned", "Fri 2027-03-05", "LOAD-IN ----->", "Flats"] {
-    expect lines.any(line => line.starts_with("{label} {on_time} "))
-  }
-
-  expect lines.any(line => line.starts_with("Floor {late} "))
-}
-
-// The rows of a report's tables, without their headings.
-fn report_rows(options: [Text]) -> List<Text> {
-  Stdout.out.clear()
-  expect run_with(weekend_plan, options) == 0
-  Stdout.out.utf8_lossy().lines().filter(line => line.contains("%")).map(line => Text(line))
-}
-
-test "the planned side of a comparison is the plain forecast for the same seed and runs" {
-  options: List<Text> = ["--runs", "1500", "--seed", each("0", "1", "7")]
-  plain = report_rows(options)
-  compared = report_rows(options + ["--shorten", "Weld staircase=1h"])
-  expect Stdout.out.contains("(seed {options[3]})") and plain[0].ends_with(" of 1,500 builds")
-  for row in plain { expect compared.any(wider => wider.starts_with(row)) }
-}
-
 // Each person's jobs, and when each build ends.
 fn orders_and_ends(production: Production) -> (List<List<Text>>, List<Minute>) {
   build = plan.parse(production.plan()).build
@@ -226,11 +103,6 @@ test "adding a work call never changes a running order, or makes any build later
     expect called_orders == orders
     for run, end in ends { expect called_ends[run] <= end }
   }
-}
-
-test "shortening a job that isn't in the plan is refused" {
-  expect run_with(weekend_plan, ["--shorten", "Sew=1h"]) == 2 and Stdout.out == ""
-  expect Log.lines == [`set-ready: --shorten "Sew=1h": the plan has no such job`]
 }
 
 test "circles are named, and nothing is drawn or forecast" {
@@ -498,121 +370,6 @@ test "every build keeps the order of the likeliest one" {
     Each person's jobs, in order
       Dana  Raise wall
       Sam   Paint door, Paint trim, Raise wall
-
-    """
-}
-
-test "shortening a job keeps the orders" {
-  text = """
-    start: 2027-03-01
-    load-in: 2027-03-05 12:00
-    person: Sam
-    job: Frame flats
-      takes: 4h 10h 14h
-    job: Order glaze
-      takes: 6h 8h 12h
-    job: Paint floor
-      after: Order glaze
-      who: Sam
-      takes: 2h 4h 6h
-    job: Floor dries
-      after: Paint floor
-      dries: 2d 2.5d 3d
-    job: Paint flats
-      after: Frame flats
-      who: Sam
-      takes: 1d 2d 3d
-    """
-
-  expect run_with(text, ["--runs", "1000", "--shorten", "Frame flats=50%"]) == 0
-  expect Stdout.out == """
-    Shortening Frame flats by 50% gets 0 more builds in on time.
-
-    Chance of being ready for load-in on Fri 2027-03-05 12:00 (seed 1)
-      As planned   97.3% ███████████████████▌  973 of 1,000 builds
-      Shortened    97.3% ███████████████████▌  973 of 1,000 builds
-
-    When the set is finished
-                        As planned            Shortened
-      50% of builds by  Fri 2027-03-05 02:33  Fri 2027-03-05 02:27
-      80% of builds by  Fri 2027-03-05 08:34  Fri 2027-03-05 08:07
-      95% of builds by  Fri 2027-03-05 11:13  Fri 2027-03-05 11:13
-
-    Chance of being finished by the end of the day
-                      As planned                   Shortened
-      Thu 2027-03-04   33.8% ██████▊·············   34.3% ██████▉·············
-      LOAD-IN ----->   97.3% ███████████████████▌   97.3% ███████████████████▌
-      Fri 2027-03-05    100% ████████████████████    100% ████████████████████
-
-    How often each job was critical
-                   As planned                   Shortened
-      Order glaze   98.6% ███████████████████▊    100% ████████████████████
-      Paint floor   98.6% ███████████████████▊    100% ████████████████████
-      Floor dries   86.3% █████████████████▎··   87.2% █████████████████▌··
-      Paint flats   13.7% ██▊·················   12.8% ██▌·················
-      Frame flats    1.4% ▎···················      0% ····················
-
-    Each person's jobs, in order
-      Sam  Paint floor, Paint flats
-
-    """
-}
-
-test "a dropped job leaves the orders, but the report shows them as planned" {
-  text = """
-    start: 2027-03-01
-    load-in: 2027-03-04 17:00
-    person: Sam
-    job: Paint floor
-      who: Sam
-      takes: 1d 2d 3d
-    job: Fetch gold leaf
-      takes: 1d 2d 6d
-    job: Gild frame
-      after: Fetch gold leaf
-      who: Sam
-      takes: 4h 1d 2d
-    job: Paint flats
-      who: Sam
-      takes: 1d 1.5d 2d
-    """
-
-  expect run_with(text, ["--runs", "1000", "--shorten", "Gild frame=100%"]) == 0
-  expect Stdout.out == """
-    Shortening Gild frame by 100% gets 761 more builds in on time.
-
-    Chance of being ready for load-in on Thu 2027-03-04 17:00 (seed 1)
-      As planned    3.2% ▋···················  32 of 1,000 builds
-      Shortened    79.3% ███████████████▉····  793 of 1,000 builds
-
-    When the set is finished
-                        As planned            Shortened
-      50% of builds by  Mon 2027-03-08 10:21  Thu 2027-03-04 13:42
-      80% of builds by  Mon 2027-03-08 16:51  Fri 2027-03-05 09:08
-      95% of builds by  Tue 2027-03-09 15:18  Fri 2027-03-05 11:50
-
-    Chance of being finished by the end of the day
-                      As planned                   Shortened
-      Wed 2027-03-03      0% ····················    8.5% █▊··················
-      LOAD-IN ----->    3.2% ▋···················   79.3% ███████████████▉····
-      Thu 2027-03-04    3.2% ▋···················   79.3% ███████████████▉····
-      Fri 2027-03-05   41.0% ████████▎···········   99.8% ████████████████████
-      Sat 2027-03-06   41.0% ████████▎···········   99.8% ████████████████████
-      Sun 2027-03-07   41.0% ████████▎···········   99.8% ████████████████████
-      Mon 2027-03-08   80.6% ████████████████▏···    100% ████████████████████
-      Tue 2027-03-09   97.0% ███████████████████▍    100% ████████████████████
-      Wed 2027-03-10   99.9% ████████████████████    100% ████████████████████
-      Thu 2027-03-11    100% ████████████████████    100% ████████████████████
-
-    How often each job was critical
-                       As planned                   Shortened
-      Gild frame         100% ████████████████████   18.6% ███▊················
-      Paint flats        100% ████████████████████   81.5% ████████████████▎···
-      Fetch gold leaf   67.2% █████████████▌······   18.6% ███▊················
-      Paint floor       32.9% ██████▋·············   81.5% ████████████████▎···
-
-    Each person's jobs, in order
-      Sam  Paint floor, Gild frame, Paint flats
 
     """
 }
@@ -935,107 +692,6 @@ test "there's no forecast for a bad call, or for someone who could only come to 
   expect run_with("start: 2027-03-01\nload-in: 2027-03-12\nwork calls: {rest}") == 1
   expect Log.lines.size == 1 and Log.lines[0].starts_with("set-ready: plan:{message}")
   expect Stdout.out == "" and Beta.draw.calls.is_empty()
-}
-
-test "jobs that are critical equally often are shown as listed, whatever order `after` has" {
-  text = """
-    start: 2027-03-01
-    load-in: 2027-03-12
-    job: Load truck
-      after: Weld, Frame
-      takes: 1h 1h 1h
-    job: Frame
-      takes: 1d 1d 1d
-    job: Weld
-      takes: 1d 1d 1d
-    """
-
-  expect run_with(text, ["--runs", "1000"]) == 0
-  expect Stdout.out == """
-    Chance of being ready for load-in on Fri 2027-03-12 09:00 (seed 1)
-      As planned    100% ████████████████████  1,000 of 1,000 builds
-
-    When the set is finished
-      50% of builds by  Tue 2027-03-02 10:00
-      80% of builds by  Tue 2027-03-02 10:00
-      95% of builds by  Tue 2027-03-02 10:00
-
-    Chance of being finished by the end of the day
-      Tue 2027-03-02    100% ████████████████████
-      LOAD-IN ----->    100% ████████████████████
-
-    How often each job was critical
-      Frame         100% ████████████████████
-      Weld          100% ████████████████████
-      Load truck    100% ████████████████████
-
-    """
-}
-
-test "a tied job isn't held back by a wait for one that's less often critical" {
-  text = """
-    start: 2027-03-01
-    load-in: 2027-03-12
-    job: Hang doors
-      after: Buy hinges, Frame
-      takes: 1d 1d 1d
-    job: Weld
-      takes: 3d 3d 3d
-    job: Frame
-      takes: 2d 2d 2d
-    job: Buy hinges
-      takes: 1h 1h 1h
-    job: Sweep
-      takes: 1h 1h 1h
-    """
-
-  expect run_with(text, ["--runs", "1000"]) == 0
-  expect Stdout.out == """
-    Chance of being ready for load-in on Fri 2027-03-12 09:00 (seed 1)
-      As planned    100% ████████████████████  1,000 of 1,000 builds
-
-    When the set is finished
-      50% of builds by  Wed 2027-03-03 17:00
-      80% of builds by  Wed 2027-03-03 17:00
-      95% of builds by  Wed 2027-03-03 17:00
-
-    Chance of being finished by the end of the day
-      Wed 2027-03-03    100% ████████████████████
-      LOAD-IN ----->    100% ████████████████████
-
-    How often each job was critical
-      Weld          100% ████████████████████
-      Frame         100% ████████████████████
-      Hang doors    100% ████████████████████
-      Buy hinges      0% ····················
-      Sweep           0% ····················
-
-    """
-}
-
-test "a tied job comes after one that it waits for through other jobs and a running order" {
-  // Paint only waits for Weld through Sweep, which is the one job that isn't critical.
-  text = """
-    person: Sam
-    job: Frame
-      takes: 1d 1d 1d
-    job: Paint
-      after: Sweep, Frame
-      takes: 1d 1d 1d
-    job: Weld
-      who: Sam
-      takes: 1h 1h 1h
-    job: Sweep
-      who: Sam
-      takes: 1h 1h 1h
-    job: Grind
-      after: Weld
-      takes: 15h 15h 15h
-    """
-
-  expect run_with(weekend + text, ["--runs", "1"]) == 0
-  expect labels_under("How often each job was critical", Stdout.out.utf8_lossy())
-    == ["Frame", "Weld", "Paint", "Grind", "Sweep"]
 }
 
 test "when the wait is for someone who's away, the report says who" {

@@ -1,6 +1,8 @@
+import ./beta { Beta, OneOddBuild }
+import ./fixtures { build_from, fixed_job, march }
+import ./main { labels_under, report_of, saved_report, weekend, weekend_plan }
 import ./phrases
 import ./schedule { Build }
-import ./fixtures { build_from, fixed_job, march }
 import ./timeline { Minutes, minutes_per_day }
 
 // Paint dries at any hour, so this build can be made to end in any minute of March.
@@ -78,4 +80,166 @@ test "the days of a comparison cover both forecasts" {
     "  Wed 2027-03-03    100% ████████████████████    100% ████████████████████",
     "  LOAD-IN ----->    100% ████████████████████    100% ████████████████████",
   ]
+}
+
+// Four builds, in which the welding takes 4, 8, 9 and 12 hours.
+fn set_four_draws() {
+  for fractions in [[0.5; 4], [0.5; 4], [0.0, 0.5, 0.625, 1.0], [0.5; 4]] {
+    Beta.draw.answer_next(:ok(fractions))
+  }
+}
+
+test "a forecast that was worked out by hand" {
+  set_four_draws()
+  report = report_of(weekend_plan, ["--runs", "4"])
+  expect report == """
+    Chance of being ready for load-in on Mon 2027-03-08 12:00 (seed 1)
+      As planned   75.0% ███████████████·····  3 of 4 builds
+
+    When the set is finished
+      50% of builds by  Mon 2027-03-08 11:00
+      80% of builds by  Mon 2027-03-08 15:00
+      95% of builds by  Mon 2027-03-08 15:00
+
+    Chance of being finished by the end of the day
+      LOAD-IN ----->   75.0% ███████████████·····
+      Mon 2027-03-08    100% ████████████████████
+
+    How often each job was critical
+      Load truck        100% ████████████████████
+      Weld staircase   75.0% ███████████████·····
+      Paint floor      50.0% ██████████··········
+      Floor dries      50.0% ██████████··········
+
+    """
+}
+
+test "a comparison that was worked out by hand, from one set of draws" {
+  set_four_draws()
+  report = report_of(weekend_plan, ["--runs", "4", "--shorten", "weld staircase=3h"])
+  expect Beta.draw.calls.size == 4
+  expect report == """
+    Shortening Weld staircase by 3h gets 1 more build in on time.
+
+    Chance of being ready for load-in on Mon 2027-03-08 12:00 (seed 1)
+      As planned   75.0% ███████████████·····  3 of 4 builds
+      Shortened     100% ████████████████████  4 of 4 builds
+
+    When the set is finished
+                        As planned            Shortened
+      50% of builds by  Mon 2027-03-08 11:00  Mon 2027-03-08 11:00
+      80% of builds by  Mon 2027-03-08 15:00  Mon 2027-03-08 12:00
+      95% of builds by  Mon 2027-03-08 15:00  Mon 2027-03-08 12:00
+
+    Chance of being finished by the end of the day
+                      As planned                   Shortened
+      LOAD-IN ----->   75.0% ███████████████·····    100% ████████████████████
+      Mon 2027-03-08    100% ████████████████████    100% ████████████████████
+
+    How often each job was critical
+                      As planned                   Shortened
+      Load truck        100% ████████████████████    100% ████████████████████
+      Weld staircase   75.0% ███████████████·····   25.0% █████···············
+      Paint floor      50.0% ██████████··········   75.0% ███████████████·····
+      Floor dries      50.0% ██████████··········   75.0% ███████████████·····
+
+    """
+}
+
+test "work that ends as an evening shift closes at 24:00 is finished on that day" {
+  shop = "start: 2027-03-05\nload-in: 2027-03-08\nhours: 18:00 to 24:00\n"
+  report = report_of(shop + "job: Hang drops\ntakes: 1d 1d 1d", ["--runs", "1"])
+  expect report.contains("  Fri 2027-03-05    100% ")
+}
+
+test "one build in 10,000 that's a minute late, or just in time, shows in every table" {
+  // The flats are dry at load-in, and the floor a minute before it or a minute after.
+  text = """
+    start: 2027-03-05 9:00
+    load-in: 2027-03-05 24:00
+    job: Flats
+      dries: 900min 900min 900min
+    job: Floor
+      dries: 899min 900min 901min
+    """
+
+  (usual, on_time, late, gain) =
+    each((0.0, ">99.9%", "<0.1%", "1 more build"), (1.0, "<0.1%", ">99.9%", "9,999 more builds"))
+  report = with Beta = OneOddBuild { usual } { report_of(text, ["--shorten", "Floor=1min"]) }
+
+  lines = report.lines().map(line => line.words().list().join(" "))
+  expect lines[0] == "Shortening Floor by 1min gets {gain} in on time."
+  for label in ["As planned", "Fri 2027-03-05", "LOAD-IN ----->", "Flats"] {
+    expect lines.any(line => line.starts_with("{label} {on_time} "))
+  }
+
+  expect lines.any(line => line.starts_with("Floor {late} "))
+}
+
+fn critical_order(report: Str) -> List<Text> {
+  labels_under("How often each job was critical", report)
+}
+
+test "jobs that are critical equally often are shown as listed, whatever order `after` has" {
+  text = """
+    start: 2027-03-01
+    load-in: 2027-03-12
+    job: Load truck
+      after: Weld, Frame
+      takes: 1h 1h 1h
+    job: Frame
+      takes: 1d 1d 1d
+    job: Weld
+      takes: 1d 1d 1d
+    """
+
+  report = report_of(text, ["--runs", "1000"])
+  expect critical_order(report) == ["Frame", "Weld", "Load"]
+  expect report == saved_report("tied_jobs")
+}
+
+test "a tied job isn't held back by a wait for one that's less often critical" {
+  text = """
+    start: 2027-03-01
+    load-in: 2027-03-12
+    job: Hang doors
+      after: Buy hinges, Frame
+      takes: 1d 1d 1d
+    job: Weld
+      takes: 3d 3d 3d
+    job: Frame
+      takes: 2d 2d 2d
+    job: Buy hinges
+      takes: 1h 1h 1h
+    job: Sweep
+      takes: 1h 1h 1h
+    """
+
+  report = report_of(text, ["--runs", "1000"])
+  expect critical_order(report) == ["Weld", "Frame", "Hang", "Buy", "Sweep"]
+  expect report == saved_report("tied_jobs_with_other_waits")
+}
+
+test "a tied job comes after one that it waits for through other jobs and a running order" {
+  // Paint only waits for Weld through Sweep, which is the one job that isn't critical.
+  text = """
+    person: Sam
+    job: Frame
+      takes: 1d 1d 1d
+    job: Paint
+      after: Sweep, Frame
+      takes: 1d 1d 1d
+    job: Weld
+      who: Sam
+      takes: 1h 1h 1h
+    job: Sweep
+      who: Sam
+      takes: 1h 1h 1h
+    job: Grind
+      after: Weld
+      takes: 15h 15h 15h
+    """
+
+  report = report_of(weekend + text, ["--runs", "1"])
+  expect critical_order(report) == ["Frame", "Weld", "Paint", "Grind", "Sweep"]
 }

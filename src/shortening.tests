@@ -1,4 +1,5 @@
 import ./fixtures { build_from, fixed_job, march }
+import ./main { run_command, weekend_plan }
 
 fn shorten(requests: [Text]) -> Shortening {
   jobs = [fixed_job("Weld", :crew, 16), fixed_job("Dry", :drying, 48), fixed_job("E=mc²", :crew, 1)]
@@ -31,4 +32,9 @@ test "a request that makes no sense is refused" {
     == "expected an amount such as 90min, 6h, 1.5d or 25%"
   expect refusal(["Weld=17h"]) == "that's more than the job takes at its worst"
   expect refusal(["Weld=16h"]) == "none"
+}
+
+test "shortening a job that isn't in the plan is refused" {
+  expect run_command(weekend_plan, ["--shorten", "Sew=1h"]).refusal(2)
+    == `--shorten "Sew=1h": the plan has no such job`
 }
