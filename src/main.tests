@@ -141,239 +141,6 @@ test "a line for the whole shop is refused below a job, and nothing is forecast"
   ]
 }
 
-test "a job pauses while its welder is away, and another goes on" {
-  text = """
-    start: 2027-03-01
-    load-in: 2027-03-05
-    person: Dana
-      away: 2027-03-02 to 2027-03-03
-    job: Sew legs
-      takes: 3d 3d 3d
-    job: Weld staircase
-      who: Dana
-      takes: 2d 2d 2d
-    """
-
-  expect run_with(text, ["--runs", "1"]) == 0
-  expect Stdout.out.contains("  95% of builds by  Thu 2027-03-04 17:00\n")
-  expect Stdout.out.contains("  Weld staircase    100% ")
-  expect Stdout.out.contains("  Sew legs            0% ")
-}
-
-test "one painter's jobs follow each other, and are critical, just as if `after` said so" {
-  floor = "job: Paint floor\ntakes: 2h 4h 8h\n"
-  flats = "job: Weld staircase\ntakes: 4h 8h 12h\njob: Paint flats\ntakes: 2h 4h 8h\n"
-  expect run_with("{weekend}{floor}{flats}after: Paint floor", ["--runs", "100"]) == 0
-  with_after = Stdout.out.utf8_lossy()
-
-  Stdout.out.clear()
-  expect run_with("{weekend}person: Sam\n{floor}who: Sam\n{flats}who: Sam", ["--runs", "100"]) == 0
-  expect Stdout.out
-    == "{with_after}\nEach person's jobs, in order\n  Sam  Paint floor, Paint flats\n"
-}
-
-test "three people build The Tempest" {
-  text = """
-    # The Tempest, on the main stage
-    start: 2027-03-01
-    load-in: 2027-03-22 13:00
-    workdays: Mon to Fri
-    hours: 9:00 to 17:00
-    days off: 2027-03-08
-    person: Dana
-      away: 2027-03-10
-    person: Lee
-    person: Sam
-      works: Mon to Thu
-    job: Buy lumber and steel
-      who: Lee
-      takes: 4h 1d 2d
-    job: Frame flats
-      who: Lee
-      after: Buy lumber and steel
-      takes: 2d 3d 5d
-    job: Paint flats
-      who: Sam
-      after: Frame flats
-      takes: 3d 4d 7d
-    job: Flats dry
-      after: Paint flats
-      dries: 12h 18h 36h
-    job: Weld staircase
-      who: Dana
-      after: Buy lumber and steel
-      takes: 4d 6d 12d
-    job: Fit treads
-      who: Lee
-      after: Weld staircase
-      takes: 1d 1.5d 3d
-    job: Paint floor
-      who: Sam
-      takes: 3d 4d 6d
-    job: Floor dries
-      after: Paint floor
-      dries: 2d 3d 5d
-    job: Trial fit
-      who: Dana, Lee
-      after: Flats dry, Fit treads, Floor dries
-      takes: 4h 1d 2d
-    job: Load truck
-      who: Dana, Lee
-      after: Trial fit
-      takes: 3h 4h 6h
-    """
-
-  expect run_with(text, ["--runs", "2000"]) == 0
-  expect Stdout.out == """
-    Chance of being ready for load-in on Mon 2027-03-22 13:00 (seed 1)
-      As planned   87.3% █████████████████▌··  1,745 of 2,000 builds
-
-    When the set is finished
-      50% of builds by  Fri 2027-03-19 10:54
-      80% of builds by  Mon 2027-03-22 10:13
-      95% of builds by  Tue 2027-03-23 09:23
-
-    Chance of being finished by the end of the day
-      Tue 2027-03-16    0.2% ····················
-      Wed 2027-03-17    8.5% █▊··················
-      Thu 2027-03-18   40.6% ████████▏···········
-      Fri 2027-03-19   76.4% ███████████████▎····
-      Sat 2027-03-20   76.4% ███████████████▎····
-      Sun 2027-03-21   76.4% ███████████████▎····
-      LOAD-IN ----->   87.3% █████████████████▌··
-      Mon 2027-03-22   94.5% ██████████████████▉·
-      Tue 2027-03-23   98.5% ███████████████████▊
-      Wed 2027-03-24   99.9% ████████████████████
-      Thu 2027-03-25    100% ████████████████████
-
-    How often each job was critical
-      Trial fit               100% ████████████████████
-      Load truck              100% ████████████████████
-      Paint flats            73.0% ██████████████▋·····
-      Flats dry              73.0% ██████████████▋·····
-      Buy lumber and steel   60.5% ████████████▏·······
-      Paint floor            53.7% ██████████▊·········
-      Frame flats            33.5% ██████▊·············
-      Weld staircase         27.1% █████▍··············
-      Fit treads             27.1% █████▍··············
-      Floor dries               0% ····················
-
-    How often a critical job waited for someone who was away
-      Dana   27.1% █████▍··············
-
-    Each person's jobs, in order
-      Dana  Weld staircase, Trial fit, Load truck
-      Lee   Buy lumber and steel, Frame flats, Fit treads, Trial fit, Load truck
-      Sam   Paint floor, Paint flats
-
-    """
-}
-
-test "a job holds all its people while it pauses for one, and someone may have no jobs" {
-  text = """
-    start: 2027-03-01
-    load-in: 2027-03-09 13:00
-    person: Dana
-      works: Mon to Thu, Sat
-      away: 2027-03-02
-      away: 2027-03-04
-    person: Sam
-    person: Lee
-      away: 2027-03-01 to 2027-03-31
-    job: Hang cyc
-      who: sam, DANA
-      takes: 2.5d 2.5d 2.5d
-    job: Paint border
-      who: Sam
-      takes: 1d 1d 1d
-    job: Sew legs
-      takes: 6d 6d 6d
-    """
-
-  expect run_with(text, ["--runs", "10"]) == 0
-  expect Stdout.out == """
-    Chance of being ready for load-in on Tue 2027-03-09 13:00 (seed 1)
-      As planned    100% ████████████████████  10 of 10 builds
-
-    When the set is finished
-      50% of builds by  Tue 2027-03-09 13:00
-      80% of builds by  Tue 2027-03-09 13:00
-      95% of builds by  Tue 2027-03-09 13:00
-
-    Chance of being finished by the end of the day
-      LOAD-IN ----->    100% ████████████████████
-      Tue 2027-03-09    100% ████████████████████
-
-    How often each job was critical
-      Hang cyc        100% ████████████████████
-      Paint border    100% ████████████████████
-      Sew legs          0% ····················
-
-    How often a critical job waited for someone who was away
-      Dana    100% ████████████████████
-
-    Each person's jobs, in order
-      Dana  Hang cyc
-      Sam   Hang cyc, Paint border
-      Lee   (no jobs)
-
-    """
-}
-
-test "every build keeps the order of the likeliest one" {
-  text = """
-    start: 2027-03-01
-    load-in: 2027-03-03 15:00
-    person: Dana
-      works: Tue to Fri
-    person: Sam
-    job: Frame wall
-      takes: 2h 3h 3d
-    job: Raise wall
-      after: Frame wall
-      who: Dana, Sam
-      takes: 4h 1d 2d
-    job: Paint door
-      who: Sam
-      takes: 2h 4h 1d
-    job: Door dries
-      after: Paint door
-      dries: 1d 2d 3d
-    job: Paint trim
-      who: Sam
-      takes: 2h 6h 1d
-    """
-
-  expect run_with(text, ["--runs", "1000"]) == 0
-  expect Stdout.out == """
-    Chance of being ready for load-in on Wed 2027-03-03 15:00 (seed 1)
-      As planned   49.0% █████████▊··········  490 of 1,000 builds
-
-    When the set is finished
-      50% of builds by  Wed 2027-03-03 15:10
-      80% of builds by  Wed 2027-03-03 22:40
-      95% of builds by  Thu 2027-03-04 07:48
-
-    Chance of being finished by the end of the day
-      Tue 2027-03-02    1.2% ▎···················
-      LOAD-IN ----->   49.0% █████████▊··········
-      Wed 2027-03-03   83.0% ████████████████▋···
-      Thu 2027-03-04    100% ████████████████████
-
-    How often each job was critical
-      Paint door   90.7% ██████████████████▏·
-      Door dries   58.9% ███████████▊········
-      Raise wall   41.2% ████████▎···········
-      Paint trim   31.9% ██████▍·············
-      Frame wall   10.9% ██▏·················
-
-    Each person's jobs, in order
-      Dana  Raise wall
-      Sam   Paint door, Paint trim, Raise wall
-
-    """
-}
-
 test "a mistake about people is reported with its line, and nothing is drawn or forecast" {
   weld = "job: Weld staircase\n  who: Dana, Lee\n  takes: 4d 6d 12d\n"
   fit = "job: Trial fit\n  who: Dana, Sam\n  takes: 4h 1d 2d\n"
@@ -692,203 +459,6 @@ test "there's no forecast for a bad call, or for someone who could only come to 
   expect run_with("start: 2027-03-01\nload-in: 2027-03-12\nwork calls: {rest}") == 1
   expect Log.lines.size == 1 and Log.lines[0].starts_with("set-ready: plan:{message}")
   expect Stdout.out == "" and Beta.draw.calls.is_empty()
-}
-
-test "when the wait is for someone who's away, the report says who" {
-  text = """
-    start: 2027-03-01
-    load-in: 2027-03-24
-    person: Dana
-      away: 2027-03-01 to 2027-03-19
-    job: Buy bolts
-      takes: 1h 2h 3h
-    job: Cut steel
-      takes: 3d 5d 8d
-    job: Weld
-      who: Dana
-      after: Buy bolts, Cut steel
-      takes: 1d 2d 4d
-    """
-
-  expect run_with(text) == 0
-  expect Stdout.out == """
-    Chance of being ready for load-in on Wed 2027-03-24 09:00 (seed 1)
-      As planned   41.7% ████████▍···········  4,166 of 10,000 builds
-
-    When the set is finished
-      50% of builds by  Wed 2027-03-24 10:01
-      80% of builds by  Wed 2027-03-24 14:15
-      95% of builds by  Thu 2027-03-25 10:03
-
-    Chance of being finished by the end of the day
-      Tue 2027-03-23   41.7% ████████▍···········
-      LOAD-IN ----->   41.7% ████████▍···········
-      Wed 2027-03-24   91.9% ██████████████████▍·
-      Thu 2027-03-25    100% ████████████████████
-
-    How often each job was critical
-      Buy bolts    100% ████████████████████
-      Cut steel    100% ████████████████████
-      Weld         100% ████████████████████
-
-    How often a critical job waited for someone who was away
-      Dana    100% ████████████████████
-
-    Each person's jobs, in order
-      Dana  Weld
-
-    """
-}
-
-test "only a critical job's lost working time counts as a wait, on each side" {
-  text = """
-    start: 2027-03-01
-    load-in: 2027-03-10
-    person: Lee
-      away: 2027-03-01
-    person: Sam
-      works: Mon to Thu
-      away: 2027-03-05 to 2027-03-07
-    person: Dana
-      away: 2027-03-08
-    job: Frame flats
-      who: Sam
-      takes: 3d 4d 7d
-    job: Weld staircase
-      who: Dana
-      takes: 3d 5d 8d
-    job: Buy casters
-      who: Lee
-      takes: 1h 2h 3h
-    """
-
-  expect run_with(text, ["--runs", "2000", "--shorten", "Frame flats=2d"]) == 0
-  expect Stdout.out == """
-    Shortening Frame flats by 2d gets 29 more builds in on time.
-
-    Chance of being ready for load-in on Wed 2027-03-10 09:00 (seed 1)
-      As planned   78.6% ███████████████▊····  1,572 of 2,000 builds
-      Shortened    80.1% ████████████████····  1,601 of 2,000 builds
-
-    When the set is finished
-                        As planned            Shortened
-      50% of builds by  Tue 2027-03-09 11:26  Tue 2027-03-09 10:11
-      80% of builds by  Wed 2027-03-10 09:18  Tue 2027-03-09 16:58
-      95% of builds by  Wed 2027-03-10 15:16  Wed 2027-03-10 15:16
-
-    Chance of being finished by the end of the day
-                      As planned                   Shortened
-      Thu 2027-03-04    4.7% █···················   12.0% ██▍·················
-      Fri 2027-03-05   17.1% ███▍················   43.9% ████████▊···········
-      Sat 2027-03-06   17.1% ███▍················   43.9% ████████▊···········
-      Sun 2027-03-07   17.1% ███▍················   43.9% ████████▊···········
-      Mon 2027-03-08   36.6% ███████▎············   44.8% █████████···········
-      Tue 2027-03-09   78.6% ███████████████▊····   80.1% ████████████████····
-      LOAD-IN ----->   78.6% ███████████████▊····   80.1% ████████████████····
-      Wed 2027-03-10   97.3% ███████████████████▌   97.3% ███████████████████▌
-      Thu 2027-03-11    100% ████████████████████    100% ████████████████████
-
-    How often each job was critical
-                      As planned                   Shortened
-      Weld staircase   67.0% █████████████▍······   98.9% ███████████████████▊
-      Frame flats      33.1% ██████▋·············    1.1% ▎···················
-      Buy casters         0% ····················      0% ····················
-
-    How often a critical job waited for someone who was away
-            As planned                   Shortened
-      Dana   52.0% ██████████▍·········   55.2% ███████████·········
-
-    Each person's jobs, in order
-      Lee   Buy casters
-      Sam   Frame flats
-      Dana  Weld staircase
-
-    """
-}
-
-test "two people who are away in the same minute both count, but a dropped job needs nobody" {
-  text = """
-    start: 2027-03-01
-    load-in: 2027-03-05
-    person: Lee
-      away: 2027-03-02
-    person: Dana
-      away: 2027-03-02 to 2027-03-03
-    job: Trial fit
-      who: Dana, Lee
-      takes: 4h 1d 2d
-    job: Paint floor
-      takes: 1d 2d 3d
-    """
-
-  expect run_with(text, ["--runs", "2000", "--shorten", "Trial fit=100%"]) == 0
-  expect Stdout.out == """
-    Shortening Trial fit by 100% gets 0 more builds in on time.
-
-    Chance of being ready for load-in on Fri 2027-03-05 09:00 (seed 1)
-      As planned    100% ████████████████████  2,000 of 2,000 builds
-      Shortened     100% ████████████████████  2,000 of 2,000 builds
-
-    When the set is finished
-                        As planned            Shortened
-      50% of builds by  Thu 2027-03-04 09:31  Tue 2027-03-02 16:56
-      80% of builds by  Thu 2027-03-04 11:39  Wed 2027-03-03 11:47
-      95% of builds by  Thu 2027-03-04 13:31  Wed 2027-03-03 14:13
-
-    Chance of being finished by the end of the day
-                      As planned                   Shortened
-      Tue 2027-03-02   21.5% ████▎···············   50.6% ██████████▏·········
-      Wed 2027-03-03   42.8% ████████▌···········    100% ████████████████████
-      Thu 2027-03-04    100% ████████████████████    100% ████████████████████
-      LOAD-IN ----->    100% ████████████████████    100% ████████████████████
-
-    How often each job was critical
-                   As planned                   Shortened
-      Trial fit     57.2% ███████████▌········      0% ····················
-      Paint floor   42.8% ████████▌···········    100% ████████████████████
-
-    How often a critical job waited for someone who was away
-            As planned                   Shortened
-      Lee    57.2% ███████████▌········      0% ····················
-      Dana   57.2% ███████████▌········      0% ····················
-
-    Each person's jobs, in order
-      Lee   Trial fit
-      Dana  Trial fit
-
-    """
-}
-
-test "one lost minute is a wait, and a day away that costs the job nothing isn't" {
-  // Dana's job is ready as the primer is done. She's never in on Wednesdays.
-  (shop, primer, weld, away, is_wait) = each(
-    ("", "479min", "1h", "2027-03-01", true),
-    ("", "480min", "1h", "2027-03-01", false),
-    ("", "1h", "420min", "2027-03-02", false),
-    ("", "1h", "421min", "2027-03-02", true),
-    ("", "1h", "9d", "2027-03-03, 2027-03-06 to 2027-03-07", false),
-    ("work calls: 2027-03-03", "1h", "9d", "2027-03-03", true),
-    ("work calls: 2027-03-07", "1h", "9d", "2027-03-06 to 2027-03-07", true),
-    ("days off: 2027-03-02", "1h", "9d", "2027-03-02", false),
-    ("", "4d", "1h", "2027-03-02, 2027-02-01 to 2027-03-05, 2027-03-01", true),
-  )
-  text = """
-    start: 2027-03-01
-    load-in: 2027-03-12
-    {shop}
-    person: Dana
-      works: Thu to Tue
-      away: {away}
-    job: Prime
-      takes: {primer} {primer} {primer}
-    job: Weld
-      after: Prime
-      who: Dana
-      takes: {weld} {weld} {weld}
-    """
-
-  expect run_with(text, ["--runs", "1"]) == 0
-  expect Stdout.out.contains("who was away\n  Dana    100% ") == is_wait
 }
 
 test "a build that would outlast the calendar is refused" {

@@ -1,4 +1,5 @@
 import ./fixtures { DayOfMarch, days_of_march, march, nine_to_five }
+import ./main { report_of, saved_report }
 
 fn days(first: Int, last: Int) -> DayRange {
   DayRange { first: march(first, 0) / 1440, last: march(last, 0) / 1440 }
@@ -57,4 +58,56 @@ test "a call doesn't bring in someone who's away" {
 test "calls don't make up for having no weekday in common" {
   var teams = teams([5, 6])
   expect teams.calendar_for([0, 2]) is none
+}
+
+test "a job pauses while its welder is away, and another goes on" {
+  text = """
+    start: 2027-03-01
+    load-in: 2027-03-05
+    person: Dana
+      away: 2027-03-02 to 2027-03-03
+    job: Sew legs
+      takes: 3d 3d 3d
+    job: Weld staircase
+      who: Dana
+      takes: 2d 2d 2d
+    """
+
+  report = report_of(text, ["--runs", "1"])
+  expect report.contains("  95% of builds by  Thu 2027-03-04 17:00\n")
+  expect report.contains("  Weld staircase    100% ")
+  expect report.contains("  Sew legs            0% ")
+}
+
+test "a job holds all its people while it pauses for one, and someone may have no jobs" {
+  text = """
+    start: 2027-03-01
+    load-in: 2027-03-09 13:00
+    person: Dana
+      works: Mon to Thu, Sat
+      away: 2027-03-02
+      away: 2027-03-04
+    person: Sam
+    person: Lee
+      away: 2027-03-01 to 2027-03-31
+    job: Hang cyc
+      who: sam, DANA
+      takes: 2.5d 2.5d 2.5d
+    job: Paint border
+      who: Sam
+      takes: 1d 1d 1d
+    job: Sew legs
+      takes: 6d 6d 6d
+    """
+
+  report = report_of(text, ["--runs", "10"])
+  expect report.contains("95% of builds by  Tue 2027-03-09 13:00\n")
+  expect report.contains("  Lee   (no jobs)\n")
+  expect report == saved_report("job_holds_its_people")
+}
+
+const crew_plan: Str = embed "../examples/crew.plan"
+
+test "three people build The Tempest" {
+  expect report_of(crew_plan, ["--runs", "2000"]) == saved_report("crew")
 }

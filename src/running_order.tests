@@ -1,3 +1,4 @@
+import ./main { report_of, saved_report, weekend }
 import ./network { Circles }
 import ./plan
 import ./schedule { PastYear9999 }
@@ -89,4 +90,41 @@ test "calls don't help the likeliest build to fit the calendar" {
   calls_only = "days off: 2027-03-01 to 9999-12-31\nwork calls: 2027-03-01 to 2027-03-31\n{crew}"
   expect plan.parse(calls_only + job("a", "1h")).build.network.jobs.size == 1
   expect plan.parse(calls_only + job("a", "1h", "who: Sam")) fails PastYear9999 { .. }
+}
+
+test "one painter's jobs follow each other, and are critical, just as if `after` said so" {
+  floor = "job: Paint floor\ntakes: 2h 4h 8h\n"
+  flats = "job: Weld staircase\ntakes: 4h 8h 12h\njob: Paint flats\ntakes: 2h 4h 8h\n"
+  with_after = report_of("{weekend}{floor}{flats}after: Paint floor", ["--runs", "100"])
+  expect report_of("{weekend}person: Sam\n{floor}who: Sam\n{flats}who: Sam", ["--runs", "100"])
+    == "{with_after}\nEach person's jobs, in order\n  Sam  Paint floor, Paint flats\n"
+}
+
+test "every build keeps the order of the likeliest one" {
+  text = """
+    start: 2027-03-01
+    load-in: 2027-03-03 15:00
+    person: Dana
+      works: Tue to Fri
+    person: Sam
+    job: Frame wall
+      takes: 2h 3h 3d
+    job: Raise wall
+      after: Frame wall
+      who: Dana, Sam
+      takes: 4h 1d 2d
+    job: Paint door
+      who: Sam
+      takes: 2h 4h 1d
+    job: Door dries
+      after: Paint door
+      dries: 1d 2d 3d
+    job: Paint trim
+      who: Sam
+      takes: 2h 6h 1d
+    """
+
+  report = report_of(text, ["--runs", "1000"])
+  expect report.contains("  Sam   Paint door, Paint trim, Raise wall\n")
+  expect report == saved_report("likeliest_order")
 }
