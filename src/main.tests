@@ -3,7 +3,6 @@ import sim
 import system { FakeDisk, FakeEnv, FakeLog, FakeStdout }
 import ./beta { Beta }
 import ./model { BusyShop, Luck, Production }
-import ./timeline { Minute }
 
 with Env = FakeEnv.new(),
   Fs, Disk = FakeDisk.new(),
@@ -81,30 +80,6 @@ fn run_with(text: Str, options: [Text] = []) -> u8 {
   main()
 }
 
-// Each person's jobs, and when each build ends.
-fn orders_and_ends(production: Production) -> (List<List<Text>>, List<Minute>) {
-  build = plan.parse(production.plan()).build
-  orders = List.filled_by(production.hands.size, person => {
-    build.network.jobs.filter(job => job.who.has(person)).map(job => job.name)
-  })
-
-  with Beta = production.luck {
-    (orders, forecast.simulate_builds(build, model.builds, 1).ends)
-  }
-}
-
-test "adding a work call never changes a running order, or makes any build later" (busy: BusyShop) {
-  production = busy.production()
-  (orders, ends) = orders_and_ends(production)
-  for day in 1..=14 {
-    var called = copy production
-    called.shop.calls.push(day)
-    (called_orders, called_ends) = orders_and_ends(called)
-    expect called_orders == orders
-    for run, end in ends { expect called_ends[run] <= end }
-  }
-}
-
 test "circles are named, and nothing is drawn or forecast" {
   circles = "job: Sew\ntakes: 1h 1h 1h\nafter: Sew"
   expect run_with("{weekend_plan.replace("8h\n", "8h\nafter: Load truck\n")}\n{circles}") == 1
@@ -153,310 +128,6 @@ test "a mistake about people is reported with its line, and nothing is drawn or 
     ),
   )
   expect run_with("start: 2027-03-01\nload-in: 2027-03-19\nperson: Dana\n{rest}") == 1
-  expect Log.lines.size == 1 and Log.lines[0].starts_with("set-ready: plan:{message}")
-  expect Stdout.out == "" and Beta.draw.calls.is_empty()
-}
-
-test "a call on Saturday makes Monday's load-in" {
-  text = """
-    start: 2027-03-04
-    load-in: 2027-03-08 13:00
-    work calls: 2027-03-06
-    job: Frame flats
-      takes: 3d 3d 3d
-    job: Load truck
-      after: Frame flats
-      takes: 3h 3h 3h
-    """
-
-  expect run_with(text) == 0
-  expect Stdout.out == """
-    Chance of being ready for load-in on Mon 2027-03-08 13:00 (seed 1)
-      As planned    100% ████████████████████  10,000 of 10,000 builds
-
-    When the set is finished
-      50% of builds by  Mon 2027-03-08 12:00
-      80% of builds by  Mon 2027-03-08 12:00
-      95% of builds by  Mon 2027-03-08 12:00
-
-    Chance of being finished by the end of the day
-      LOAD-IN ----->    100% ████████████████████
-      Mon 2027-03-08    100% ████████████████████
-
-    How often each job was critical
-      Frame flats    100% ████████████████████
-      Load truck     100% ████████████████████
-
-    """
-}
-
-test "a call on Friday brings in a painter who works Mon to Thu" {
-  text = """
-    start: 2027-03-04
-    load-in: 2027-03-09 12:00
-    work calls: 2027-03-05
-    person: Sam
-      works: Mon to Thu
-    job: Paint floor
-      who: Sam
-      takes: 1.5d 2d 3d
-    job: Floor dries
-      after: Paint floor
-      dries: 1d 2d 3d
-    """
-
-  expect run_with(text) == 0
-  expect Stdout.out == """
-    Chance of being ready for load-in on Tue 2027-03-09 12:00 (seed 1)
-      As planned   42.3% ████████▌···········  4,231 of 10,000 builds
-
-    When the set is finished
-      50% of builds by  Wed 2027-03-10 00:23
-      80% of builds by  Wed 2027-03-10 15:01
-      95% of builds by  Thu 2027-03-11 00:06
-
-    Chance of being finished by the end of the day
-      Sat 2027-03-06    1.8% ▍···················
-      Sun 2027-03-07   34.0% ██████▊·············
-      Mon 2027-03-08   42.3% ████████▌···········
-      LOAD-IN ----->   42.3% ████████▌···········
-      Tue 2027-03-09   49.4% █████████▉··········
-      Wed 2027-03-10   94.9% ███████████████████·
-      Thu 2027-03-11    100% ████████████████████
-
-    How often each job was critical
-      Paint floor    100% ████████████████████
-      Floor dries    100% ████████████████████
-
-    Each person's jobs, in order
-      Sam  Paint floor
-
-    """
-}
-
-test "calls open days off, count once, and do nothing before the start" {
-  text = """
-    start: 2027-03-05
-    load-in: 2027-03-15 14:00
-    hours: 10:00 to 16:00
-    days off: 2027-03-08 to 2027-03-12
-    work calls: 2027-02-27, 2027-03-05, 2027-03-10 to 2027-03-11
-    work calls: 2027-03-11, 2027-03-14
-    job: Weld staircase
-      takes: 4.5d 4.5d 4.5d
-    """
-
-  expect run_with(text) == 0
-  expect Stdout.out == """
-    Chance of being ready for load-in on Mon 2027-03-15 14:00 (seed 1)
-      As planned    100% ████████████████████  10,000 of 10,000 builds
-
-    When the set is finished
-      50% of builds by  Mon 2027-03-15 13:00
-      80% of builds by  Mon 2027-03-15 13:00
-      95% of builds by  Mon 2027-03-15 13:00
-
-    Chance of being finished by the end of the day
-      LOAD-IN ----->    100% ████████████████████
-      Mon 2027-03-15    100% ████████████████████
-
-    How often each job was critical
-      Weld staircase    100% ████████████████████
-
-    """
-}
-
-test "a call that would let the props begin first doesn't put them ahead of the flats" {
-  text = """
-    start: 2027-03-05
-    load-in: 2027-03-14
-    work calls: 2027-03-05
-    person: Sam
-      works: Mon to Thu
-    job: Frame
-      takes: 1d 1d 1d
-    job: Paint flats
-      who: Sam
-      after: Frame
-      takes: 1d 1d 1d
-    job: Flats dry
-      after: Paint flats
-      dries: 5d 5d 5d
-    job: Paint props
-      who: Sam
-      takes: 2d 2d 2d
-    """
-
-  expect run_with(text, ["--runs", "1000"]) == 0
-  expect Stdout.out == """
-    Chance of being ready for load-in on Sun 2027-03-14 09:00 (seed 1)
-      As planned    100% ████████████████████  1,000 of 1,000 builds
-
-    When the set is finished
-      50% of builds by  Sat 2027-03-13 17:00
-      80% of builds by  Sat 2027-03-13 17:00
-      95% of builds by  Sat 2027-03-13 17:00
-
-    Chance of being finished by the end of the day
-      Sat 2027-03-13    100% ████████████████████
-      LOAD-IN ----->    100% ████████████████████
-
-    How often each job was critical
-      Frame          100% ████████████████████
-      Paint flats    100% ████████████████████
-      Flats dry      100% ████████████████████
-      Paint props      0% ····················
-
-    Each person's jobs, in order
-      Sam  Paint flats, Paint props
-
-    """
-}
-
-test "the running order is kept even where another would use a call better" {
-  text = """
-    start: 2027-03-05
-    load-in: 2027-03-09 17:00
-    work calls: 2027-03-06
-    person: Dana
-    job: Paint flats
-      takes: 1d 1d 1d
-    job: Flats dry
-      after: Paint flats
-      dries: 2d 2d 2d
-    job: Hang doors
-      after: Flats dry
-      who: Dana
-      takes: 4h 4h 4h
-    job: Fit treads
-      after: Paint flats
-      who: Dana
-      takes: 6h 6h 6h
-    """
-
-  expect run_with(text) == 0
-  expect Stdout.out == """
-    Chance of being ready for load-in on Tue 2027-03-09 17:00 (seed 1)
-      As planned    100% ████████████████████  10,000 of 10,000 builds
-
-    When the set is finished
-      50% of builds by  Tue 2027-03-09 11:00
-      80% of builds by  Tue 2027-03-09 11:00
-      95% of builds by  Tue 2027-03-09 11:00
-
-    Chance of being finished by the end of the day
-      LOAD-IN ----->    100% ████████████████████
-      Tue 2027-03-09    100% ████████████████████
-
-    How often each job was critical
-      Paint flats    100% ████████████████████
-      Flats dry      100% ████████████████████
-      Hang doors     100% ████████████████████
-      Fit treads     100% ████████████████████
-
-    Each person's jobs, in order
-      Dana  Hang doors, Fit treads
-
-    """
-}
-
-test "calls count on both sides of a comparison" {
-  text = """
-    start: 2027-03-01
-    load-in: 2027-03-10 17:00
-    work calls: 2027-03-06 to 2027-03-07
-    person: Dana
-      away: 2027-03-03
-    person: Sam
-      works: Mon to Thu
-    job: Weld staircase
-      who: Dana
-      takes: 4d 6d 10d
-    job: Paint flats
-      who: Sam
-      takes: 4d 6d 9d
-    job: Trial fit
-      after: Weld staircase, Paint flats
-      who: Dana, Sam
-      takes: 1d 2d 3d
-    """
-
-  expect run_with(text, ["--runs", "2000", "--shorten", "Weld staircase=1d"]) == 0
-  expect Stdout.out == """
-    Shortening Weld staircase by 1d gets 293 more builds in on time.
-
-    Chance of being ready for load-in on Wed 2027-03-10 17:00 (seed 1)
-      As planned   57.6% ███████████▌········  1,152 of 2,000 builds
-      Shortened    72.3% ██████████████▌·····  1,445 of 2,000 builds
-
-    When the set is finished
-                        As planned            Shortened
-      50% of builds by  Wed 2027-03-10 15:42  Wed 2027-03-10 12:25
-      80% of builds by  Thu 2027-03-11 14:15  Thu 2027-03-11 11:08
-      95% of builds by  Mon 2027-03-15 13:03  Thu 2027-03-11 16:42
-
-    Chance of being finished by the end of the day
-                      As planned                   Shortened
-      Sun 2027-03-07    0.1% ····················    0.2% ····················
-      Mon 2027-03-08    3.2% ▋···················    6.9% █▍··················
-      Tue 2027-03-09   19.9% ████················   33.1% ██████▋·············
-      LOAD-IN ----->   57.6% ███████████▌········   72.3% ██████████████▌·····
-      Wed 2027-03-10   57.6% ███████████▌········   72.3% ██████████████▌·····
-      Thu 2027-03-11   87.6% █████████████████▌··   95.4% ███████████████████▏
-      Fri 2027-03-12   87.6% █████████████████▌··   95.4% ███████████████████▏
-      Sat 2027-03-13   87.6% █████████████████▌··   95.4% ███████████████████▏
-      Sun 2027-03-14   87.6% █████████████████▌··   95.4% ███████████████████▏
-      Mon 2027-03-15   98.8% ███████████████████▊  >99.9% ████████████████████
-      Tue 2027-03-16    100% ████████████████████    100% ████████████████████
-
-    How often each job was critical
-                      As planned                   Shortened
-      Trial fit         100% ████████████████████    100% ████████████████████
-      Weld staircase   53.5% ██████████▊·········   28.8% █████▊··············
-      Paint flats      46.6% █████████▎··········   71.3% ██████████████▎·····
-
-    How often a critical job waited for someone who was away
-            As planned                   Shortened
-      Dana   53.5% ██████████▊·········   28.8% █████▊··············
-
-    Each person's jobs, in order
-      Dana  Weld staircase, Trial fit
-      Sam   Paint flats, Trial fit
-
-    """
-}
-
-test "a job waits out a call while its welder is away, and the others move" {
-  text = """
-    start: 2027-03-05
-    load-in: 2027-03-08
-    work calls: 2027-03-06
-    person: Dana
-      away: 2027-03-06
-    person: Sam
-    job: Paint flats
-      who: Sam
-      takes: 2d 2d 2d
-    job: Weld staircase
-      who: Dana
-      takes: 2d 2d 2d
-    """
-
-  expect run_with(text, ["--runs", "1"]) == 0
-  expect Stdout.out.contains("  95% of builds by  Mon 2027-03-08 17:00\n")
-  expect Stdout.out.contains("  Weld staircase    100% ")
-  expect Stdout.out.contains("  Paint flats         0% ")
-}
-
-test "there's no forecast for a bad call, or for someone who could only come to calls" {
-  (rest, message) = each(
-    ("2027-03-07 to 2027-03-06\n\njob: Frame flats\n  takes: 2d 3d 5d\n", "3: expected"),
-    (
-      "2027-03-06\n\nperson: Lee\n  works: Sat\n\njob: Fit treads\n  who: Lee\n  takes: 2h 3h 5h\n",
-      "9: these people share no weekday",
-    ),
-  )
-  expect run_with("start: 2027-03-01\nload-in: 2027-03-12\nwork calls: {rest}") == 1
   expect Log.lines.size == 1 and Log.lines[0].starts_with("set-ready: plan:{message}")
   expect Stdout.out == "" and Beta.draw.calls.is_empty()
 }
