@@ -1,4 +1,6 @@
+import ./beta { Beta }
 import ./fixtures { fixed_job }
+import ./main { run_command, weekend_plan }
 
 // Jobs named "0", "1" and so on, which wait for the jobs at these positions.
 fn numbered(waits: [List<Size>]) -> List<Job> {
@@ -63,4 +65,15 @@ test "any four jobs are either ordered with their waits kept, or their circles a
       expect job.waits_for.map(at => number(network.jobs[at].name)) == waits[number(job.name)]
     }
   }
+}
+
+test "circles are named, and nothing is drawn or forecast" {
+  text = weekend_plan.replace("8h\n", "8h\nafter: Load truck\n")
+  ending = run_command("{text}\njob: Sew\ntakes: 1h 1h 1h\nafter: Sew")
+  expect ending.errors == [
+    `set-ready: plan: jobs wait in a circle: "Paint floor" waits for "Load truck", which waits for `
+      + `"Floor dries", which waits for "Paint floor"`,
+    `set-ready: plan: jobs wait in a circle: "Sew" waits for "Sew"`,
+  ]
+  expect ending.exit_code == 1 and ending.output == "" and Beta.draw.calls.is_empty()
 }

@@ -1,5 +1,7 @@
 import tasks
+import ./beta { Beta }
 import ./fixtures { days_of_march, march, nine_to_five }
+import ./main { run_command }
 import ./timeline { Day }
 
 const example: Str = embed "../examples/tempest.plan"
@@ -306,4 +308,44 @@ test "a damaged plan is read or refused, and never panics" (position: u16, new_b
   at = Int(position) % damaged.size
   if new_byte is some(byte) { damaged[at] = byte } else { damaged.truncate(at) }
   _ = parse(damaged.utf8_lossy()) catch _ {}
+}
+
+test "a mistake is reported with its line" {
+  expect run_command(dates + "job: Sew\ntakes: 1h 1h 1h\nafter: Dye").refusal(1)
+    == `plan:5: no job is named "Dye"`
+}
+
+test "a mistake in the whole plan has no line" {
+  expect run_command(dates).refusal(1) == "plan: it has no jobs"
+}
+
+test "a line for the whole shop is refused below a job, and nothing is forecast" {
+  top = "start: 2027-03-01\nload-in: 2027-03-12\n"
+  weld = "job: Weld staircase\n"
+  away = "  days off: 2027-03-03 to 2027-03-04\n"
+  (text, line, word) = each(
+    (
+      "{top}\n{weld}{away}  takes: 3d 4d 7d\n\njob: Paint floor\n  takes: 6d 7d 9d\n",
+      5,
+      "days off",
+    ),
+    ("{top}\n{weld}takes: 3d 4d 7d\nworkdays: Mon to Sat\n", 6, "workdays"),
+    ("{weld}  takes: 3d 4d 7d\n\n{top}hours: 9:00 to 21:00\n", 6, "hours"),
+  )
+  expect run_command(text).refusal(1) == "plan:{line}: {is_for_whole_shop(word)}"
+}
+
+test "a mistake about people is reported with its line, and nothing is drawn or forecast" {
+  weld = "job: Weld staircase\n  who: Dana, Lee\n  takes: 4d 6d 12d\n"
+  fit = "job: Trial fit\n  who: Dana, Sam\n  takes: 4h 1d 2d\n"
+  (rest, message) = each(
+    (weld, `5: no person is named "Lee"`),
+    ("  days off: 2027-03-10\n{weld.replace(", Lee", "")}", `4: "days off" is for the whole shop`),
+    (
+      "  works: Mon, Tue, Sat\nperson: Sam\n  works: Thu to Sat\n{fit}",
+      "8: these people share no weekday",
+    ),
+  )
+  expect run_command("{dates}person: Dana\n{rest}").refusal(1).starts_with("plan:{message}")
+  expect Beta.draw.calls.is_empty()
 }
