@@ -101,3 +101,25 @@ test "one lost minute is a wait, and a day away that costs the job nothing isn't
   report = report_of(text, ["--runs", "1"])
   expect report.contains("who was away\n  Dana    100% ") == is_wait
 }
+
+test "a call that someone is away for counts as a wait for them" {
+  text = """
+    start: 2027-03-05
+    load-in: 2027-03-08 13:00
+    work calls: 2027-03-06
+    person: Dana
+      away: 2027-03-06
+    person: Sam
+      works: Mon to Thu
+    job: Weld staircase
+      who: Dana
+      takes: 4h 1d 2d
+    job: Paint flats
+      who: Sam
+      takes: 4h 1d 2d
+    """
+
+  report = report_of(text, ["--runs", "2000"])
+  expect report.contains("who was away\n  Dana   41.6% ")
+  expect report == saved_report("away_for_a_call")
+}

@@ -77,3 +77,26 @@ test "circles are named, and nothing is drawn or forecast" {
   ]
   expect ending.exit_code == 1 and ending.output == "" and Beta.draw.calls.is_empty()
 }
+
+test "a circle is named from its first job, without one that's stuck behind it" {
+  text = """
+    start: 2027-03-01
+    load-in: 2027-03-12
+    job: Load truck
+      after: Skin flats
+      takes: 1h 2h 3h
+    job: Frame flats
+      after: Paint flats
+      takes: 1d 2d 3d
+    job: Skin flats
+      after: Frame flats
+      takes: 1d 2d 3d
+    job: Paint flats
+      after: Skin flats
+      takes: 1d 2d 3d
+    """
+
+  expect run_command(text).refusal(1)
+    == `plan: jobs wait in a circle: "Frame flats" waits for "Paint flats", which waits for `
+      + `"Skin flats", which waits for "Frame flats"`
+}

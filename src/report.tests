@@ -152,6 +152,47 @@ test "work that ends as an evening shift closes at 24:00 is finished on that day
   expect report.contains("  Fri 2027-03-05    100% ")
 }
 
+test "a load-in or a finish at 24:00 is written as 00:00 on the next day" {
+  text = """
+    start: 2027-03-05
+    load-in: 2027-03-08 24:00
+    workdays: Fri to Mon
+    hours: 18:00 to 24:00
+    job: Hang drops
+      takes: 2d 2d 2d
+    job: Focus lights
+      after: Hang drops
+      takes: 1d 1d 1d
+    job: Paint portal
+      takes: 1d 2.5d 5d
+    """
+
+  report = report_of(text, ["--runs", "1500", "--seed", "7"])
+  expect report.contains("load-in on Tue 2027-03-09 00:00")
+  expect report.contains("50% of builds by  Mon 2027-03-08 00:00\n")
+  expect report == saved_report("evening_shifts")
+}
+
+test "a long build is charted every few days, back from the day on which the last one ends" {
+  text = """
+    start: 2027-03-01
+    load-in: 2027-04-30
+    person: Sam
+    job: Paint floor
+      who: Sam
+      after: Paint flats
+      takes: 3d 6d 20d
+    job: Paint flats
+      who: Sam
+      takes: 5d 10d 40d
+    """
+
+  report = report_of(text)
+  expect report.contains("  Sun 2027-05-02  >99.9% ")
+  expect report.contains("  Thu 2027-05-06    100% ")
+  expect report == saved_report("long_build")
+}
+
 test "one build in 10,000 that's a minute late, or just in time, shows in every table" {
   // The flats are dry at load-in, and the floor a minute before it or a minute after.
   text = """

@@ -38,3 +38,16 @@ test "shortening a job that isn't in the plan is refused" {
   expect run_command(weekend_plan, ["--shorten", "Sew=1h"]).refusal(2)
     == `--shorten "Sew=1h": the plan has no such job`
 }
+
+test "a cut is compared with the job's worst in this shop's shifts" {
+  text = """
+    start: 2027-03-01
+    load-in: 2027-03-12
+    hours: 18:00 to 22:00
+    job: Weld staircase
+      takes: 1d 2d 3d
+    """
+
+  expect run_command(text, ["--shorten", "Weld staircase=13h"]).refusal(2)
+    == `--shorten "Weld staircase=13h": that's more than the job takes at its worst`
+}

@@ -1,6 +1,6 @@
 // A plan that can run past the last date gets no forecast, and the refusal names a job.
 import ./beta { Beta }
-import ./main { run_command, weekend }
+import ./main { report_of, run_command, saved_report, weekend }
 import ./model { BusyShop, Luck }
 
 test "a build that would outlast the calendar is refused" {
@@ -66,4 +66,38 @@ test "a job that can't begin isn't named while one that's ahead of it runs past 
     each(("1d", `"Raise wall", which needs Sam and Dana`), ("3000000d", `"Carve", which needs Sam`))
   expect run_command(weekend + text.replace("LENGTH", length)).refusal(1)
     == "plan: {named}, can run past the year 9999"
+}
+
+test "a plan with no `who` may need its calls to finish" {
+  text = """
+    start: 2027-03-01
+    load-in: 2027-03-12
+    days off: 2027-03-02 to 9999-12-31
+    work calls: 2027-03-06 to 2027-03-07
+    person: Sam
+    job: Trial fit
+      takes: 2d 2d 2d
+    """
+
+  report = report_of(text, ["--runs", "100"])
+  expect report.contains("95% of builds by  Sat 2027-03-06 17:00\n")
+  expect report == saved_report("calls_beat_9999")
+}
+
+test "a plan with a `who` has to finish without its calls, and its people are named as listed" {
+  text = """
+    start: 2027-03-01
+    load-in: 2027-03-12
+    days off: 2027-03-02 to 9999-12-31
+    work calls: 2027-03-06 to 2027-03-07
+    person: Dana
+    person: Lee
+    person: Sam
+    job: Trial fit
+      who: Sam, Dana, Lee
+      takes: 2d 2d 2d
+    """
+
+  expect run_command(text).refusal(1)
+    == `plan: "Trial fit", which needs Dana, Lee and Sam, can run past the year 9999`
 }
