@@ -1,4 +1,5 @@
-// The shop's calendar: when each kind of job moves, and so when a stretch of work is done.
+// When the shop is open, or when a team of its people is in. That says when each kind of job moves,
+// and so when a stretch of work is done.
 import ./timeline { Day, Minute, MinuteOfDay, Minutes, last_minute, minutes_per_day }
 
 part proofs/calendar
@@ -10,27 +11,21 @@ pub type Kind =
 pub data Shift { opens: MinuteOfDay, closes: MinuteOfDay } where opens < closes
 pub type Workdays = [Bool; 7] where it.has(true)  // From Monday to Sunday.
 
-// Its open days are the workdays that aren't `lost`, and the work calls.
+// Its open days are the workdays that aren't days off, and the work calls. So the open days before
+// any date are its workdays, less the `days_off` and plus the `extra_days` that come before it.
 pub type Calendar {
   workdays: Workdays,
   pub readonly shift: Shift,
-  lost: Frozen<List<Day>>,  // Workdays that are days off. `without_calls` shares them.
-  calls: List<Day>,
-  gained: List<Day>,  // The calls on days when the shop would otherwise be shut.
+  days_off: Frozen<List<Day>>,  // Only those that are workdays. `without_calls` shares the list.
+  calls: List<Day>,  // All of them, since even one on an open day brings in people who'd be out.
+  extra_days: List<Day>,  // Only the calls on days that would otherwise be shut.
 }
-  // Both lists are kept in order, and no day is counted twice, so that binary searches can count
-  // the days that are lost and gained.
-  claim is_rising(@lost) and is_rising(@gained)
-  claim every day in @lost.value { @workdays[day % 7] }
+  // The two lists that are counted are in order and have no day twice, for binary searches.
+  claim is_rising(@days_off) and is_rising(@extra_days)
+  claim every day in @days_off.value { @workdays[day % 7] }
   claim every day: Day {
-    @gained.has(day) == (@calls.has(day) and (not @workdays[day % 7] or @lost.has(day)))
+    @extra_days.has(day) == (@calls.has(day) and (not @workdays[day % 7] or @days_off.has(day)))
   }
-
-spec fn is_rising(days: [Day]) -> Bool {
-  every i in 0..days.size {
-    every j in 0..i { days[j] < days[i] }
-  }
-}
 
 pub fn Calendar.new(
   workdays: Workdays,
@@ -48,62 +43,22 @@ pub fn Calendar.new(
     result.is_open(day) == (calls.has(day) or (workdays[day % 7] and not days_off.has(day)))
   }
 
-  lost = in_order(days_off.filter(day => workdays[day % 7]))
-  gained = in_order(calls.filter(day => not workdays[day % 7] or is_among(lost, day)))
-  Calendar { workdays, shift, lost: Frozen.of(lost), calls: in_order(calls), gained }
+  workdays_off = in_order(days_off.filter(day => workdays[day % 7]))
+  extra_days = in_order(calls.filter(day => not workdays[day % 7] or is_among(workdays_off, day)))
+  Calendar {
+    workdays,
+    shift,
+    days_off: Frozen.of(workdays_off),
+    calls: in_order(calls),
+    extra_days,
+  }
 }
 
 // The calendar that there would be if the plan had no work calls. It copies no days.
 pub fn Calendar.without_calls(self) -> Calendar {
   claim result.shift == @shift and every day: Day { result.is_open(day) == @is_usual(day) }
 
-  Calendar { workdays: @workdays, shift: @shift, lost: @lost, calls: [], gained: [] }
-}
-
-// A call changes no date but its own, for the shop or for any of its people.
-pub proof fn calls_change_no_other_date(
-  workdays: Workdays,
-  shift: Shift,
-  days_off: [Day],
-  calls: [Day],
-  weekdays: [Bool; 7],
-  away: [Day],
-  day: Day,
-) {
-  require not calls.has(day)
-
-  spec usual = Calendar(workdays, shift, days_off)
-  spec called = Calendar(workdays, shift, days_off, calls)
-  claim called.shift == usual.shift and called.is_open(day) == usual.is_open(day)
-  claim usual.narrowed(weekdays, away)?.is_open(day)
-    == called.narrowed(weekdays, away)?.is_open(day)
-}
-
-// Whatever calls there are, `without_calls` gives the days of a plan that has none, for the shop
-// and for any of its people.
-pub proof fn calls_leave_no_trace(
-  workdays: Workdays,
-  shift: Shift,
-  days_off: [Day],
-  calls: [Day],
-  weekdays: [Bool; 7],
-  away: [Day],
-  day: Day,
-) {
-  spec usual = Calendar(workdays, shift, days_off)
-  spec called = Calendar(workdays, shift, days_off, calls)
-  claim called.without_calls().is_open(day) == usual.is_open(day)
-  claim called.narrowed(weekdays, away)?.without_calls().is_open(day)
-    == usual.narrowed(weekdays, away)?.is_open(day)
-}
-
-fn in_order(take days: List<Day>) -> List<Day> {
-  claim is_rising(result)
-  claim every day: Day { result.has(day) == (old days).has(day) }
-
-  days.sort()
-  days.dedup()
-  days
+  Calendar { workdays: @workdays, shift: @shift, days_off: @days_off, calls: [], extra_days: [] }
 }
 
 // The same hours, for people who work only these weekdays and the calls, and never while they're
@@ -117,22 +72,8 @@ pub fn Calendar.narrowed(self, weekdays: [Bool; 7], away: [Day]) -> Calendar? {
   }
 
   workdays = try Workdays.of(shared_weekdays(@workdays, weekdays))
-  Calendar(workdays, @shift, @lost.value + away, without(@calls, away))
+  Calendar(workdays, @shift, @days_off.value + away, days_except(@calls, away))
 }
-
-fn without(days: [Day], others: [Day]) -> List<Day> {
-  claim every day: Day { result.has(day) == (days.has(day) and not others.has(day)) }
-
-  if days.is_empty() { return [] }
-  sorted = in_order(others)
-  days.filter(day => not is_among(sorted, day))
-}
-
-// `days` are in order.
-fn is_among(days: [Day], day: Day) -> Bool { days.get(count_before(days, day)) == day }
-
-// `days` are in order.
-fn count_before(days: [Day], day: Int) -> Int { days.partition_point(other => other < day) }
 
 pub fn shared_weekdays(one: [Bool; 7], other: [Bool; 7]) -> [Bool; 7] {
   claim every weekday in 0..7 { result[weekday] == (one[weekday] and other[weekday]) }
@@ -146,7 +87,7 @@ pub spec fn Calendar.is_called(self, day: Int) -> Bool { @calls.any(call => call
 
 // Whether it would be open on this day without a call.
 pub spec fn Calendar.is_usual(self, day: Int) -> Bool {
-  day >= 0 and @workdays[day % 7] and not @lost.any(lost => lost == day)
+  day >= 0 and @workdays[day % 7] and not @days_off.any(day_off => day_off == day)
 }
 
 pub spec fn Calendar.is_open(self, day: Int) -> Bool { @is_called(day) or @is_usual(day) }
@@ -230,21 +171,26 @@ fn Calendar.workdays_before(self, weekday: Int) -> Int {
 fn Calendar.open_days_before(self, day: Size) -> Size {
   claim result == @open_days(day)
 
-  (lost, gained) = (count_before(@lost, day), count_before(@gained, day))
-  proof open_days_by_weeks(self, day, lost, gained)
-  day / 7 * @workdays_before(7) + @workdays_before(day % 7) - lost + gained
+  (off, extra) = (count_before(@days_off, day), count_before(@extra_days, day))
+  proof open_days_by_weeks(self, day, off, extra)
+  day / 7 * @workdays_before(7) + @workdays_before(day % 7) - off + extra
 }
 
 // The open day that has `n` others before it.
 fn Calendar.nth_open_day(self, n: Size) -> Size {
   claim @is_open(result) and @open_days(result) == n
 
-  // It's somewhere from its week if only the gained days came before it, to its week if only the
-  // lost ones did.
-  var low = max(n - @gained.size, 0) / @workdays_before(7) * 7
-  var high = ((n + @lost.size) / @workdays_before(7) + 1) * 7
-  proof open_days_by_weeks(self, low, count_before(@lost, low), count_before(@gained, low))
-  proof open_days_by_weeks(self, high, count_before(@lost, high), count_before(@gained, high))
+  // It's somewhere from its week if only the extra days came before it, to its week if only the
+  // days off did.
+  var low = max(n - @extra_days.size, 0) / @workdays_before(7) * 7
+  var high = ((n + @days_off.size) / @workdays_before(7) + 1) * 7
+  proof open_days_by_weeks(self, low, count_before(@days_off, low), count_before(@extra_days, low))
+  proof open_days_by_weeks(
+    self,
+    high,
+    count_before(@days_off, high),
+    count_before(@extra_days, high),
+  )
   while high - low > 1 {
     invariant 0 <= low < high and @open_days(low) <= n < @open_days(high)
 
@@ -254,3 +200,33 @@ fn Calendar.nth_open_day(self, n: Size) -> Size {
 
   low
 }
+
+spec fn is_rising(days: [Day]) -> Bool {
+  every i in 0..days.size {
+    every j in 0..i { days[j] < days[i] }
+  }
+}
+
+fn in_order(take days: List<Day>) -> List<Day> {
+  claim is_rising(result)
+  claim every day: Day { result.has(day) == (old days).has(day) }
+
+  days.sort()
+  days.dedup()
+  days
+}
+
+fn days_except(days: [Day], others: [Day]) -> List<Day> {
+  claim every day: Day { result.has(day) == (days.has(day) and not others.has(day)) }
+
+  // Most plans have no calls, and then there's no need to sort what may be centuries of days away.
+  if days.is_empty() { return [] }
+  sorted = in_order(others)
+  days.filter(day => not is_among(sorted, day))
+}
+
+// `days` are in order.
+fn is_among(days: [Day], day: Day) -> Bool { days.get(count_before(days, day)) == day }
+
+// `days` are in order.
+fn count_before(days: [Day], day: Int) -> Int { days.partition_point(other => other < day) }
