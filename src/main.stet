@@ -100,15 +100,15 @@ fn circle_text(names: [Text]) -> Text {
   "jobs wait in a circle: \"{first}\" waits for {waited_for}"
 }
 
-fn overrun_text(overrun: schedule.PastYear9999) -> Text {
-  names = overrun.people
+fn past_year_9999_text(late: schedule.PastYear9999) -> Text {
+  names = late.people
   clause = match names {
     [] => ""
     [only] => ", which needs {only},"
     [.., last] => ", which needs {names[..names.size - 1].join(", ")} and {last},"
   }
 
-  "\"{overrun.job}\"{clause} can run past the year 9999"
+  "\"{late.job}\"{clause} can run past the year 9999"
 }
 
 fn draw_problem_text(problem: draws.Problem) -> Text {
@@ -138,7 +138,7 @@ fn main() -> u8 {
       }
       network.Circles(circles) =>
         refuse(1, circles.names.map(names => "{file}: {circle_text(names)}"))
-      schedule.PastYear9999(overrun) => refuse(1, ["{file}: {overrun_text(overrun)}"])
+      schedule.PastYear9999(late) => refuse(1, ["{file}: {past_year_9999_text(late)}"])
       shortening.Refused(refused) =>
         refuse(2, ["--shorten \"{refused.request}\": {refused.reason}"])
       io.Error(error) => refuse(2, ["{error.unquoted()}"])

@@ -59,7 +59,7 @@ pub fn parse(text: Str) -> Plan {
   }
 
   person_blocks = blocks_under(entries, :person)
-  people_by_name = positions_by_name(person_blocks)
+  people_by_name = read_names(person_blocks)
   people = person_blocks.map(block => read_person(block))
   jobs = read_jobs(blocks_under(entries, :job), calendar, people, people_by_name)
   Plan { build: running_order.settle(calendar, people, start, jobs), load_in }
@@ -187,7 +187,7 @@ fn read_jobs(
   }
 
   if blocks.is_empty() { fail Mistake { line: none, message: "it has no jobs" } }
-  positions = positions_by_name(blocks)
+  positions = read_names(blocks)
   var jobs = List<Job>(), teams = Teams(shop, people)
   for listed_at, block in blocks {
     (kind, estimate) = read_estimate(block, shop.shift)
@@ -212,24 +212,29 @@ fn read_jobs(
   jobs
 }
 
-fn positions_by_name(blocks: [Block]) -> Map<Text, Size> {
+// Each block's position, by the key of its name. No two may have the same one.
+fn read_names(blocks: [Block]) -> Map<Text, Size> {
   var positions = Map<Text, Size>()
   for at, block in blocks {
-    (noun, name) = (block.heading.key.word, block.heading.value)
-    if name.is_empty() { fail block.heading.unreadable() }
-    if name.has(',') or name.char_list().any(char => char.is_unsafe_to_print()) {
-      fail block.heading.mistake("a {noun}'s name can't have a comma or a control character")
-    }
-
-    key = unicode.name_key(name)
+    heading = block.heading
+    refuse_bad_name(heading)
+    key = unicode.name_key(heading.value)
     if positions.has(key) {
-      fail block.heading.mistake("there's already a {noun} named \"{name}\"")
+      fail heading.mistake("there's already a {heading.key.word} named \"{heading.value}\"")
     }
 
     positions[key] = at
   }
 
   positions
+}
+
+fn refuse_bad_name(heading: Entry) {
+  name = heading.value
+  if name.is_empty() { fail heading.unreadable() }
+  if name.has(',') or name.char_list().any(char => char.is_unsafe_to_print()) {
+    fail heading.mistake("a {heading.key.word}'s name can't have a comma or a control character")
+  }
 }
 
 fn read_waits(block: Block, positions: Map<Text, Size>) -> List<Size> {

@@ -3,7 +3,7 @@
 import ./calendar { Calendar }
 import ./network { Job, Network }
 import ./people { Person }
-import ./schedule { Build }
+import ./schedule { Build, PastYear9999 }
 import ./timeline { Minute, Minutes, last_minute }
 
 // The build whose network has each person's jobs in their running order.
@@ -53,7 +53,7 @@ fn jobs_ahead(build: Build, listed: [Job]) -> List<List<Size>> {
     at = candidates.swap_remove(next)
     job = listed[at]
     done = finish(build, job, max(job.estimate.likeliest, job.least_duration()), ready[at], turns)
-      else fail build.overrun(job)
+      else fail PastYear9999(job, build.people)
     for person in job.who {
       if turns.get(person) is some(turn) { ahead[at].push(turn.job) }
       turns[person] = Turn { job: at, finish: done }

@@ -1,7 +1,6 @@
 import ./main { report_of, saved_report, weekend }
 import ./network { Circles }
 import ./plan
-import ./schedule { PastYear9999 }
 
 // From Monday morning, and Dana doesn't work on Mondays.
 const crew =

@@ -12,8 +12,8 @@ pub data Build { calendar: Calendar, start: Minute, network: Network, people: Li
 // Names a job that ran past that year although all that it waits for didn't, and its people.
 pub data PastYear9999 { job: Text, people: List<Text> }
 
-pub fn Build.overrun(self, job: Job) -> PastYear9999 {
-  PastYear9999 { job: job.name, people: job.who.map(person => @people[person].name) }
+pub fn PastYear9999.new(job: Job, people: [Person]) -> PastYear9999 {
+  PastYear9999 { job: job.name, people: job.who.map(person => people[person].name) }
 }
 
 // The calendar by which a job moves: that of its people, or else the shop's.
@@ -88,7 +88,8 @@ pub fn Build.lay_out(self, durations: [Minutes]) -> List<Minute> {
     }
 
     ready = @ready_time(@network.waits[at], finishes)
-    finish = @calendar_of(job).finish(job.kind, durations[at], ready) else fail @overrun(job)
+    finish =
+      @calendar_of(job).finish(job.kind, durations[at], ready) else fail PastYear9999(job, @people)
     finishes.push(finish)
   }
 
