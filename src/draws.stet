@@ -70,8 +70,24 @@ pub const batch_size = 1000
 pub type BatchCount = Int where 0 <= it <= batch_size
 
 // One batch of a job's draws. Each job has its own stream, which goes by its name, so adding,
-// moving or changing other jobs leaves its luck alone.
+// moving or changing other jobs leaves its luck alone. However Python lets it down, this fails with
+// a Problem.
 pub fn for_job(job: Job, seed: Int, batch: Int, count: BatchCount) -> List<Draw> {
+  claim never uses Beta except [ask_python]
+  claim ask_python.calls.size <= 1
+  claim if succeeds {
+    result.size == count and any ask_python(asked, asked_seed, asked_batch, _) returned drawn {
+      asked == job and asked_seed == seed and asked_batch == batch and result == drawn
+    }
+  }
+
+  // If Python's process dies, the call that's waiting for it panics.
+  tasks.isolated(() => ask_python(job, seed, batch, count)) catch tasks.StopReport(_) {
+    fail Problem.no_answer
+  }
+}
+
+fn ask_python(job: Job, seed: Int, batch: Int, count: BatchCount) -> List<Draw> {
   claim if succeeds { result.size == count }
 
   // Python is asked once. Its answer is used whole and in order, or else refused, so no bad draw is
@@ -95,7 +111,9 @@ pub fn for_job(job: Job, seed: Int, batch: Int, count: BatchCount) -> List<Draw>
   fractions = match answer {
     :ok(fractions) => fractions
     :failed(error) => fail Problem.failed("{error.message}")
-    :timed_out | :canceled | :malformed => fail Problem.no_answer
+    // When the minute is up, the call is canceled. Every call that waits may also give
+    // `:timed_out`, even with no limit of its own, since a deadline further out would apply to it.
+    :canceled | :timed_out | :malformed => fail Problem.no_answer
   }
 
   if fractions.size != count { fail Problem.wrong_count(fractions.size) }

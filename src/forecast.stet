@@ -1,6 +1,5 @@
 // Simulates many builds, and keeps when each ended, how often each job was critical, and how often
 // a critical job waited for each person.
-import tasks
 import ./absence { Absences }
 import ./critical
 import ./draws { Draw, batch_size }
@@ -152,14 +151,7 @@ pub fn draw_batch(build: Build, runs: Runs, seed: Int, batch: Int) -> List<List<
       }
     }
 
-    // If Python's process dies, the call that's waiting for it panics.
-    fetched = tasks.isolated(
-      () => draws.for_job(job, seed, batch, count)
-    ) catch tasks.StopReport(_) {
-      fail draws.Problem.no_answer
-    }
-
-    drawn.push(fetched)
+    drawn.push(draws.for_job(job, seed, batch, count))
   }
 
   List.filled_by(count, run => {
