@@ -21,12 +21,12 @@ pub spec fn lost_a_minute(build: Build, finishes: [Minute], at: Int, person: Int
   0 <= at < finishes.size
     and finishes.size == build.network.jobs.size
     and 0 <= person < build.people.size
-    and build.network.jobs[at].who.has(person)
+    and build.network.jobs[at].who().has(person)
     and any minute: Minute {
       build.start <= minute < finishes[at]
         and (every earlier in build.network.waits[at] { finishes[earlier] <= minute })
         and covers(build.people[person].away, minute / minutes_per_day)
-        and would_move(build, build.network.jobs[at].who, minute)
+        and would_move(build, build.network.jobs[at].who(), minute)
     }
 }
 
@@ -36,7 +36,7 @@ pub proof fn a_wait_cost_working_time(build: Build, finishes: [Minute], at: Int,
   require build.is_staffed(), lost_a_minute(build, finishes, at, person)
 
   spec job = build.network.jobs[at]
-  claim job.who.has(person) and any minute: Minute {
+  claim job.who().has(person) and any minute: Minute {
     build.start <= minute < finishes[at]
       and build.people[person].is_away(minute / minutes_per_day)
       and build.calendar.is_working(:crew, minute)
@@ -71,9 +71,9 @@ pub fn Absences.new(build: Build) -> Absences {
 spec fn has_nobody_away(calendar: Frozen<Calendar>?, build: Build, job: Job) -> Bool {
   match calendar {
     some(own) => every minute: Minute {
-      own.is_working(:crew, minute) == would_move(build, job.who, minute)
+      own.is_working(:crew, minute) == would_move(build, job.who(), minute)
     }
-    none => every person in job.who {
+    none => every person in job.who() {
       person < build.people.size and build.people[person].away.is_empty()
     }
   }
@@ -91,10 +91,11 @@ fn calendars_with_nobody_away(build: Build) -> List<Frozen<Calendar>?> {
       has_nobody_away(calendars[done], build, build.network.jobs[done])
     }
 
-    if job.who.all(person => build.people[person].away.is_empty()) {
+    if job.who().all(person => build.people[person].away.is_empty()) {
       calendars.push(none)
     } else {
-      calendars.push(teams.calendar_for(job.who) else panic("a job's people share a weekday"))
+      team = teams.team_of(job.who()) catch _ { panic("a job's people share a weekday") }
+      calendars.push(team.calendar)
     }
   }
 
@@ -129,11 +130,11 @@ pub fn Absences.waited_for(
     calendar = @calendars[at] else continue
     ready = build.ready_time(build.network.waits[at], finishes)
     spec before = found
-    for done, person in job.who {
+    for done, person in job.who() {
       invariant found.size == before.size and every other in 0..found.size {
         found[other]
           == (before[other]
-            or (job.who[..done].has(other) and lost_a_minute(build, finishes, at, other)))
+            or (job.who()[..done].has(other) and lost_a_minute(build, finishes, at, other)))
       }
 
       if moves_during(calendar, @away[person], ready, finishes[at]) { found[person] = true }

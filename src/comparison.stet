@@ -74,8 +74,7 @@ pub spec fn is_cut_build(build: Build, cuts: [Cut], lighter: Build) -> Bool {
     and cuts.size == build.network.jobs.size
     and lighter.network.jobs.size == cuts.size
     and every at, job in build.network.jobs {
-      lighter.network.jobs[at]
-        == if cuts[at].drops(job) { Job { ..job, who: [], calendar: none } } else { job }
+      lighter.network.jobs[at] == if cuts[at].drops(job) { Job { ..job, team: none } } else { job }
     }
 }
 
@@ -87,7 +86,7 @@ fn cut_build(build: Build, cuts: [Cut]) -> Build {
 
   jobs = List.filled_by(cuts.size, at => {
     job = build.network.jobs[at]
-    if cuts[at].drops(job) { Job { ..job, who: [], calendar: none } } else { job }
+    if cuts[at].drops(job) { Job { ..job, team: none } } else { job }
   })
 
   Build { ..build, network: Network.of_sorted(jobs) }

@@ -23,7 +23,7 @@ pub fn nine_to_five(days_off: [Day] = [], calls: [Day] = []) -> Calendar {
 // A job that needs nobody, with its best, likeliest and worst number of minutes.
 pub fn estimated_job(name: Str, kind: Kind, minutes: [Minutes; 3], waits_for: [Size] = []) -> Job {
   [best, likeliest, worst] = minutes
-  Job { name, kind, estimate: Estimate { best, likeliest, worst }, waits_for }
+  Job { name, kind, estimate: Estimate { best, likeliest, worst }, waits_for, team: none }
 }
 
 // One that always takes this many hours.

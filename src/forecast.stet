@@ -90,9 +90,9 @@ pub spec fn Forecast.respects(self, people: [Person]) -> Bool {
   (every run in @runs { @build.is_one_at_a_time(run.durations, run.finishes) })
     and every job in @build.network.jobs {
       every minute: Minute {
-        if not job.who.is_empty() {
+        if not job.who().is_empty() {
           @build.calendar_of(job).is_working(job.kind, minute)
-            == (@build.calendar.is_working(:crew, minute) and every person in job.who {
+            == (@build.calendar.is_working(:crew, minute) and every person in job.who() {
               person < people.size
                 and people[person].is_available(@build.calendar, minute / minutes_per_day)
             })
@@ -106,7 +106,7 @@ pub spec fn Forecast.spares_the_away(self, people: [Person]) -> Bool {
   every job in @build.network.jobs {
     every minute: Minute {
       if @build.calendar_of(job).is_working(job.kind, minute) {
-        every person in job.who {
+        every person in job.who() {
           person < people.size and not people[person].is_away(minute / minutes_per_day)
         }
       }

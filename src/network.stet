@@ -1,6 +1,7 @@
 // The jobs and what each waits for, put in an order in which they could be done.
 import graph { Graph }
 import ./calendar { Calendar, Kind }
+import ./people { Person, Team, is_team_calendar }
 import ./timeline { Minutes }
 
 pub data Estimate { best: Minutes, likeliest: Minutes, worst: Minutes }
@@ -11,9 +12,21 @@ pub data Job {
   kind: Kind,
   estimate: Estimate,
   waits_for: List<Size>,  // What `after` names, as positions in the list that the job is in.
-  who: List<Size> = [],  // Positions in the plan's list of people.
-  calendar: Frozen<Calendar>? = none,  // When they're all in, if it needs anybody.
-  listed_at: Size = 0,  // How many jobs are above it in the plan.
+  team: Team?,            // It's none if the job needs nobody.
+  listed_at: Size = 0,    // How many jobs are above it in the plan.
+}
+
+// The people that it needs, if any.
+pub fn Job.who(self) -> [Size] {
+  if @team is some(team) { team.who } else { [] }
+}
+
+// Whether it's crew work with its people's own calendar, if it needs people.
+pub spec fn Job.is_staffed(self, shop: Calendar, people: [Person]) -> Bool {
+  match @team {
+    some(team) => @kind is :crew and is_team_calendar(team.calendar, shop, people, team.who)
+    none => true
+  }
 }
 
 // However fast the crew works, they have to come in to do it. A job whose worst is nothing is only
@@ -41,15 +54,15 @@ pub spec fn are_waits_of(jobs: [Job], at: Int, waits: [Size]) -> Bool {
   every other: Size {
     waits.has(other)
       == (jobs[at].waits_for.has(other)
-        or any person in jobs[at].who { is_last_job_before(jobs, at, person, other) })
+        or any person in jobs[at].who() { is_last_job_before(jobs, at, person, other) })
   }
 }
 
 // Whether `other` is this person's last job before position `at`.
 pub spec fn is_last_job_before(jobs: [Job], at: Int, person: Size, other: Int) -> Bool {
   0 <= other < at <= jobs.size
-    and jobs[other].who.has(person)
-    and every between in other + 1..at { not jobs[between].who.has(person) }
+    and jobs[other].who().has(person)
+    and every between in other + 1..at { not jobs[between].who().has(person) }
 }
 
 // In each circle a job waits for the next one, and the last waits for the first.
@@ -60,8 +73,7 @@ pub spec fn is_same_job(listed: [Job], job: Job, jobs: [Job], placed: Job) -> Bo
   placed.name == job.name
     and placed.kind == job.kind
     and placed.estimate == job.estimate
-    and placed.who == job.who
-    and placed.calendar == job.calendar
+    and placed.team == job.team
     and placed.waits_for.size == job.waits_for.size
     and every i, other in job.waits_for {
       other < listed.size
@@ -134,21 +146,21 @@ pub fn Network.of_sorted(take jobs: List<Job>) -> Network {
     invariant waits.size == at and every done in 0..at { are_waits_of(jobs, done, waits[done]) }
     invariant every person, other in last_job { is_last_job_before(jobs, at, person, other) }
     invariant every done in 0..at {
-      every person in jobs[done].who { last_job.has(person) }
+      every person in jobs[done].who() { last_job.has(person) }
     }
 
-    ahead = job.who.filter_map(person => last_job.get(person))
-    prove every person in job.who {
+    ahead = job.who().filter_map(person => last_job.get(person))
+    prove every person in job.who() {
       every other: Size {
         is_last_job_before(jobs, at, person, other) == (last_job.get(person) == other)
       }
     }
 
     prove every other in ahead {
-      any person in job.who { last_job.get(person) == other }
+      any person in job.who() { last_job.get(person) == other }
     }
 
-    prove every person in job.who {
+    prove every person in job.who() {
       if last_job.get(person) is some(other) { ahead.has(other) }
     }
 
@@ -156,9 +168,10 @@ pub fn Network.of_sorted(take jobs: List<Job>) -> Network {
     waits.push(job.waits_for + ahead)
 
     spec before = last_job
-    for done, person in job.who {
+    for done, person in job.who() {
       invariant every other: Size {
-        last_job.get(other) == if job.who[..done].has(other) { some(at) } else { before.get(other) }
+        last_job.get(other)
+          == if job.who()[..done].has(other) { some(at) } else { before.get(other) }
       }
 
       last_job[person] = at

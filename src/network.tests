@@ -1,6 +1,7 @@
 import ./beta { Beta }
-import ./fixtures { fixed_job }
+import ./fixtures { fixed_job, nine_to_five }
 import ./main { run_command, weekend_plan }
+import ./people { Teams }
 
 // Jobs named "0", "1" and so on, which wait for the jobs at these positions.
 fn numbered(waits: [List<Size>]) -> List<Job> {
@@ -16,7 +17,11 @@ test "a job may be listed before what it waits for" {
 test "a job also waits for the one before it for each of its people" {
   var jobs = numbered([[], [], [0], [], [], [1]])
   whos: List<List<Size>> = [[0], [1], [], [0, 1], [1, 2], [0]]
-  for at, who in whos { jobs[at].who = who }
+  var teams = Teams(nine_to_five(), List.filled(3, Person { name: "", works: [true; 7], away: [] }))
+  for at, who in whos {
+    if not who.is_empty() { jobs[at].team = teams.team_of(who) }
+  }
+
   expect Network(jobs).waits == [[], [], [0], [0, 1], [3], [1, 3]]
 }
 

@@ -1,6 +1,5 @@
 // The people who do the jobs, and the days on which they're in.
 import ./calendar { Calendar, Workdays, shared_weekdays }
-import ./network { Job }
 import ./timeline { Day, DayRange }
 
 pub data Person { name: Text, works: Workdays, away: List<DayRange> }
@@ -30,13 +29,14 @@ pub spec fn is_team_calendar(
     }
 }
 
-// Whether a job that needs people is crew work, with their calendar, and any other has none.
-pub spec fn is_staffed(job: Job, shop: Calendar, people: [Person]) -> Bool {
-  match job.calendar {
-    some(own) => job.kind is :crew and is_team_calendar(own, shop, people, job.who)
-    none => job.who.is_empty()
-  }
+// The people that a job needs, and when they're all in. Only `Teams.team_of` makes one.
+pub type Team {
+  pub readonly who: List<Size>,  // Positions in the plan's list of people.
+  pub readonly calendar: Frozen<Calendar>,
 }
+
+// The people who were asked for share no weekday on which the shop works.
+pub data NoSharedWeekday {}
 
 // Makes one calendar for all the jobs that need the same people, since it may have many days off.
 pub type Teams {
@@ -50,14 +50,16 @@ pub fn Teams.new(shop: Calendar, people: [Person]) -> Teams {
   Teams { shop, people, calendars: Map() }
 }
 
-// When all of `who` are in, or none if they share no weekday on which the shop works.
-pub fn Teams.calendar_for(edit self, who: [Size]) -> Frozen<Calendar>? {
+// Fails with NoSharedWeekday.
+pub fn Teams.team_of(edit self, who: [Size]) -> Team {
   require every person in who { person < @people.size }
 
   claim @shop == old @shop and @people == old @people
-  claim if result is some(calendar) { is_team_calendar(calendar, @shop, @people, who) }
+  claim if succeeds {
+    result.who == who and is_team_calendar(result.calendar, @shop, @people, who)
+  }
 
-  if @calendars.get(who) is some(known) { return known }
+  if @calendars.get(who) is some(known) { return Team { who, calendar: known } }
   var works = [true; 7], away = List<DayRange>()
   for at, person in who {
     invariant every weekday in 0..7 {
@@ -72,7 +74,8 @@ pub fn Teams.calendar_for(edit self, who: [Size]) -> Frozen<Calendar>? {
     away.extend(@people[person].away)
   }
 
-  calendar = Frozen.of(try @shop.narrowed(works, timeline.days_in(away)))
+  narrowed = @shop.narrowed(works, timeline.days_in(away)) else fail NoSharedWeekday {}
+  calendar = Frozen.of(narrowed)
   @calendars[who] = calendar
-  calendar
+  Team { who, calendar }
 }

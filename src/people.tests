@@ -19,8 +19,8 @@ fn teams(calls: [DayOfMarch] = []) -> Teams {
 }
 
 // The first days of March on which a job for these people would move.
-fn first_days_in(edit teams: Teams, who: [Size]) -> List<Int>? {
-  calendar = try teams.calendar_for(who)
+fn first_days_in(edit teams: Teams, who: [Size]) -> List<Int> {
+  calendar = teams.team_of(who).calendar
   [1, 2, 3].map(shifts => {
     done = calendar.finish(:crew, shifts * 480, march(1, 0)) else panic("it's done in March")
     (done - march(1, 0)) / 1440 + 1
@@ -39,7 +39,7 @@ test "people are in together only when the shop is open and each of them is in" 
 
 test "people who only share a day on which the shop is shut have no calendar" {
   var teams = teams()
-  expect teams.calendar_for([0, 2]) is none
+  expect teams.team_of([0, 2]) fails NoSharedWeekday {}
 }
 
 test "a call brings people in on any weekday, even one of the shop's days off" {
@@ -57,7 +57,7 @@ test "a call doesn't bring in someone who's away" {
 
 test "calls don't make up for having no weekday in common" {
   var teams = teams([5, 6])
-  expect teams.calendar_for([0, 2]) is none
+  expect teams.team_of([0, 2]) fails NoSharedWeekday {}
 }
 
 test "a job pauses while its welder is away, and another goes on" {

@@ -3,7 +3,7 @@
 import unicode
 import ./calendar { Calendar, Kind, Shift, Workdays }
 import ./network { Estimate, Job }
-import ./people { Person, Teams, is_staffed }
+import ./people { NoSharedWeekday, Person, Teams }
 import ./phrases
 import ./running_order
 import ./schedule { Build }
@@ -183,7 +183,7 @@ fn read_jobs(
   people_by_name: Map<Text, Size>,
 ) -> List<Job> {
   claim if succeeds {
-    every job in result { is_staffed(job, shop, people) }
+    every job in result { job.is_staffed(shop, people) }
   }
 
   if blocks.is_empty() { fail Mistake { line: none, message: "it has no jobs" } }
@@ -196,14 +196,16 @@ fn read_jobs(
       kind,
       estimate,
       waits_for: read_waits(block, positions),
+      team: none,
       listed_at,
     }
 
     if single(block.details, :who) is some(entry) {
-      job.who = read_who(entry, job, people_by_name)
-      job.calendar = teams.calendar_for(job.who) else fail entry.mistake(
-        "these people share no weekday on which the shop works, so change \"who:\" or \"works:\""
-      )
+      job.team = teams.team_of(read_who(entry, job, people_by_name)) catch NoSharedWeekday(_) {
+        fail entry.mistake(
+          "these people share no weekday on which the shop works, so change \"who:\" or \"works:\""
+        )
+      }
     }
 
     jobs.push(job)

@@ -255,7 +255,7 @@ test "a job's people are found whatever their case, accents or order" {
   jobs = parse(
     staffed + "who: zoe\u{301}, DANA,\ntakes: 1h 1h 1h\njob: b\ntakes: 1h 1h 1h"
   ).build.network.jobs
-  expect jobs.map(job => job.who) == [[0, 2], []]
+  expect jobs.map(job => copy job.who()) == [[0, 2], []]
 }
 
 test "a mistake in a job's people is explained" {

@@ -100,7 +100,7 @@ fn waits_for_people(plan: Plan, columns: [Column]) -> Text? {
 fn running_orders(plan: Plan) -> Text {
   var orders = List.filled(plan.build.people.size, List<Text>())
   for job in plan.build.network.jobs {
-    for person in job.who { orders[person].push(job.name) }
+    for person in job.who() { orders[person].push(job.name) }
   }
 
   rows: List<List<Text>> = List.filled_by(orders.size, at => {

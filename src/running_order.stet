@@ -17,7 +17,7 @@ pub fn settle(shop: Calendar, people: [Person], start: Minute, listed: [Job]) ->
 
   // This names any circles.
   var build = Build { calendar: shop, start, network: Network(listed), people }
-  if listed.any(job => not job.who.is_empty()) {
+  if listed.any(job => job.team is not none) {
     ahead = jobs_ahead(build, listed)
     build.network = Network(listed, ahead) catch network.Circles(_) {
       panic("each job was laid out after all that are ahead of it")
@@ -44,7 +44,7 @@ fn jobs_ahead(build: Build, listed: [Job]) -> List<List<Size>> {
   while not candidates.is_empty() {
     // A job that needs nobody goes first, since it may let another begin in this very minute. One
     // that can't begin by the year 9999 goes last, so it isn't blamed for a job that's ahead of it.
-    next = candidates.find_where(at => listed[at].who.is_empty())
+    next = candidates.find_where(at => listed[at].team is none)
       else candidates.find_min_by(
         at => (finish(build, listed[at], 1, ready[at], turns) else last_minute + 1, at)
       )
@@ -54,7 +54,7 @@ fn jobs_ahead(build: Build, listed: [Job]) -> List<List<Size>> {
     job = listed[at]
     done = finish(build, job, max(job.estimate.likeliest, job.least_duration()), ready[at], turns)
       else fail PastYear9999(job, build.people)
-    for person in job.who {
+    for person in job.who() {
       if turns.get(person) is some(turn) { ahead[at].push(turn.job) }
       turns[person] = Turn { job: at, finish: done }
     }
@@ -73,7 +73,7 @@ fn jobs_ahead(build: Build, listed: [Job]) -> List<List<Size>> {
 // It's none if that's after the year 9999.
 fn finish(build: Build, job: Job, work: Minutes, ready: Minute, turns: Map<Size, Turn>) -> Minute? {
   var free = ready
-  for person in job.who {
+  for person in job.who() {
     if turns.get(person) is some(turn) { free = max(free, turn.finish) }
   }
 

@@ -13,7 +13,7 @@ fn job(name: Str, length: Str, lines: Str = "") -> Text {
 
 fn sams_order(jobs: [Text]) -> List<Text> {
   plan.parse(crew + jobs.join("")).build.network.jobs
-    .filter(job => job.who.has(0))
+    .filter(job => job.who().has(0))
     .map(job => job.name)
 }
 

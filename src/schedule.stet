@@ -1,7 +1,7 @@
 // Lays one simulated build onto the calendar. Each list has an item for each job of the network.
 import ./calendar { Calendar }
 import ./network { Job, Network }
-import ./people { Person, is_staffed }
+import ./people { Person }
 import ./timeline { Minute, Minutes }
 
 part proofs/schedule
@@ -13,16 +13,16 @@ pub data Build { calendar: Calendar, start: Minute, network: Network, people: Li
 pub data PastYear9999 { job: Text, people: List<Text> }
 
 pub fn PastYear9999.new(job: Job, people: [Person]) -> PastYear9999 {
-  PastYear9999 { job: job.name, people: job.who.map(person => people[person].name) }
+  PastYear9999 { job: job.name, people: job.who().map(person => people[person].name) }
 }
 
 // The calendar by which a job moves: that of its people, or else the shop's.
 pub fn Build.calendar_of(self, job: Job) -> read Calendar {
-  if job.calendar is some(own) { own.value } else { @calendar }
+  if job.team is some(team) { team.calendar.value } else { @calendar }
 }
 
 pub spec fn Build.is_staffed(self) -> Bool {
-  every job in @network.jobs { is_staffed(job, @calendar, @people) }
+  every job in @network.jobs { job.is_staffed(@calendar, @people) }
 }
 
 // Whether the jobs could finish at these times: each has room for all of its work after the start,
@@ -58,8 +58,8 @@ pub spec fn Build.is_one_at_a_time(self, durations: [Minutes], finishes: [Minute
   jobs = @network.jobs
   durations.size == jobs.size and finishes.size == jobs.size and every at, job in jobs {
     every earlier in 0..at {
-      every person in job.who {
-        if jobs[earlier].who.has(person) {
+      every person in job.who() {
+        if jobs[earlier].who().has(person) {
           @calendar_of(job).fits(job.kind, durations[at], finishes[earlier], finishes[at])
         }
       }

@@ -164,7 +164,7 @@ test "the running order is kept even where another would use a call better" {
 fn orders_and_ends(production: Production) -> (List<List<Text>>, List<Minute>) {
   build = plan.parse(production.plan()).build
   orders = List.filled_by(production.hands.size, person => {
-    build.network.jobs.filter(job => job.who.has(person)).map(job => job.name)
+    build.network.jobs.filter(job => job.who().has(person)).map(job => job.name)
   })
 
   with Beta = production.luck {

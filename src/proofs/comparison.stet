@@ -25,7 +25,7 @@ proof fn planned_finishes_still_work(
       build.calendar_of(job).fits(job.kind, durations[at], finishes[earlier], finishes[at])
     } by {
       prove job.waits_for.has(earlier)
-        or any person in job.who { build.network.jobs[earlier].who.has(person) }
+        or any person in job.who() { build.network.jobs[earlier].who().has(person) }
       prove if job.waits_for.has(earlier) { build.network.waits[at].has(earlier) }
     }
   }

@@ -8,8 +8,8 @@ pub proof fn nobody_is_double_booked(build: Build, durations: [Minutes], finishe
   jobs = build.network.jobs
   prove every at, job in jobs {
     every earlier in 0..at {
-      every person in job.who {
-        if jobs[earlier].who.has(person) {
+      every person in job.who() {
+        if jobs[earlier].who().has(person) {
           build.calendar_of(job).fits(job.kind, durations[at], finishes[earlier], finishes[at])
         }
       }
@@ -31,14 +31,14 @@ proof fn follows_earlier_job(
 
   spec jobs = build.network.jobs
 
-  require jobs[earlier].who.has(person), jobs[at].who.has(person)
+  require jobs[earlier].who().has(person), jobs[at].who().has(person)
 
   claim build.calendar_of(jobs[at])
     .fits(jobs[at].kind, durations[at], finishes[earlier], finishes[at])
 
   decreases at
 
-  if jobs[..at].find_last_where(job => job.who.has(person)) is some(last) {
+  if jobs[..at].find_last_where(job => job.who().has(person)) is some(last) {
     prove build.network.waits[at].has(last)
     if earlier < last {
       follows_earlier_job(build, durations, finishes, person, earlier, last)
