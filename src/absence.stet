@@ -44,19 +44,33 @@ pub proof fn a_wait_cost_working_time(build: Build, finishes: [Minute], at: Int,
   }
 }
 
+// Whether any of a job's people is ever away, and if so, when the job would move if nobody were.
+type Attendance = never_away | sometimes_away(if_all_were_in: Frozen<Calendar>)
+
+spec fn is_attendance_of(attendance: Attendance, build: Build, job: Job) -> Bool {
+  match attendance {
+    :never_away => every person in job.who() {
+      person < build.people.size and build.people[person].away.is_empty()
+    }
+    :sometimes_away(if_all_were_in) => every minute: Minute {
+      if_all_were_in.is_working(:crew, minute) == would_move(build, job.who(), minute)
+    }
+  }
+}
+
 // What's worked out once for all the builds of a forecast.
 pub type Absences {
   pub readonly build: ProofOnly<Build>,
-  away: List<List<DayRange>>,          // For each person.
-  calendars: List<Frozen<Calendar>?>,  // For each job, as `calendars_with_nobody_away` has them.
+  away: List<List<DayRange>>,     // For each person.
+  attendances: List<Attendance>,  // For each job.
 }
   claim @away.size == @build.people.size and every person, ranges in @away {
     are_apart(ranges) and every day: Day {
       covers(ranges, day) == covers(@build.people[person].away, day)
     }
   }
-  claim @calendars.size == @build.network.jobs.size
-    and every at, job in @build.network.jobs { has_nobody_away(@calendars[at], @build, job) }
+  claim @attendances.size == @build.network.jobs.size
+    and every at, job in @build.network.jobs { is_attendance_of(@attendances[at], @build, job) }
 
 pub fn Absences.new(build: Build) -> Absences {
   claim result.build == build
@@ -64,42 +78,30 @@ pub fn Absences.new(build: Build) -> Absences {
   Absences {
     build: proof_only(build),
     away: build.people.map(person => timeline.merged(person.away)),
-    calendars: calendars_with_nobody_away(build),
+    attendances: attendances_of(build),
   }
 }
 
-spec fn has_nobody_away(calendar: Frozen<Calendar>?, build: Build, job: Job) -> Bool {
-  match calendar {
-    some(own) => every minute: Minute {
-      own.is_working(:crew, minute) == would_move(build, job.who(), minute)
-    }
-    none => every person in job.who() {
-      person < build.people.size and build.people[person].away.is_empty()
-    }
-  }
-}
-
-// When each job would move if nobody were away. It's none if its people never are.
-fn calendars_with_nobody_away(build: Build) -> List<Frozen<Calendar>?> {
+fn attendances_of(build: Build) -> List<Attendance> {
   claim result.size == build.network.jobs.size
-    and every at, job in build.network.jobs { has_nobody_away(result[at], build, job) }
+    and every at, job in build.network.jobs { is_attendance_of(result[at], build, job) }
 
   var teams = Teams(build.calendar, build.people.map(person => Person { ..person, away: [] }))
-  var calendars = List<Frozen<Calendar>?>()
+  var attendances = List<Attendance>()
   for at, job in build.network.jobs {
-    invariant calendars.size == at and every done in 0..at {
-      has_nobody_away(calendars[done], build, build.network.jobs[done])
+    invariant attendances.size == at and every done in 0..at {
+      is_attendance_of(attendances[done], build, build.network.jobs[done])
     }
 
     if job.who().all(person => build.people[person].away.is_empty()) {
-      calendars.push(none)
+      attendances.push(:never_away)
     } else {
       team = teams.team_of(job.who()) catch _ { panic("a job's people share a weekday") }
-      calendars.push(team.calendar)
+      attendances.push(:sometimes_away(team.calendar))
     }
   }
 
-  calendars
+  attendances
 }
 
 // Says of each person whether one of the critical jobs lost a minute to their absence.
@@ -127,7 +129,7 @@ pub fn Absences.waited_for(
     }
 
     if not is_critical[at] { continue }
-    calendar = @calendars[at] else continue
+    :sometimes_away(if_all_were_in) = @attendances[at] else continue
     ready = build.ready_time(build.network.waits[at], finishes)
     spec before = found
     for done, person in job.who() {
@@ -137,7 +139,7 @@ pub fn Absences.waited_for(
             or (job.who()[..done].has(other) and lost_a_minute(build, finishes, at, other)))
       }
 
-      if moves_during(calendar, @away[person], ready, finishes[at]) { found[person] = true }
+      if moves_during(if_all_were_in, @away[person], ready, finishes[at]) { found[person] = true }
     }
   }
 
