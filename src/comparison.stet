@@ -1,7 +1,7 @@
 // Simulates each build twice from the same draws: as planned, and with some jobs shortened.
 import ./draws { batch_size }
 import ./forecast { Forecast, Runs }
-import ./network { Job, Network }
+import ./network { Job }
 import ./schedule { Build }
 import ./timeline { Minute, Minutes }
 
@@ -84,12 +84,8 @@ fn cut_build(build: Build, cuts: [Cut]) -> Build {
 
   claim is_cut_build(build, cuts, result)
 
-  jobs = List.filled_by(cuts.size, at => {
-    job = build.network.jobs[at]
-    if cuts[at].drops(job) { Job { ..job, team: none } } else { job }
-  })
-
-  Build { ..build, network: Network.of_sorted(jobs) }
+  is_dropped = List.filled_by(cuts.size, at => cuts[at].drops(build.network.jobs[at]))
+  Build { ..build, network: build.network.without_teams(is_dropped) }
 }
 
 // `cuts` has one for each job.

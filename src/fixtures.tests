@@ -33,5 +33,5 @@ pub fn fixed_job(name: Str, kind: Kind, hours: Int, waits_for: [Size] = []) -> J
 
 // A build with no people.
 pub fn build_from(start: Minute, jobs: [Job], calendar: Calendar = nine_to_five()) -> Build {
-  Build { calendar, start, network: Network(jobs) }
+  Build { calendar, start, network: Network(jobs), people: [] }
 }

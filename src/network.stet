@@ -13,7 +13,6 @@ pub data Job {
   estimate: Estimate,
   waits_for: List<Size>,  // What `after` names, as positions in the list that the job is in.
   team: Team?,            // It's none if the job needs nobody.
-  listed_at: Size = 0,    // How many jobs are above it in the plan.
 }
 
 // The people that it needs, if any.
@@ -41,7 +40,11 @@ pub fn Job.least_duration(self) -> Minutes {
 // Each job comes after all that it waits for, so there's no circle. Each person does their jobs in
 // the order of this list, so `waits` has all that each job waits for: what its `after` names, and
 // the job before it for each of its people.
-pub type Network { pub readonly jobs: List<Job>, pub readonly waits: List<List<Size>> }
+pub type Network {
+  pub readonly jobs: List<Job>,
+  pub readonly waits: List<List<Size>>,
+  listed_at: List<Size>,  // For each job, how many are above it in the plan.
+}
   where waits.size == jobs.size and every at, job in jobs {
     (every earlier in job.waits_for { earlier < at })
       and every earlier in waits[at] { earlier < at }
@@ -130,11 +133,26 @@ pub fn Network.new(listed: [Job], ahead: [List<Size>] = []) -> Network {
   })
 
   prove every position, at in order { is_same_job(listed, listed[at], jobs, jobs[position]) }
-  Network.of_sorted(jobs)
+  Network.of_sorted(jobs, order.map(at => Size(at)))
+}
+
+// The same jobs in the same order, except that these ones need nobody.
+pub fn Network.without_teams(self, is_freed: [Bool]) -> Network {
+  require is_freed.size == @jobs.size
+
+  claim result.jobs.size == @jobs.size and every at, job in @jobs {
+    result.jobs[at] == if is_freed[at] { Job { ..job, team: none } } else { job }
+  }
+
+  jobs = List.filled_by(@jobs.size, at => {
+    if is_freed[at] { Job { ..@jobs[at], team: none } } else { @jobs[at] }
+  })
+
+  Network.of_sorted(jobs, @listed_at)
 }
 
 // Keeps the jobs in the order that they have.
-pub fn Network.of_sorted(take jobs: List<Job>) -> Network {
+fn Network.of_sorted(take jobs: List<Job>, take listed_at: List<Size>) -> Network {
   require every at, job in jobs {
     every earlier in job.waits_for { earlier < at }
   }
@@ -178,7 +196,7 @@ pub fn Network.of_sorted(take jobs: List<Job>) -> Network {
     }
   }
 
-  Network { jobs, waits }
+  Network { jobs, waits, listed_at }
 }
 
 // Orders the jobs at these positions: next comes the first listed that waits for none of those that
@@ -189,7 +207,7 @@ pub fn Network.as_listed(self, chosen: [Int]) -> List<Int> {
   for at in chosen { is_chosen[at] = true }
 
   // The other jobs go as soon as they can, so they only pass on their waits.
-  rank = List.filled_by(@jobs.size, at => (is_chosen[at], @jobs[at].listed_at))
+  rank = List.filled_by(@jobs.size, at => (is_chosen[at], @listed_at[at]))
   followers = Graph.of(@waits, (edit edges, waits) => edges.add_all(waits)).reversed()
   var waits_left = @waits.map(waits => waits.size), order = List<Int>()
   first = List.filled_by(@jobs.size, at => at).filter(at => waits_left[at] == 0)

@@ -189,7 +189,7 @@ fn read_jobs(
   if blocks.is_empty() { fail Mistake { line: none, message: "it has no jobs" } }
   positions = read_names(blocks)
   var jobs = List<Job>(), teams = Teams(shop, people)
-  for listed_at, block in blocks {
+  for block in blocks {
     (kind, estimate) = read_estimate(block, shop.shift)
     var job = Job {
       name: block.heading.value,
@@ -197,7 +197,6 @@ fn read_jobs(
       estimate,
       waits_for: read_waits(block, positions),
       team: none,
-      listed_at,
     }
 
     if single(block.details, :who) is some(entry) {

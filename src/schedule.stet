@@ -7,7 +7,7 @@ import ./timeline { Minute, Minutes }
 part proofs/schedule
 
 // The shop, its people, the jobs and the time at which the first of them can begin.
-pub data Build { calendar: Calendar, start: Minute, network: Network, people: List<Person> = [] }
+pub data Build { calendar: Calendar, start: Minute, network: Network, people: List<Person> }
 
 // Names a job that ran past that year although all that it waits for didn't, and its people.
 pub data PastYear9999 { job: Text, people: List<Text> }
