@@ -1,6 +1,5 @@
-import ./fixtures { build_from, estimated_job, fixed_job, march }
+import ./fixtures { build_from, estimated_job, fixed_job, march, settled }
 import ./main { report_of, saved_report, weekend_plan }
-import ./plan
 
 test "a cut takes off minutes or a percentage, and never goes below nothing" {
   dry = estimated_job("dry", :drying, [0, 120, 240])
@@ -79,7 +78,7 @@ test "the jobs on either side of dropped ones follow each other, and a shortened
     (Cut.percent(100), Cut.minutes(59), march(3, 10, 1)),
     (Cut.percent(100), Cut.minutes(60), march(2, 10)),
   )
-  comparison = compare(plan.parse(sams_week).build, [:percent(50), b, c, :nothing], 1, 1)
+  comparison = compare(settled(sams_week), [:percent(50), b, c, :nothing], 1, 1)
   expect comparison.planned.ends == [march(3, 12)]
   expect comparison.shortened.ends == [end]
 }
@@ -88,7 +87,7 @@ test "a dropped job keeps its `after` links, but doesn't pass on its people's wa
   cuts: List<Cut> = [:nothing, :percent(100), :nothing, :nothing, :nothing]
   (line, end) = each(("", march(6, 9)), ("  after: a\n", march(7, 17)))
   text = sams_week.replace("job: b\n", "job: b\n{line}") + "job: e\nafter: b\ndries: 5d 5d 5d"
-  expect compare(plan.parse(text).build, cuts, 1, 1).shortened.ends == [end]
+  expect compare(settled(text), cuts, 1, 1).shortened.ends == [end]
 }
 
 test "the planned side of a comparison is the plain forecast for the same seed and runs" {

@@ -1,6 +1,8 @@
 // Short ways for the tests to write times, calendars, jobs and builds.
 import ./calendar { Calendar, Kind, Shift }
 import ./network { Estimate, Job, Network }
+import ./plan
+import ./running_order
 import ./schedule { Build }
 import ./timeline { Day, Minute, Minutes }
 
@@ -35,3 +37,6 @@ pub fn fixed_job(name: Str, kind: Kind, hours: Int, waits_for: [Size] = []) -> J
 pub fn build_from(start: Minute, jobs: [Job], calendar: Calendar = nine_to_five()) -> Build {
   Build { calendar, start, network: Network(jobs), people: [] }
 }
+
+// The build that the command would make of this plan.
+pub fn settled(text: Str) -> Build { running_order.settle(plan.parse(text)) }

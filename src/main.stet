@@ -11,11 +11,12 @@ import ./forecast { Runs }
 import ./network
 import ./plan
 import ./report
+import ./running_order
 import ./schedule
 import ./shortening
 
-// Nothing is drawn for a forecast until the whole plan has been accepted.
-claim before draws.for_job(_, _, _, _) { plan.parse returned _ }
+// Nothing is drawn for a forecast until the whole plan has been read, and its order settled.
+claim before draws.for_job(_, _, _, _) { plan.parse returned _ and running_order.settle returned _ }
 
 // There's no way to Python's draws but the one that checks them.
 claim never uses beta.Beta except [draws.for_job]
@@ -27,11 +28,11 @@ claim before draws.for_job(_, seed, _, _) {
 
 // In no forecast that's shown is a crew job finished without the crew, unless it's a marker or the
 // manager dropped it.
-claim before report.of_forecast(_, _, planned) {
+claim before report.of_forecast(_, _, _, planned) {
   every at, _ in planned.build.network.jobs { planned.waits_for_crew(at) }
 }
 
-claim before report.of_comparison(_, _, _, compared) {
+claim before report.of_comparison(_, _, _, _, compared) {
   every at, job in compared.planned.build.network.jobs {
     is_dropped = compared.cuts.get(at) == :percent(100)
       or compared.cuts.get(at) == :minutes(job.estimate.worst)
@@ -40,18 +41,18 @@ claim before report.of_comparison(_, _, _, compared) {
 }
 
 // In no forecast that's shown does anybody have two jobs going at once, or work while they're out.
-claim before report.of_forecast(shown, _, planned) { planned.respects(shown.build.people) }
+claim before report.of_forecast(shown, _, _, planned) { planned.respects(shown.people) }
 
-claim before report.of_comparison(shown, _, _, compared) {
-  compared.planned.respects(shown.build.people) and compared.shortened.respects(shown.build.people)
+claim before report.of_comparison(shown, _, _, _, compared) {
+  compared.planned.respects(shown.people) and compared.shortened.respects(shown.people)
 }
 
 // Whatever calls there are, no forecast that's shown counts on somebody who's away.
-claim before report.of_forecast(shown, _, planned) { planned.spares_the_away(shown.build.people) }
+claim before report.of_forecast(shown, _, _, planned) { planned.spares_the_away(shown.people) }
 
-claim before report.of_comparison(shown, _, _, compared) {
-  compared.planned.spares_the_away(shown.build.people)
-    and compared.shortened.spares_the_away(shown.build.people)
+claim before report.of_comparison(shown, _, _, _, compared) {
+  compared.planned.spares_the_away(shown.people)
+    and compared.shortened.spares_the_away(shown.people)
 }
 
 // Shows the chance that a set is built by load-in, and which jobs most often hold it up.
@@ -65,33 +66,43 @@ data Options {
 Options is cli.Cli { plan as "PLAN", shorten as "--shorten JOB=AMOUNT" }
 
 fn make_report(options: Options) -> Text {
-  // What's reported is a forecast of the plan and the cuts that were read, with the runs and the
-  // seed that were asked for.
-  claim before report.of_forecast(shown, seed, planned) {
-    last plan.parse returned parsed
-      and shown == parsed
-      and seed == options.seed
-      and planned.is_of(shown.build, options.runs, seed)
+  // The build is settled from the plan that was read.
+  claim before running_order.settle(settled) {
+    last plan.parse returned parsed and settled == parsed
   }
 
-  claim before report.of_comparison(shown, seed, _, compared) {
+  // What's reported is a forecast of that build and the cuts that were read, with the plan's
+  // load-in, and the runs and the seed that were asked for.
+  claim before report.of_forecast(shown, load_in, seed, planned) {
     last plan.parse returned parsed
-      and shown == parsed
+      and load_in == parsed.load_in
+      and last running_order.settle returned build
+      and shown == build
       and seed == options.seed
-      and compared.planned.is_of(shown.build, options.runs, seed)
+      and planned.is_of(shown, options.runs, seed)
+  }
+
+  claim before report.of_comparison(shown, load_in, seed, _, compared) {
+    last plan.parse returned parsed
+      and load_in == parsed.load_in
+      and last running_order.settle returned build
+      and shown == build
+      and seed == options.seed
+      and compared.planned.is_of(shown, options.runs, seed)
       and last shortening.parse returned changes
       and compared.cuts == changes.cuts
   }
 
   parsed = plan.parse(io.read_text(options.plan.path()))
+  build = running_order.settle(parsed)
   if options.shorten.is_empty() {
-    planned = forecast.simulate_builds(parsed.build, options.runs, options.seed)
-    return report.of_forecast(parsed, options.seed, planned)
+    planned = forecast.simulate_builds(build, options.runs, options.seed)
+    return report.of_forecast(build, parsed.load_in, options.seed, planned)
   }
 
-  changes = shortening.parse(parsed.build, options.shorten)
-  compared = comparison.compare(parsed.build, changes.cuts, options.runs, options.seed)
-  report.of_comparison(parsed, options.seed, changes.summary, compared)
+  changes = shortening.parse(build, options.shorten)
+  compared = comparison.compare(build, changes.cuts, options.runs, options.seed)
+  report.of_comparison(build, parsed.load_in, options.seed, changes.summary, compared)
 }
 
 fn circle_text(names: [Text]) -> Text {

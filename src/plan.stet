@@ -5,11 +5,20 @@ import ./calendar { Calendar, Kind, Shift, Workdays }
 import ./network { Estimate, Job }
 import ./people { NoSharedWeekday, Person, Teams }
 import ./phrases
-import ./running_order
-import ./schedule { Build }
 import ./timeline { DayRange, Minute }
 
-pub data Plan { build: Build, load_in: Minute }
+// Its people and its jobs are in the order in which they're listed.
+pub data Plan {
+  calendar: Calendar,
+  start: Minute,
+  load_in: Minute,
+  people: List<Person>,
+  jobs: List<Job>,
+}
+
+pub spec fn Plan.is_staffed(self) -> Bool {
+  every job in @jobs { job.is_staffed(@calendar, @people) }
+}
 
 // `line` is none if the mistake is that something's missing from the whole plan.
 pub data Mistake { line: Int?, message: Text }
@@ -45,9 +54,9 @@ fn Entry.unreadable(self) -> Mistake {
   @mistake("expected something like \"{@key.word}: {@key.example}\"")
 }
 
-// Fails with the first Mistake that it finds, with network.Circles or with schedule.PastYear9999.
+// Fails with the first Mistake that it finds.
 pub fn parse(text: Str) -> Plan {
-  claim if succeeds { result.build.is_staffed() }
+  claim if succeeds { result.is_staffed() }
 
   entries = read_entries(text)
   refuse_misplaced_lines(entries)
@@ -62,7 +71,7 @@ pub fn parse(text: Str) -> Plan {
   people_by_name = read_names(person_blocks)
   people = person_blocks.map(block => read_person(block))
   jobs = read_jobs(blocks_under(entries, :job), calendar, people, people_by_name)
-  Plan { build: running_order.settle(calendar, people, start, jobs), load_in }
+  Plan { calendar, start, load_in, people, jobs }
 }
 
 fn read_entries(text: Str) -> List<Entry> {

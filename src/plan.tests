@@ -1,6 +1,6 @@
 import tasks
 import ./beta { Beta }
-import ./fixtures { days_of_march, march, nine_to_five }
+import ./fixtures { days_of_march, march, nine_to_five, settled }
 import ./main { run_command }
 import ./timeline { Day }
 
@@ -10,10 +10,10 @@ const dates = "start: 2027-03-01\nload-in: 2027-03-19\n"
 
 test "the example's dates, calendar and jobs are read" {
   plan = parse(example)
-  expect plan.build.start == march(1, 9) and plan.load_in == march(18, 13)
-  expect plan.build.calendar.finish(:crew, 9 * 60, march(5, 9)) == march(9, 10)
+  expect plan.start == march(1, 9) and plan.load_in == march(18, 13)
+  expect plan.calendar.finish(:crew, 9 * 60, march(5, 9)) == march(9, 10)
 
-  jobs = plan.build.network.jobs
+  jobs = plan.jobs
   fit = jobs.first_where(job => job.name == "Trial fit") else panic("it's in the example")
   expect jobs.size == 10
   expect fit.kind == :crew and fit.estimate == Estimate { best: 240, likeliest: 480, worst: 960 }
@@ -22,33 +22,33 @@ test "the example's dates, calendar and jobs are read" {
 }
 
 test "the shop is open from nine to five on weekdays unless the plan says otherwise" {
-  expect parse(dates + "job: a\ntakes: 1d 1d 1d").build.calendar == nine_to_five()
+  expect parse(dates + "job: a\ntakes: 1d 1d 1d").calendar == nine_to_five()
 
   plan = parse(dates + "hours: 18:00 to 22:00\nworkdays: Sun\njob: a\ntakes: 1d 1d 1d")
-  expect plan.build.network.jobs[0].estimate.best == 240
-  expect plan.build.calendar.finish(:crew, 60, plan.build.start) == march(7, 19)
+  expect plan.jobs[0].estimate.best == 240
+  expect plan.calendar.finish(:crew, 60, plan.start) == march(7, 19)
 }
 
 test "case, line endings and a byte-order mark don't matter" {
   text =
     "\u{feff}{dates}JOB: Flat #2\r\nAfter: décor\r\ntakes: 1h 1h 1h\njob: DÉCOR\ndries: 1h 1h 1h"
-  expect parse(text).build.network.jobs.map(job => job.name) == ["DÉCOR", "Flat #2"]
+  expect settled(text).network.jobs.map(job => job.name) == ["DÉCOR", "Flat #2"]
 }
 
 test "a name is the same however its accents were typed" {
   text = "{dates}job: décor\ntakes: 1h 1h 1h\njob: b\ntakes: 1h 1h 1h\nafter: de\u{301}cor"
-  expect parse(text).build.network.jobs[1].waits_for == [0]
+  expect parse(text).jobs[1].waits_for == [0]
 }
 
 test "a job may take no time, and load-in may be at the start" {
   plan = parse("start: 2027-03-01\nload-in: 2027-03-01\njob: Sign-off\ntakes: 0h 0h 0h")
-  expect plan.load_in == plan.build.start and plan.build.network.jobs[0].estimate.worst == 0
+  expect plan.load_in == plan.start and plan.jobs[0].estimate.worst == 0
 }
 
 // A century's days take well under a megabyte.
 fn calendar_in_8_megabytes(lines: Str) -> Calendar {
   text = "{dates}{lines}job: a\ntakes: 1h 1h 1h"
-  tasks.isolated(limits: tasks.Limits { memory: 8 << 20 }, () => parse(text).build.calendar)
+  tasks.isolated(limits: tasks.Limits { memory: 8 << 20 }, () => settled(text).calendar)
 }
 
 test "days off take no more memory for being listed again" {
@@ -88,7 +88,7 @@ test "however days off overlap, just those days are lost, and each is only held 
 }
 
 fn mistake_in(text: Str) -> Text {
-  _ = parse(text) catch Mistake(mistake) { return "{mistake.line else 0}: {mistake.message}" }
+  _ = settled(text) catch Mistake(mistake) { return "{mistake.line else 0}: {mistake.message}" }
   "none"
 }
 
@@ -194,7 +194,7 @@ const one_job = "job: a\ntakes: 1h 1h 1h\n"
 test "people are read as listed, each with the lines below them" {
   dana = "person: Dana\naway: 2027-03-10 to 2027-03-11\n{dates}Works: Sat to Mon\naway: 2027-03-02"
   first = march(1, 0) / 1440
-  expect parse("{dana}\nperson: A\n{one_job}").build.people == [
+  expect parse("{dana}\nperson: A\n{one_job}").people == [
     Person {
       name: "Dana",
       works: [true, false, false, false, false, true, true],
@@ -209,8 +209,8 @@ test "people are read as listed, each with the lines below them" {
 
 test "a person's lines neither open nor close the shop" {
   line = each("works: Sat", "away: 2027-03-02")
-  build = parse("{dates}person: Dana\n{line}\n{one_job}").build
-  expect Build { ..build, people: [] } == parse(dates + one_job).build
+  plan = parse("{dates}person: Dana\n{line}\n{one_job}")
+  expect Plan { ..plan, people: [] } == parse(dates + one_job)
 }
 
 test "a mistake in a person is explained" {
@@ -252,9 +252,7 @@ const staffed =
   "{dates}person: Dana\nworks: Mon, Tue, Sat\nperson: Sam\nworks: Thu to Sat\nperson: Zoé\njob: a\n"
 
 test "a job's people are found whatever their case, accents or order" {
-  jobs = parse(
-    staffed + "who: zoe\u{301}, DANA,\ntakes: 1h 1h 1h\njob: b\ntakes: 1h 1h 1h"
-  ).build.network.jobs
+  jobs = parse(staffed + "who: zoe\u{301}, DANA,\ntakes: 1h 1h 1h\njob: b\ntakes: 1h 1h 1h").jobs
   expect jobs.map(job => copy job.who()) == [[0, 2], []]
 }
 
@@ -307,7 +305,7 @@ test "a damaged plan is read or refused, and never panics" (position: u16, new_b
   var damaged = copy each(example, example_with_people).bytes
   at = Int(position) % damaged.size
   if new_byte is some(byte) { damaged[at] = byte } else { damaged.truncate(at) }
-  _ = parse(damaged.utf8_lossy()) catch _ {}
+  _ = settled(damaged.utf8_lossy()) catch _ {}
 }
 
 test "a mistake is reported with its line" {

@@ -3,47 +3,56 @@ import unicode
 import ./chart
 import ./comparison { Comparison }
 import ./forecast { Forecast }
-import ./plan { Plan }
+import ./network { Network }
+import ./people { Person }
+import ./schedule { Build }
 import ./timeline { Minute, day_finished, day_text, end_of_day, minute_text }
 
 data Column { heading: Str, forecast: read Forecast }
 
-pub fn of_forecast(plan: Plan, seed: Int, forecast: Forecast) -> Text {
-  sections(plan, seed, [Column { heading: "As planned", forecast }])
+pub fn of_forecast(build: Build, load_in: Minute, seed: Int, forecast: Forecast) -> Text {
+  sections(build, load_in, seed, [Column { heading: "As planned", forecast }])
 }
 
 // `changes` says what was shortened.
-pub fn of_comparison(plan: Plan, seed: Int, changes: [Text], comparison: Comparison) -> Text {
+pub fn of_comparison(
+  build: Build,
+  load_in: Minute,
+  seed: Int,
+  changes: [Text],
+  comparison: Comparison,
+) -> Text {
   columns = [
     Column { heading: "As planned", forecast: comparison.planned },
     Column { heading: "Shortened", forecast: comparison.shortened },
   ]
 
-  gain = comparison.rescued(plan.load_in).with_noun("more build", "more builds")
-  "Shortening {changes.join(" and ")} gets {gain} in on time.\n\n{sections(plan, seed, columns)}"
+  gain = comparison.rescued(load_in).with_noun("more build", "more builds")
+  headline = "Shortening {changes.join(" and ")} gets {gain} in on time."
+  "{headline}\n\n{sections(build, load_in, seed, columns)}"
 }
 
-fn sections(plan: Plan, seed: Int, columns: [Column]) -> Text {
+fn sections(build: Build, load_in: Minute, seed: Int, columns: [Column]) -> Text {
   var parts: List<Text> = [
-    chance(plan, seed, columns),
+    chance(load_in, seed, columns),
     finish_times(columns),
-    chance_by_day(plan, columns),
-    critical_jobs(plan, columns),
+    chance_by_day(load_in, columns),
+    critical_jobs(build.network, columns),
   ]
 
-  if waits_for_people(plan, columns) is some(waits) { parts.push(waits) }
-  if not plan.build.people.is_empty() { parts.push(running_orders(plan)) }
+  if waits_for_people(build.people, columns) is some(waits) { parts.push(waits) }
+  if not build.people.is_empty() { parts.push(running_orders(build)) }
   parts.join("\n")
 }
 
-fn chance(plan: Plan, seed: Int, columns: [Column]) -> Text {
+fn chance(load_in: Minute, seed: Int, columns: [Column]) -> Text {
   rows: List<List<Text>> = columns.map(column => {
-    ready = column.forecast.done_by(plan.load_in)
+    ready = column.forecast.done_by(load_in)
     counts = "{ready.count.with_commas()} of {ready.total.with_noun("build", "builds")}"
     [Text(column.heading), chart.bar(ready), counts]
   })
 
-  section("Chance of being ready for load-in on {minute_text(plan.load_in)} (seed {seed})", rows)
+  section("Chance of being ready for load-in on {minute_text(load_in)} (seed {seed})", rows)
 }
 
 fn finish_times(columns: [Column]) -> Text {
@@ -57,13 +66,13 @@ fn finish_times(columns: [Column]) -> Text {
 data Deadline { label: Text, minute: Minute }
 
 // Load-in gets a row of its own, since it may fall in the middle of a day.
-fn chance_by_day(plan: Plan, columns: [Column]) -> Text {
+fn chance_by_day(load_in: Minute, columns: [Column]) -> Text {
   days = columns.flat_map(column => column.forecast.ends.map(end => day_finished(end)))
   (some(first), some(last)) = (days.min(), days.max()) else panic("a forecast has a build")
   var deadlines = chart.days_to_show(first, last)
     .map(day => Deadline { label: day_text(day), minute: end_of_day(day) })
 
-  deadlines.push(Deadline { label: "LOAD-IN ----->", minute: plan.load_in })
+  deadlines.push(Deadline { label: "LOAD-IN ----->", minute: load_in })
   deadlines.sort_by(deadline => deadline.minute)
   rows = deadlines.map(deadline => {
     row(deadline.label, columns, forecast => chart.bar(forecast.done_by(deadline.minute)))
@@ -72,8 +81,7 @@ fn chance_by_day(plan: Plan, columns: [Column]) -> Text {
   section("Chance of being finished by the end of the day", with_headings(columns, rows))
 }
 
-fn critical_jobs(plan: Plan, columns: [Column]) -> Text {
-  network = plan.build.network
+fn critical_jobs(network: Network, columns: [Column]) -> Text {
   counts = columns[0].forecast.times_critical
   by_count = List.filled_by(counts.size, at => at).sorted_by(at => -counts[at])
   rows = by_count.chunks_by(at => counts[at]).flat_map(tied => network.as_listed(tied)).map(at => {
@@ -84,9 +92,9 @@ fn critical_jobs(plan: Plan, columns: [Column]) -> Text {
 }
 
 // It's none if no build waited for anybody.
-fn waits_for_people(plan: Plan, columns: [Column]) -> Text? {
+fn waits_for_people(people: [Person], columns: [Column]) -> Text? {
   var rows = List<List<Text>>()
-  for at, person in plan.build.people {
+  for at, person in people {
     if columns.any(column => column.forecast.times_waited_for[at] > 0) {
       rows.push(row(person.name, columns, forecast => chart.bar(forecast.waiting_share(at))))
     }
@@ -97,17 +105,14 @@ fn waits_for_people(plan: Plan, columns: [Column]) -> Text? {
 }
 
 // These are as planned, so they have any job that a comparison drops.
-fn running_orders(plan: Plan) -> Text {
-  var orders = List.filled(plan.build.people.size, List<Text>())
-  for job in plan.build.network.jobs {
+fn running_orders(build: Build) -> Text {
+  var orders = List.filled(build.people.size, List<Text>())
+  for job in build.network.jobs {
     for person in job.who() { orders[person].push(job.name) }
   }
 
   rows: List<List<Text>> = List.filled_by(orders.size, at => {
-    [
-      plan.build.people[at].name,
-      if orders[at].is_empty() { "(no jobs)" } else { orders[at].join(", ") },
-    ]
+    [build.people[at].name, if orders[at].is_empty() { "(no jobs)" } else { orders[at].join(", ") }]
   })
 
   section("Each person's jobs, in order", rows)

@@ -1,8 +1,7 @@
 import ./beta { Beta, OneOddBuild }
-import ./fixtures { build_from, fixed_job, march }
+import ./fixtures { build_from, fixed_job, march, nine_to_five }
 import ./main { labels_under, report_of, saved_report, weekend, weekend_plan }
 import ./phrases
-import ./schedule { Build }
 import ./timeline { Minutes, minutes_per_day }
 
 // Paint dries at any hour, so this build can be made to end in any minute of March.
@@ -35,8 +34,7 @@ test "each finish time is that of its own percentage" {
 
 test "a day runs until its 24:00, and load-in has its place among the days" {
   forecast = ending_at([march(4, 24), march(1, 24), march(2, 0, 1), march(2, 18), march(2, 18, 1)])
-  plan = Plan { build: drying_only(), load_in: march(2, 18) }
-  expect chance_by_day(plan, [column(forecast)]) == """
+  expect chance_by_day(march(2, 18), [column(forecast)]) == """
     Chance of being finished by the end of the day
       Mon 2027-03-01   20.0% ████················
       LOAD-IN ----->   60.0% ████████████········
@@ -55,11 +53,10 @@ test "each day's chance is that of a load-in at 24:00 on that day" (
   others: List<NearMidnight>,
 ) {
   forecast = ending_at(([first] + others).map(end => march(end.day, 0, end.minute)))
-  plan = Plan { build: drying_only(), load_in: march(19, 9) }
-  chart_text = chance_by_day(plan, [column(forecast)])
+  chart_text = chance_by_day(march(19, 9), [column(forecast)])
   for day in 1..=12 {
     label = day_text(march(day, 0) / minutes_per_day)
-    load_in = phrases.moment("{label[4..]} 24:00", plan.build.calendar.shift) else panic("a date")
+    load_in = phrases.moment("{label[4..]} 24:00", nine_to_five().shift) else panic("a date")
     ready = forecast.done_by(load_in)
 
     // A day is charted if some build is done by then, unless all were by the day before.
@@ -73,8 +70,7 @@ test "each day's chance is that of a load-in at 24:00 on that day" (
 
 test "the days of a comparison cover both forecasts" {
   (planned, shortened) = (ending_at([march(3, 12)]), ending_at([march(2, 12)]))
-  plan = Plan { build: drying_only(), load_in: march(19, 9) }
-  rows = chance_by_day(plan, [column(planned), column(shortened)]).lines()
+  rows = chance_by_day(march(19, 9), [column(planned), column(shortened)]).lines()
   expect rows[2..] == [
     "  Tue 2027-03-02      0% ····················    100% ████████████████████",
     "  Wed 2027-03-03    100% ████████████████████    100% ████████████████████",

@@ -1,22 +1,31 @@
 // Settles the order in which each person does their jobs, by laying out one build with every job at
 // its likeliest duration, and with no work calls, so that adding one can't change an order.
-import ./calendar { Calendar }
 import ./network { Job, Network }
-import ./people { Person }
+import ./plan { Plan }
 import ./schedule { Build, PastYear9999 }
 import ./timeline { Minute, Minutes, last_minute }
 
-// The build whose network has each person's jobs in their running order.
-pub fn settle(shop: Calendar, people: [Person], start: Minute, listed: [Job]) -> Build {
+// The build whose network has each person's jobs in their running order. Fails with
+// network.Circles or with PastYear9999.
+pub fn settle(plan: Plan) -> Build {
   claim if succeeds {
-    result.calendar == shop
-      and result.people == people
-      and result.start == start
-      and network.are_same_jobs(listed, result.network.jobs)
+    result.calendar == plan.calendar
+      and result.people == plan.people
+      and result.start == plan.start
+      and network.are_same_jobs(plan.jobs, result.network.jobs)
   }
 
+  claim if succeeds and plan.is_staffed() { result.is_staffed() }
+
   // This names any circles.
-  var build = Build { calendar: shop, start, network: Network(listed), people }
+  listed = plan.jobs
+  var build = Build {
+    calendar: plan.calendar,
+    start: plan.start,
+    network: Network(listed),
+    people: plan.people,
+  }
+
   if listed.any(job => job.team is not none) {
     ahead = jobs_ahead(build, listed)
     build.network = Network(listed, ahead) catch network.Circles(_) {

@@ -1,6 +1,6 @@
+import ./fixtures { settled }
 import ./main { report_of, saved_report, weekend }
 import ./network { Circles }
-import ./plan
 
 // From Monday morning, and Dana doesn't work on Mondays.
 const crew =
@@ -12,9 +12,7 @@ fn job(name: Str, length: Str, lines: Str = "") -> Text {
 }
 
 fn sams_order(jobs: [Text]) -> List<Text> {
-  plan.parse(crew + jobs.join("")).build.network.jobs
-    .filter(job => job.who().has(0))
-    .map(job => job.name)
+  settled(crew + jobs.join("")).network.jobs.filter(job => job.who().has(0)).map(job => job.name)
 }
 
 test "the job that can begin first goes first, and a tie goes to the one that's listed first" {
@@ -87,8 +85,8 @@ test "the likeliest build only has to fit the calendar if there's an order to se
 
 test "calls don't help the likeliest build to fit the calendar" {
   calls_only = "days off: 2027-03-01 to 9999-12-31\nwork calls: 2027-03-01 to 2027-03-31\n{crew}"
-  expect plan.parse(calls_only + job("a", "1h")).build.network.jobs.size == 1
-  expect plan.parse(calls_only + job("a", "1h", "who: Sam")) fails PastYear9999 { .. }
+  expect settled(calls_only + job("a", "1h")).network.jobs.size == 1
+  expect settled(calls_only + job("a", "1h", "who: Sam")) fails PastYear9999 { .. }
 }
 
 test "one painter's jobs follow each other, and are critical, just as if `after` said so" {

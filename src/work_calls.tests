@@ -1,9 +1,9 @@
 // What a work call does to a forecast, and that it does nothing to the running order.
 import ./beta { Beta }
+import ./fixtures { settled }
 import ./forecast
 import ./main { report_of, run_command, saved_report }
 import ./model { BusyShop, Production }
-import ./plan
 import ./timeline { Minute }
 
 test "a call on Saturday makes Monday's load-in" {
@@ -162,7 +162,7 @@ test "the running order is kept even where another would use a call better" {
 
 // Each person's jobs, and when each build ends.
 fn orders_and_ends(production: Production) -> (List<List<Text>>, List<Minute>) {
-  build = plan.parse(production.plan()).build
+  build = settled(production.plan())
   orders = List.filled_by(production.hands.size, person => {
     build.network.jobs.filter(job => job.who().has(person)).map(job => job.name)
   })
