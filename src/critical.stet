@@ -21,7 +21,7 @@ pub spec fn holds_up(
   decreases (durations.size - at, 0)
 
   finish >= end or any next in at + 1..durations.size {
-    waits(build, next, at) and starts_too_late(build, durations, end, next, finish)
+    build.network.waits[next].has(at) and starts_too_late(build, durations, end, next, finish)
   }
 }
 
@@ -42,12 +42,6 @@ pub spec fn starts_too_late(
       holds_up(build, durations, end, at, finish)
     }
   }
-}
-
-pub spec fn waits(build: Build, later: Int, earlier: Int) -> Bool {
-  require 0 <= later < build.network.jobs.size
-
-  any other in build.network.waits[later] { other == earlier }
 }
 
 // Says of each job whether it's critical, given when `lay_out` had it finish.
@@ -120,7 +114,8 @@ fn holding_times(build: Build, durations: [Minutes], end: Minute) -> List<Minute
       every finish: Minute {
         (finish >= limits[other])
           == (finish >= end or any next in at..jobs.size {
-            waits(build, next, other) and starts_too_late(build, durations, end, next, finish)
+            build.network.waits[next].has(other)
+              and starts_too_late(build, durations, end, next, finish)
           })
       }
     }

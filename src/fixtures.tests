@@ -23,14 +23,14 @@ pub fn nine_to_five(days_off: [Day] = [], calls: [Day] = []) -> Calendar {
 }
 
 // A job that needs nobody, with its best, likeliest and worst number of minutes.
-pub fn estimated_job(name: Str, kind: Kind, minutes: [Minutes; 3], waits_for: [Size] = []) -> Job {
+pub fn estimated_job(name: Str, kind: Kind, minutes: [Minutes; 3], after: [Size] = []) -> Job {
   [best, likeliest, worst] = minutes
-  Job { name, kind, estimate: Estimate { best, likeliest, worst }, waits_for, team: none }
+  Job { name, kind, estimate: Estimate { best, likeliest, worst }, after, team: none }
 }
 
 // One that always takes this many hours.
-pub fn fixed_job(name: Str, kind: Kind, hours: Int, waits_for: [Size] = []) -> Job {
-  estimated_job(name, kind, [Minutes(hours * 60); 3], waits_for)
+pub fn fixed_job(name: Str, kind: Kind, hours: Int, after: [Size] = []) -> Job {
+  estimated_job(name, kind, [Minutes(hours * 60); 3], after)
 }
 
 // A build with no people.

@@ -44,13 +44,13 @@ pub fn Shop.slow_finish(self, kind: Kind, minutes: Int, ready: Int) -> Int {
 
 // Few lengths are possible, so that chains often tie.
 pub type Length = Int where 0 <= it <= 5
-pub data Sketch { kind: Kind, length: Length, waits_for: [Bool; 6] }
+pub data Sketch { kind: Kind, length: Length, after: [Bool; 6] }
 pub type Sketches = List<Sketch> where 1 <= it.size <= 7
 
 pub fn sketched_jobs(sketches: Sketches) -> List<Job> {
   List.filled_by(sketches.size, at => {
     sketch = sketches[at]
-    earlier = List.filled_by(at, other => Size(other)).filter(other => sketch.waits_for[other])
+    earlier = List.filled_by(at, other => Size(other)).filter(other => sketch.after[other])
     fixed_job("{at}", sketch.kind, [0, 1, 2, 8, 16, 40][sketch.length], earlier)
   })
 }
@@ -60,7 +60,7 @@ pub fn all_chains(jobs: [Job]) -> List<List<Int>> {
   var chains: List<List<Int>> = List.filled_by(jobs.size, at => [at]), next = 0
   while next < chains.size {
     for at, job in jobs {
-      if job.waits_for.any(earlier => chains[next].last() == earlier) {
+      if job.after.any(earlier => chains[next].last() == earlier) {
         chains.push(chains[next] + [at])
       }
     }
@@ -192,7 +192,7 @@ pub fn Production.plan(self) -> Text {
     text.add(
       "{if job.kind is :crew { "takes" } else { "dries" }}: {best}h {best + 1}h {best + 4}h\n"
     )
-    for earlier in job.waits_for { text.add("after: {earlier}\n") }
+    for earlier in job.after { text.add("after: {earlier}\n") }
     who = @team(at).who.map(person => "p{person}")
     if not who.is_empty() { text.add("who: {who.join(", ")}\n") }
   }
@@ -211,7 +211,7 @@ fn Production.orders(self) -> List<List<Int>> {
     for at in @listed() {
       (job, team) = (jobs[at], teams[at])
       if finishes.has(at) { continue }
-      ahead = job.waits_for.map(other => Int(other)) + team.who.flat_map(person => orders[person])
+      ahead = job.after.map(other => Int(other)) + team.who.flat_map(person => orders[person])
       is_clear = ahead.all(other => finishes.get(other) is some(finish) and finish <= now)
       if is_clear and team.shop.slow_finish(job.kind, 1, now) == now + 1 {
         finishes[at] = team.shop.slow_finish(job.kind, job.estimate.best + 60, now)
@@ -239,7 +239,7 @@ fn Production.ordered_jobs(self, dropped: Int? = none) -> List<Job> {
   var jobs = sketched_jobs(@sketches)
   for order in @orders() {
     kept = order.filter(at => dropped != at)
-    for turn in 1..kept.size { jobs[kept[turn]].waits_for.push(kept[turn - 1]) }
+    for turn in 1..kept.size { jobs[kept[turn]].after.push(kept[turn - 1]) }
   }
 
   jobs
@@ -321,7 +321,7 @@ fn Production.outcomes(self, trim: Trim) -> List<Outcome> {
     }
 
     for job in critical {
-      ready = jobs[job].waits_for.map(earlier => done[earlier]).max() else Int(@start) * 60
+      ready = jobs[job].after.map(earlier => done[earlier]).max() else Int(@start) * 60
       if not (is_dropped and job == trimmed) {
         waited_for.extend(@missed_by(job, ready, done[job]))
       }

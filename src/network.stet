@@ -11,8 +11,8 @@ pub data Job {
   name: Text,
   kind: Kind,
   estimate: Estimate,
-  waits_for: List<Size>,  // What `after` names, as positions in the list that the job is in.
-  team: Team?,            // It's none if the job needs nobody.
+  after: List<Size>,  // Only what its `after` lines name, as positions in the list that it's in.
+  team: Team?,        // It's none if the job needs nobody.
 }
 
 // The people that it needs, if any.
@@ -46,8 +46,7 @@ pub type Network {
   listed_at: List<Size>,  // For each job, how many are above it in the plan.
 }
   where waits.size == jobs.size and every at, job in jobs {
-    (every earlier in job.waits_for { earlier < at })
-      and every earlier in waits[at] { earlier < at }
+    (every earlier in job.after { earlier < at }) and every earlier in waits[at] { earlier < at }
   }
   claim every at, _ in @jobs { are_waits_of(@jobs, at, @waits[at]) }
 
@@ -56,7 +55,7 @@ pub spec fn are_waits_of(jobs: [Job], at: Int, waits: [Size]) -> Bool {
 
   every other: Size {
     waits.has(other)
-      == (jobs[at].waits_for.has(other)
+      == (jobs[at].after.has(other)
         or any person in jobs[at].who() { is_last_job_before(jobs, at, person, other) })
   }
 }
@@ -77,11 +76,11 @@ pub spec fn is_same_job(listed: [Job], job: Job, jobs: [Job], placed: Job) -> Bo
     and placed.kind == job.kind
     and placed.estimate == job.estimate
     and placed.team == job.team
-    and placed.waits_for.size == job.waits_for.size
-    and every i, other in job.waits_for {
+    and placed.after.size == job.after.size
+    and every i, other in job.after {
       other < listed.size
-        and placed.waits_for[i] < jobs.size
-        and jobs[placed.waits_for[i]].name == listed[other].name
+        and placed.after[i] < jobs.size
+        and jobs[placed.after[i]].name == listed[other].name
     }
 }
 
@@ -100,13 +99,13 @@ pub spec fn are_same_jobs(listed: [Job], jobs: [Job]) -> Bool {
 // job is also put after those jobs.
 pub fn Network.new(listed: [Job], ahead: [List<Size>] = []) -> Network {
   require every job in listed {
-    every other in job.waits_for { other < listed.size }
+    every other in job.after { other < listed.size }
   }
 
   claim if succeeds { are_same_jobs(listed, result.jobs) }
 
   waits = Graph.filled_by(listed.size, (edit edges, at) => {
-    for other in listed[at].waits_for { edges.add(other) }
+    for other in listed[at].after { edges.add(other) }
     for other in ahead.get(at) else [] { edges.add(other) }
   })
 
@@ -127,10 +126,8 @@ pub fn Network.new(listed: [Job], ahead: [List<Size>] = []) -> Network {
     new_position[at] < order.size and Int(order[new_position[at]]) == at
   }
 
-  jobs = order.map(at => Job {
-    ..listed[at],
-    waits_for: listed[at].waits_for.map(other => new_position[other]),
-  })
+  jobs =
+    order.map(at => Job { ..listed[at], after: listed[at].after.map(other => new_position[other]) })
 
   prove every position, at in order { is_same_job(listed, listed[at], jobs, jobs[position]) }
   Network.of_sorted(jobs, order.map(at => Size(at)))
@@ -154,7 +151,7 @@ pub fn Network.without_teams(self, is_freed: [Bool]) -> Network {
 // Keeps the jobs in the order that they have.
 fn Network.of_sorted(take jobs: List<Job>, take listed_at: List<Size>) -> Network {
   require every at, job in jobs {
-    every earlier in job.waits_for { earlier < at }
+    every earlier in job.after { earlier < at }
   }
 
   claim result.jobs == jobs
@@ -182,8 +179,8 @@ fn Network.of_sorted(take jobs: List<Job>, take listed_at: List<Size>) -> Networ
       if last_job.get(person) is some(other) { ahead.has(other) }
     }
 
-    prove are_waits_of(jobs, at, job.waits_for + ahead)
-    waits.push(job.waits_for + ahead)
+    prove are_waits_of(jobs, at, job.after + ahead)
+    waits.push(job.after + ahead)
 
     spec before = last_job
     for done, person in job.who() {

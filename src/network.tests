@@ -11,7 +11,7 @@ fn numbered(waits: [List<Size>]) -> List<Job> {
 test "a job may be listed before what it waits for" {
   jobs = Network(numbered([[2], [], [1]])).jobs
   expect jobs.map(job => job.name) == ["1", "2", "0"]
-  expect jobs.map(job => job.waits_for) == [[], [0], [1]]
+  expect jobs.map(job => job.after) == [[], [0], [1]]
 }
 
 test "a job also waits for the one before it for each of its people" {
@@ -67,7 +67,7 @@ test "any four jobs are either ordered with their waits kept, or their circles a
     expect on_circles.is_empty()
     expect network.jobs.map(job => number(job.name)).sorted() == [0, 1, 2, 3]
     for job in network.jobs {
-      expect job.waits_for.map(at => number(network.jobs[at].name)) == waits[number(job.name)]
+      expect job.after.map(at => number(network.jobs[at].name)) == waits[number(job.name)]
     }
   }
 }

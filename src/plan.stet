@@ -204,7 +204,7 @@ fn read_jobs(
       name: block.heading.value,
       kind,
       estimate,
-      waits_for: read_waits(block, positions),
+      after: read_after(block, positions),
       team: none,
     }
 
@@ -247,17 +247,17 @@ fn refuse_bad_name(heading: Entry) {
   }
 }
 
-fn read_waits(block: Block, positions: Map<Text, Size>) -> List<Size> {
-  var waits_for = List<Size>()
+fn read_after(block: Block, positions: Map<Text, Size>) -> List<Size> {
+  var after = List<Size>()
   for entry in block.details.filter(entry => entry.key is :after) {
     for name in phrases.items(entry.value) {
       at = positions.get(unicode.name_key(name))
         else fail entry.mistake("no job is named \"{name}\"")
-      waits_for.push(at)
+      after.push(at)
     }
   }
 
-  waits_for
+  after
 }
 
 // They're sorted, so that the same people are the same team however they were written.

@@ -17,8 +17,8 @@ test "the example's dates, calendar and jobs are read" {
   fit = jobs.first_where(job => job.name == "Trial fit") else panic("it's in the example")
   expect jobs.size == 10
   expect fit.kind == :crew and fit.estimate == Estimate { best: 240, likeliest: 480, worst: 960 }
-  expect fit.waits_for.map(at => jobs[at].name) == ["Flats dry", "Fit treads", "Floor dries"]
-  expect fit.waits_for.map(at => jobs[at].kind) == [:drying, :crew, :drying]
+  expect fit.after.map(at => jobs[at].name) == ["Flats dry", "Fit treads", "Floor dries"]
+  expect fit.after.map(at => jobs[at].kind) == [:drying, :crew, :drying]
 }
 
 test "the shop is open from nine to five on weekdays unless the plan says otherwise" {
@@ -37,7 +37,7 @@ test "case, line endings and a byte-order mark don't matter" {
 
 test "a name is the same however its accents were typed" {
   text = "{dates}job: décor\ntakes: 1h 1h 1h\njob: b\ntakes: 1h 1h 1h\nafter: de\u{301}cor"
-  expect parse(text).jobs[1].waits_for == [0]
+  expect parse(text).jobs[1].after == [0]
 }
 
 test "a job may take no time, and load-in may be at the start" {

@@ -43,12 +43,12 @@ data Turn { job: Size, finish: Minute }
 fn jobs_ahead(build: Build, listed: [Job]) -> List<List<Size>> {
   var followers = List.filled(listed.size, List<Size>())
   for at, job in listed {
-    for earlier in job.waits_for { followers[earlier].push(at) }
+    for earlier in job.after { followers[earlier].push(at) }
   }
 
   var ahead = List.filled(listed.size, List<Size>()), turns = Map<Size, Turn>()
   var ready = List.filled(listed.size, build.start)
-  var waits_left = listed.map(job => job.waits_for.size)
+  var waits_left = listed.map(job => job.after.size)
   var candidates = List.filled_by(listed.size, at => Size(at)).filter(at => waits_left[at] == 0)
   while not candidates.is_empty() {
     // A job that needs nobody goes first, since it may let another begin in this very minute. One

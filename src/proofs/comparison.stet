@@ -24,9 +24,9 @@ proof fn planned_finishes_still_work(
     prove every earlier in lighter.network.waits[at] {
       build.calendar_of(job).fits(job.kind, durations[at], finishes[earlier], finishes[at])
     } by {
-      prove job.waits_for.has(earlier)
+      prove job.after.has(earlier)
         or any person in job.who() { build.network.jobs[earlier].who().has(person) }
-      prove if job.waits_for.has(earlier) { build.network.waits[at].has(earlier) }
+      prove if job.after.has(earlier) { build.network.waits[at].has(earlier) }
     }
   }
 }
