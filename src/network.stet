@@ -3,6 +3,7 @@ import graph { Graph }
 import ./calendar { Calendar, Kind }
 import ./people { Person, Team, is_team_calendar }
 import ./timeline { Minutes }
+import ./walk { Walk }
 
 pub data Estimate { best: Minutes, likeliest: Minutes, worst: Minutes }
   where best <= likeliest <= worst
@@ -204,20 +205,26 @@ pub fn Network.as_listed(self, chosen: [Int]) -> List<Int> {
   for at in chosen { is_chosen[at] = true }
 
   // The other jobs go as soon as they can, so they only pass on their waits.
-  rank = List.filled_by(@jobs.size, at => (is_chosen[at], @listed_at[at]))
-  followers = Graph.of(@waits, (edit edges, waits) => edges.add_all(waits)).reversed()
-  var waits_left = @waits.map(waits => waits.size), order = List<Int>()
-  first = List.filled_by(@jobs.size, at => at).filter(at => waits_left[at] == 0)
-  var free = Heap.of(first, (one, other) => rank[one] < rank[other])
-  while free.pop((one, other) => rank[one] < rank[other]) is some(at) {
-    if is_chosen[at] { order.push(at) }
-    for follower in followers.successors(at) {
-      waits_left[follower] -= 1
-      if waits_left[follower] == 0 { free.push(follower, (one, other) => rank[one] < rank[other]) }
-    }
+  ranks = List.filled_by(@jobs.size, at => Rank {
+    is_chosen: is_chosen[at],
+    listed_at: @listed_at[at],
+    at,
+  })
+
+  var walk = Walk(@waits), order = List<Int>()
+  var free = Heap.of(walk.first_jobs().map(at => ranks[at]), is_before)
+  while free.pop(is_before) is some(next) {
+    if next.is_chosen { order.push(next.at) }
+    walk.mark_done(next.at, at => free.push(ranks[at], is_before))
   }
 
   order
+}
+
+data Rank { is_chosen: Bool, listed_at: Size, at: Size }
+
+fn is_before(one: Rank, other: Rank) -> Bool {
+  (one.is_chosen, one.listed_at) < (other.is_chosen, other.listed_at)
 }
 
 // The shortest circle through each job that's on one, unless an earlier circle has that job.

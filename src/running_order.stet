@@ -4,6 +4,7 @@ import ./network { Job, Network }
 import ./plan { Plan }
 import ./schedule { Build, PastYear9999 }
 import ./timeline { Minute, Minutes, last_minute }
+import ./walk { Walk }
 
 // The build whose network has each person's jobs in their running order. Fails with
 // network.Circles or with PastYear9999.
@@ -41,15 +42,10 @@ data Turn { job: Size, finish: Minute }
 
 // For each listed job, the job before it for each of its people.
 fn jobs_ahead(build: Build, listed: [Job]) -> List<List<Size>> {
-  var followers = List.filled(listed.size, List<Size>())
-  for at, job in listed {
-    for earlier in job.after { followers[earlier].push(at) }
-  }
-
   var ahead = List.filled(listed.size, List<Size>()), turns = Map<Size, Turn>()
+  var finishes = List.filled(listed.size, build.start)
   var ready = List.filled(listed.size, build.start)
-  var waits_left = listed.map(job => job.after.size)
-  var candidates = List.filled_by(listed.size, at => Size(at)).filter(at => waits_left[at] == 0)
+  var walk = Walk(listed.map(job => job.after)), candidates = walk.first_jobs()
   while not candidates.is_empty() {
     // A job that needs nobody goes first, since it may let another begin in this very minute. One
     // that can't begin by the year 9999 goes last, so it isn't blamed for a job that's ahead of it.
@@ -68,11 +64,11 @@ fn jobs_ahead(build: Build, listed: [Job]) -> List<List<Size>> {
       turns[person] = Turn { job: at, finish: done }
     }
 
-    for follower in followers[at] {
-      ready[follower] = max(ready[follower], done)
-      waits_left[follower] -= 1
-      if waits_left[follower] == 0 { candidates.push(follower) }
-    }
+    finishes[at] = done
+    walk.mark_done(at, freed => {
+      ready[freed] = build.ready_time(listed[freed].after, finishes)
+      candidates.push(freed)
+    })
   }
 
   ahead
