@@ -1,6 +1,7 @@
 // Short ways for the tests to write times, calendars, jobs and builds.
 import ./calendar { Calendar, Kind, Shift }
 import ./network { Estimate, Job, Network }
+import ./order { Order }
 import ./plan
 import ./running_order
 import ./schedule { Build }
@@ -35,7 +36,7 @@ pub fn fixed_job(name: Str, kind: Kind, hours: Int, after: [Size] = []) -> Job {
 
 // A build with no people.
 pub fn build_from(start: Minute, jobs: [Job], calendar: Calendar = nine_to_five()) -> Build {
-  Build { calendar, start, network: Network(jobs), people: [] }
+  Build { calendar, start, network: Network(jobs, Order.unchanged(jobs.size)), people: [] }
 }
 
 // The build that the command would make of this plan.

@@ -1,9 +1,12 @@
 // The jobs and what each waits for, put in an order in which they could be done.
 import graph { Graph }
 import ./calendar { Calendar, Kind }
+import ./order { Order }
 import ./people { Person, Team, is_team_calendar }
 import ./timeline { Minutes }
 import ./walk { Walk }
+
+part proofs/network
 
 pub data Estimate { best: Minutes, likeliest: Minutes, worst: Minutes }
   where best <= likeliest <= worst
@@ -27,6 +30,11 @@ pub spec fn Job.is_staffed(self, shop: Calendar, people: [Person]) -> Bool {
     some(team) => @kind is :crew and is_team_calendar(team.calendar, shop, people, team.who)
     none => true
   }
+}
+
+// The calendar by which it moves: that of its people, or else the shop's.
+pub fn Job.calendar_in(self, shop: Calendar) -> read Calendar {
+  if @team is some(team) { team.calendar.value } else { shop }
 }
 
 // However fast the crew works, they have to come in to do it. A job whose worst is nothing is only
@@ -68,9 +76,6 @@ pub spec fn is_last_job_before(jobs: [Job], at: Int, person: Size, other: Int) -
     and every between in other + 1..at { not jobs[between].who().has(person) }
 }
 
-// In each circle a job waits for the next one, and the last waits for the first.
-pub data Circles { names: List<List<Text>> }
-
 // Whether `placed` in `jobs` is the same job as `job` in `listed`, and waits for the same ones.
 pub spec fn is_same_job(listed: [Job], job: Job, jobs: [Job], placed: Job) -> Bool {
   placed.name == job.name
@@ -96,42 +101,28 @@ pub spec fn are_same_jobs(listed: [Job], jobs: [Job]) -> Bool {
     }
 }
 
-// Fails with enough circles to name every job that's on one. If `ahead` has a list for a job, that
-// job is also put after those jobs.
-pub fn Network.new(listed: [Job], ahead: [List<Size>] = []) -> Network {
+// Each person takes their jobs in the order of `turns`. That mustn't go against `after`, and
+// `refuse_circles` has to have passed.
+pub fn Network.new(listed: [Job], turns: Order) -> Network {
+  require turns.jobs.size == listed.size
   require every job in listed {
     every other in job.after { other < listed.size }
   }
 
-  claim if succeeds { are_same_jobs(listed, result.jobs) }
+  claim are_same_jobs(listed, result.jobs)
 
-  waits = Graph.filled_by(listed.size, (edit edges, at) => {
-    for other in listed[at].after { edges.add(other) }
-    for other in ahead.get(at) else [] { edges.add(other) }
-  })
+  // `turns` may do as it is, but this sort decides which job is named if several run past the year
+  // 9999. It follows the plan's list, and puts before each job all that it waits for.
+  listed_waits = waits_of(listed, turns)
+  graph = Graph.of(listed_waits, (edit edges, earlier) => edges.add_all(earlier))
+  found = graph.reverse_toposort() catch _ { panic("the jobs don't wait in a circle") }
+  sorted = Order(found.map(at => Size(at)))
 
-  order = waits.reverse_toposort() catch _ {
-    fail Circles { names: circles(waits).map(circle => circle.map(at => listed[at].name)) }
-  }
-
-  var new_position = List.filled(listed.size, Size(0))
-  for position, at in order {
-    invariant every done in 0..position {
-      new_position[order[done]] < order.size and order[new_position[order[done]]] == order[done]
-    }
-
-    new_position[at] = position
-  }
-
-  prove every at in 0..listed.size {
-    new_position[at] < order.size and Int(order[new_position[at]]) == at
-  }
-
-  jobs =
-    order.map(at => Job { ..listed[at], after: listed[at].after.map(other => new_position[other]) })
-
-  prove every position, at in order { is_same_job(listed, listed[at], jobs, jobs[position]) }
-  Network.of_sorted(jobs, order.map(at => Size(at)))
+  jobs = sorted.jobs.map(at => Job { ..listed[at], after: sorted.places_of(listed[at].after) })
+  waits = sorted.jobs.map(at => sorted.places_of(listed_waits[at]))
+  prove every place, at in sorted.jobs { is_same_job(listed, listed[at], jobs, jobs[place]) }
+  proof sorting_keeps_the_waits(listed, turns, listed_waits, sorted, jobs, waits)
+  Network { jobs, waits, listed_at: sorted.jobs }
 }
 
 // The same jobs in the same order, except that these ones need nobody.
@@ -146,29 +137,37 @@ pub fn Network.without_teams(self, is_freed: [Bool]) -> Network {
     if is_freed[at] { Job { ..@jobs[at], team: none } } else { @jobs[at] }
   })
 
-  Network.of_sorted(jobs, @listed_at)
+  Network { jobs, waits: waits_of(jobs, Order.unchanged(jobs.size)), listed_at: @listed_at }
 }
 
-// Keeps the jobs in the order that they have.
-fn Network.of_sorted(take jobs: List<Job>, take listed_at: List<Size>) -> Network {
-  require every at, job in jobs {
-    every earlier in job.after { earlier < at }
-  }
+// For each job, what its `after` names, and then the job before it in `turns` for each of its
+// people.
+fn waits_of(jobs: [Job], turns: Order) -> List<List<Size>> {
+  require turns.jobs.size == jobs.size
 
-  claim result.jobs == jobs
+  claim are_waits_in_turn(jobs, turns, result)
 
-  var waits = List<List<Size>>(), last_job = Map<Size, Size>()
-  for at, job in jobs {
-    invariant waits.size == at and every done in 0..at { are_waits_of(jobs, done, waits[done]) }
-    invariant every person, other in last_job { is_last_job_before(jobs, at, person, other) }
-    invariant every done in 0..at {
-      every person in jobs[done].who() { last_job.has(person) }
+  var waits = List.filled(jobs.size, List<Size>()), last_job = Map<Size, Size>()
+  for turn, at in turns.jobs {
+    invariant waits.size == jobs.size and every done in 0..jobs.size {
+      if turns.places[done] < turn { is_waiting_its_turn(jobs, turns, done, waits[done]) }
     }
 
+    invariant every person, other in last_job {
+      is_last_turn_before(jobs, turns, turn, person, other)
+    }
+
+    invariant every done, job in jobs {
+      if turns.places[done] < turn {
+        every person in job.who() { last_job.has(person) }
+      }
+    }
+
+    job = jobs[at]
     ahead = job.who().filter_map(person => last_job.get(person))
     prove every person in job.who() {
       every other: Size {
-        is_last_job_before(jobs, at, person, other) == (last_job.get(person) == other)
+        is_last_turn_before(jobs, turns, turn, person, other) == (last_job.get(person) == other)
       }
     }
 
@@ -180,8 +179,8 @@ fn Network.of_sorted(take jobs: List<Job>, take listed_at: List<Size>) -> Networ
       if last_job.get(person) is some(other) { ahead.has(other) }
     }
 
-    prove are_waits_of(jobs, at, job.after + ahead)
-    waits.push(job.after + ahead)
+    prove is_waiting_its_turn(jobs, turns, at, job.after + ahead)
+    waits[at] = job.after + ahead
 
     spec before = last_job
     for done, person in job.who() {
@@ -194,7 +193,7 @@ fn Network.of_sorted(take jobs: List<Job>, take listed_at: List<Size>) -> Networ
     }
   }
 
-  Network { jobs, waits, listed_at }
+  waits
 }
 
 // Orders the jobs at these positions: next comes the first listed that waits for none of those that
@@ -211,14 +210,14 @@ pub fn Network.as_listed(self, chosen: [Int]) -> List<Int> {
     at,
   })
 
-  var walk = Walk(@waits), order = List<Int>()
+  var walk = Walk(@waits), shown = List<Int>()
   var free = Heap.of(walk.first_jobs().map(at => ranks[at]), is_before)
   while free.pop(is_before) is some(next) {
-    if next.is_chosen { order.push(next.at) }
+    if next.is_chosen { shown.push(next.at) }
     walk.mark_done(next.at, at => free.push(ranks[at], is_before))
   }
 
-  order
+  shown
 }
 
 data Rank { is_chosen: Bool, listed_at: Size, at: Size }
@@ -227,12 +226,23 @@ fn is_before(one: Rank, other: Rank) -> Bool {
   (one.is_chosen, one.listed_at) < (other.is_chosen, other.listed_at)
 }
 
+// In each circle a job waits for the next one, and the last waits for the first.
+pub data Circles { names: List<List<Text>> }
+
+// Fails with enough Circles to name every job that's on a circle of `after` lines.
+pub fn refuse_circles(listed: [Job]) {
+  found = circles(Graph.of(listed, (edit edges, job) => edges.add_all(job.after)))
+  if not found.is_empty() {
+    fail Circles { names: found.map(circle => circle.map(at => listed[at].name)) }
+  }
+}
+
 // The shortest circle through each job that's on one, unless an earlier circle has that job.
-fn circles(waits: Graph) -> List<List<Int>> {
+fn circles(links: Graph) -> List<List<Int>> {
   var found = List<List<Int>>(), named = Set<Int>()
-  for job, knot in waits.cycles() {
+  for job, knot in links.cycles() {
     if knot is none or named.has(job) { continue }
-    var circle = waits.shortest_path(job, other => other == job) else panic("it's on a circle")
+    var circle = links.shortest_path(job, other => other == job) else panic("it's on a circle")
     circle.truncate(circle.size - 1)  // The path has the job at both ends.
     named.extend(circle)
     found.push(circle)

@@ -9,7 +9,7 @@ fn numbered(waits: [List<Size>]) -> List<Job> {
 }
 
 test "a job may be listed before what it waits for" {
-  jobs = Network(numbered([[2], [], [1]])).jobs
+  jobs = Network(numbered([[2], [], [1]]), Order.unchanged(3)).jobs
   expect jobs.map(job => job.name) == ["1", "2", "0"]
   expect jobs.map(job => job.after) == [[], [0], [1]]
 }
@@ -22,21 +22,28 @@ test "a job also waits for the one before it for each of its people" {
     if not who.is_empty() { jobs[at].team = teams.team_of(who) }
   }
 
-  expect Network(jobs).waits == [[], [], [0], [0, 1], [3], [1, 3]]
+  expect Network(jobs, Order.unchanged(6)).waits == [[], [], [0], [0, 1], [3], [1, 3]]
+
+  // Now job 3 has the first turn.
+  network = Network(jobs, Order([3, 0, 1, 2, 4, 5]))
+  expect network.jobs.map(job => job.name) == ["3", "0", "1", "2", "4", "5"]
+  expect network.waits == [[], [0], [0], [1], [2], [2, 1]]
 }
 
 test "a job that waits for itself is a circle" {
-  expect Network(numbered([[], [1]])) fails Circles { names: [["1"]] }
+  expect refuse_circles(numbered([[], [1]])) fails Circles { names: [["1"]] }
 }
 
 test "every circle is named, and not the jobs that are only stuck behind one" {
-  expect Network(numbered([[1], [2], [3], [1], [5], [4, 0]])) fails Circles {
+  expect refuse_circles(numbered([[1], [2], [3], [1], [5], [4, 0]])) fails Circles {
     names: [["1", "2", "3"], ["4", "5"]],
   }
 }
 
 test "circles that share a job are both named" {
-  expect Network(numbered([[1, 2], [0], [0]])) fails Circles { names: [["0", "1"], ["2", "0"]] }
+  expect refuse_circles(numbered([[1, 2], [0], [0]])) fails Circles {
+    names: [["0", "1"], ["2", "0"]],
+  }
 }
 
 fn leads_to(waits: [List<Size>], from: Int, to: Int, steps: Int) -> Bool {
@@ -52,7 +59,7 @@ test "any four jobs are either ordered with their waits kept, or their circles a
     })
 
     on_circles = Set.of([0, 1, 2, 3].filter(job => leads_to(waits, job, job, 4)))
-    network = Network(numbered(waits)) catch circles {
+    refuse_circles(numbered(waits)) catch circles {
       expect Set.of(circles.names.flat_map(circle => circle.map(name => Int(number(name)))))
         == on_circles
       for circle in circles.names {
@@ -65,6 +72,7 @@ test "any four jobs are either ordered with their waits kept, or their circles a
     }
 
     expect on_circles.is_empty()
+    network = Network(numbered(waits), Order.unchanged(4))
     expect network.jobs.map(job => number(job.name)).sorted() == [0, 1, 2, 3]
     for job in network.jobs {
       expect job.after.map(at => number(network.jobs[at].name)) == waits[number(job.name)]

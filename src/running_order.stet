@@ -1,6 +1,7 @@
 // Settles the order in which each person does their jobs, by laying out one build with every job at
 // its likeliest duration, and with no work calls, so that adding one can't change an order.
 import ./network { Job, Network }
+import ./order { Order }
 import ./plan { Plan }
 import ./schedule { Build, PastYear9999 }
 import ./timeline { Minute, Minutes, last_minute }
@@ -18,69 +19,58 @@ pub fn settle(plan: Plan) -> Build {
 
   claim if succeeds and plan.is_staffed() { result.is_staffed() }
 
-  // This names any circles.
-  listed = plan.jobs
-  var build = Build {
+  network.refuse_circles(plan.jobs)
+
+  // If no job needs anybody, there's nothing to settle, and no likeliest build to fit the calendar.
+  turns = if plan.jobs.any(job => job.team is not none) {
+    likeliest_turns(plan)
+  } else {
+    Order.unchanged(plan.jobs.size)
+  }
+
+  Build {
     calendar: plan.calendar,
     start: plan.start,
-    network: Network(listed),
+    network: Network(plan.jobs, turns),
     people: plan.people,
   }
-
-  if listed.any(job => job.team is not none) {
-    ahead = jobs_ahead(build, listed)
-    build.network = Network(listed, ahead) catch network.Circles(_) {
-      panic("each job was laid out after all that are ahead of it")
-    }
-  }
-
-  build
 }
 
-// A person's latest job, and when it lets them go.
-data Turn { job: Size, finish: Minute }
-
-// For each listed job, the job before it for each of its people.
-fn jobs_ahead(build: Build, listed: [Job]) -> List<List<Size>> {
-  var ahead = List.filled(listed.size, List<Size>()), turns = Map<Size, Turn>()
-  var finishes = List.filled(listed.size, build.start)
-  var ready = List.filled(listed.size, build.start)
-  var walk = Walk(listed.map(job => job.after)), candidates = walk.first_jobs()
+// The order in which the jobs get their people, when each takes its likeliest duration.
+fn likeliest_turns(plan: Plan) -> Order {
+  jobs = plan.jobs
+  var turns = List<Size>(), walk = Walk(jobs.map(job => job.after)), candidates = walk.first_jobs()
+  var ready = List.filled(jobs.size, plan.start), finishes = List.filled(jobs.size, plan.start)
+  var free_from = List.filled(plan.people.size, plan.start)
   while not candidates.is_empty() {
     // A job that needs nobody goes first, since it may let another begin in this very minute. One
     // that can't begin by the year 9999 goes last, so it isn't blamed for a job that's ahead of it.
-    next = candidates.find_where(at => listed[at].team is none)
+    next = candidates.find_where(at => jobs[at].team is none)
       else candidates.find_min_by(
-        at => (finish(build, listed[at], 1, ready[at], turns) else last_minute + 1, at)
+        at => (finish(plan, jobs[at], 1, ready[at], free_from) else last_minute + 1, at)
       )
       else panic("there's a candidate")
 
     at = candidates.swap_remove(next)
-    job = listed[at]
-    done = finish(build, job, max(job.estimate.likeliest, job.least_duration()), ready[at], turns)
-      else fail PastYear9999(job, build.people)
-    for person in job.who() {
-      if turns.get(person) is some(turn) { ahead[at].push(turn.job) }
-      turns[person] = Turn { job: at, finish: done }
-    }
-
-    finishes[at] = done
+    job = jobs[at]
+    work = max(job.estimate.likeliest, job.least_duration())
+    finishes[at] =
+      finish(plan, job, work, ready[at], free_from) else fail PastYear9999(job, plan.people)
+    turns.push(at)
+    for person in job.who() { free_from[person] = finishes[at] }
     walk.mark_done(at, freed => {
-      ready[freed] = build.ready_time(listed[freed].after, finishes)
+      for earlier in jobs[freed].after { ready[freed] = max(ready[freed], finishes[earlier]) }
       candidates.push(freed)
     })
   }
 
-  ahead
+  Order(turns)
 }
 
 // When this much of a job would be done, if it's ready at `ready` and it's next for all its people.
-// It's none if that's after the year 9999.
-fn finish(build: Build, job: Job, work: Minutes, ready: Minute, turns: Map<Size, Turn>) -> Minute? {
-  var free = ready
-  for person in job.who() {
-    if turns.get(person) is some(turn) { free = max(free, turn.finish) }
-  }
-
-  build.calendar_of(job).without_calls().finish(job.kind, work, free)
+// `free_from` has a time for each person. It's none if that's after the year 9999.
+fn finish(plan: Plan, job: Job, work: Minutes, ready: Minute, free_from: [Minute]) -> Minute? {
+  var begins = ready
+  for person in job.who() { begins = max(begins, free_from[person]) }
+  job.calendar_in(plan.calendar).without_calls().finish(job.kind, work, begins)
 }

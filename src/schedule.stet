@@ -16,10 +16,7 @@ pub fn PastYear9999.new(job: Job, people: [Person]) -> PastYear9999 {
   PastYear9999 { job: job.name, people: job.who().map(person => people[person].name) }
 }
 
-// The calendar by which a job moves: that of its people, or else the shop's.
-pub fn Build.calendar_of(self, job: Job) -> read Calendar {
-  if job.team is some(team) { team.calendar.value } else { @calendar }
-}
+pub fn Build.calendar_of(self, job: Job) -> read Calendar { job.calendar_in(@calendar) }
 
 pub spec fn Build.is_staffed(self) -> Bool {
   every job in @network.jobs { job.is_staffed(@calendar, @people) }

@@ -101,3 +101,21 @@ test "a plan with a `who` has to finish without its calls, and its people are na
   expect run_command(text).refusal(1)
     == `plan: "Trial fit", which needs Dana, Lee and Sam, can run past the year 9999`
 }
+
+test "of two jobs that run past 9999 in a drawn build, the first listed is named, whichever began" {
+  text = """
+    person: Dana
+    person: Sam
+      works: Mon
+    job: Paint
+      who: Sam
+      takes: 1h 1h 3000000d
+    job: Carve
+      who: Dana
+      takes: 1h 1h 3000000d
+    """
+
+  for _ in 0..2 { Beta.draw.answer_next(:ok([1.0])) }
+  expect run_command(weekend + text, ["--runs", "1"]).refusal(1)
+    == `plan: "Paint", which needs Sam, can run past the year 9999`
+}
