@@ -91,6 +91,8 @@ fn make_report(options: Options) -> Text {
       and compared.planned.is_of(shown, options.runs, seed)
       and last shortening.parse returned changes
       and compared.cuts == changes.cuts
+      and compared.planned.build.is_staffed()
+      and compared.shortened.build.is_staffed()
   }
 
   parsed = plan.parse(io.read_text(options.plan.path()))

@@ -111,18 +111,34 @@ pub fn Network.new(listed: [Job], turns: Order) -> Network {
 
   claim are_same_jobs(listed, result.jobs)
 
-  // `turns` may do as it is, but this sort decides which job is named if several run past the year
-  // 9999. It follows the plan's list, and puts before each job all that it waits for.
   listed_waits = waits_of(listed, turns)
-  graph = Graph.of(listed_waits, (edit edges, earlier) => edges.add_all(earlier))
-  found = graph.reverse_toposort() catch _ { panic("the jobs don't wait in a circle") }
-  sorted = Order(found.map(at => Size(at)))
+  sorted = sort_by_waits(listed_waits)
+  jobs = List.filled_by(listed.size, place => {
+    job = listed[sorted.jobs[place]]
+    Job { ..job, after: sorted.places_of(job.after) }
+  })
 
-  jobs = sorted.jobs.map(at => Job { ..listed[at], after: sorted.places_of(listed[at].after) })
   waits = sorted.jobs.map(at => sorted.places_of(listed_waits[at]))
   prove every place, at in sorted.jobs { is_same_job(listed, listed[at], jobs, jobs[place]) }
   proof sorting_keeps_the_waits(listed, turns, listed_waits, sorted, jobs, waits)
   Network { jobs, waits, listed_at: sorted.jobs }
+}
+
+// Follows the plan's list, and puts before each job all that it waits for. Any such order gives the
+// same figures, but this one decides which job is named if several run past the year 9999.
+fn sort_by_waits(waits: [List<Size>]) -> Order {
+  claim is_sorted_by(waits, result)
+
+  graph = Graph.of(waits, (edit edges, earlier) => edges.add_all(earlier))
+  found = graph.reverse_toposort() catch _ { panic("the jobs don't wait in a circle") }
+  sorted = Order(found.map(at => Size(at)))
+  for at, earlier in waits {
+    if earlier.any(other => sorted.places[other] >= sorted.places[at]) {
+      panic("each job is sorted after those that it waits for")
+    }
+  }
+
+  sorted
 }
 
 // The same jobs in the same order, except that these ones need nobody.
