@@ -71,8 +71,6 @@ proof fn stays_in_turn(
     if turns.jobs[..turns.places[at]].find_last_where(other => listed[other].who().has(person))
         is some(turn) {
       last = turns.jobs[turn]
-      prove is_last_turn_before(listed, turns, turns.places[at], person, last)
-      prove waits[at].has(last)
       stays_in_turn(listed, turns, waits, sorted, person, earlier, last)
     }
   }
