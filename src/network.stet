@@ -21,6 +21,8 @@ pub data Job {
 
 // The people that it needs, if any.
 pub fn Job.who(self) -> [Size] {
+  claim if @team is some(team) { result == team.who } else { result.is_empty() }
+
   if @team is some(team) { team.who } else { [] }
 }
 
@@ -166,7 +168,7 @@ fn waits_of(jobs: [Job], turns: Order) -> List<List<Size>> {
   var waits = List.filled(jobs.size, List<Size>()), last_job = Map<Size, Size>()
   for turn, at in turns.jobs {
     invariant waits.size == jobs.size and every done in 0..jobs.size {
-      if turns.places[done] < turn { is_waiting_its_turn(jobs, turns, done, waits[done]) }
+      if turns.places[done] < turn { has_waits_in_turn(jobs, turns, done, waits[done]) }
     }
 
     invariant every person, other in last_job {
@@ -195,7 +197,7 @@ fn waits_of(jobs: [Job], turns: Order) -> List<List<Size>> {
       if last_job.get(person) is some(other) { ahead.has(other) }
     }
 
-    prove is_waiting_its_turn(jobs, turns, at, job.after + ahead)
+    prove has_waits_in_turn(jobs, turns, at, job.after + ahead)
     waits[at] = job.after + ahead
 
     spec before = last_job

@@ -20,7 +20,7 @@ spec fn is_last_turn_before(
     }
 }
 
-spec fn is_waiting_its_turn(jobs: [Job], turns: Order, at: Int, waits: [Size]) -> Bool {
+spec fn has_waits_in_turn(jobs: [Job], turns: Order, at: Int, waits: [Size]) -> Bool {
   require turns.jobs.size == jobs.size, 0 <= at < jobs.size
 
   every other: Size {
@@ -34,7 +34,7 @@ spec fn is_waiting_its_turn(jobs: [Job], turns: Order, at: Int, waits: [Size]) -
 spec fn are_waits_in_turn(jobs: [Job], turns: Order, waits: [List<Size>]) -> Bool {
   turns.jobs.size == jobs.size
     and waits.size == jobs.size
-    and every at in 0..jobs.size { is_waiting_its_turn(jobs, turns, at, waits[at]) }
+    and every at in 0..jobs.size { has_waits_in_turn(jobs, turns, at, waits[at]) }
 }
 
 spec fn is_sorted_by(waits: [List<Size>], sorted: Order) -> Bool {
