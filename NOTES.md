@@ -42,14 +42,12 @@
 - Someone who works on none of the shop's weekdays is only a mistake once a `who` names them.
 - Among jobs that are critical equally often as planned, the next one shown is the first listed that
   waits for none of those still to be shown. Waits through other jobs and running orders count too.
-- Circles are reported together, as many as it takes to name every job that's on one, but not a job
-  that's only stuck behind one.
 - Lines end with LF or CR LF. A comment with another kind of line break inside it is refused, since
   it could hide a line.
 - A duration can have up to six decimal places.
 - A job's draws go by the seed, its name and its own estimate, so editing other jobs leaves them
-  alone, and more builds only add to them. Jobs are drawn independently of each other. Any change to
-  the name on the `job:` line, even of case, gives other draws, as another seed would.
+  alone, and more builds only add to them. Any change to the name on the `job:` line, even of case,
+  gives other draws, as another seed would.
 - `--shorten` cuts each drawn duration, and can leave nothing of a job that dries. It refuses a cut
   that's longer than the job's worst, and a second cut to the same job.
 - A share that would round to 100% or 0% without being so is shown as >99.9% or <0.1%.
@@ -58,7 +56,3 @@
   is written as 00:00 on the next.
 - Python has a minute for each batch of a job's draws. Suspending the run, as Ctrl-Z does, takes at
   most a second off that minute, however long the pause is.
-- If a simulated build runs past the year 9999, there's no forecast. Nor is there if some job has a
-  `who`, and the build that settles the running order, which has no work calls, runs past it. The
-  refusal names one job that ran past it although all that it waits for didn't, and that job's
-  people, as they're listed.

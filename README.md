@@ -1,27 +1,76 @@
 # Will the Set Be Ready
 
-`set-ready` simulates a theater's set build 10,000 times. It shows the chance of making load-in, when
-the set is likely to be finished, and which jobs most often hold everything up.
+`set-ready` tells a theater's production manager how likely the set is to be finished by load-in.
+You list the shop's jobs, what each one waits for, and how long it might take. It simulates the
+build 10,000 times, and shows the chance of making load-in, when the set is likely to be finished,
+and which jobs most often hold everything up.
 
-Build it with `stet build`, which needs Python 3.11 or later and a C compiler. That makes tmp/main,
-and tmp/main.foreign, which has to stay beside it.
+## A first forecast
 
-    tmp/main examples/tempest.plan
+Save this plan as show.plan. Each job has its best, likeliest and worst duration.
 
 ```
-Chance of being ready for load-in on Thu 2027-03-18 13:00 (seed 1)
-  As planned   76.7% ███████████████▍····  7,669 of 10,000 builds
-…
+start: 2027-03-01
+load-in: 2027-03-08 13:00
+
+job: Weld staircase
+  takes: 3d 4d 7d
+
+job: Paint floor
+  takes: 2d 3d 4d
+
+job: Floor dries
+  after: Paint floor
+  dries: 12h 1d 2d
+
+job: Load truck
+  after: Weld staircase, Floor dries
+  takes: 2h 3h 5h
+```
+
+Build the program with `stet build`, which needs Python 3.11 or later and a C compiler. That makes
+tmp/main, and tmp/main.foreign, which has to stay beside it. Then run it on the plan:
+
+    tmp/main show.plan
+
+```
+Chance of being ready for load-in on Mon 2027-03-08 13:00 (seed 1)
+  As planned   83.6% ████████████████▊···  8,364 of 10,000 builds
+
+When the set is finished
+  50% of builds by  Fri 2027-03-05 16:38
+  80% of builds by  Mon 2027-03-08 12:36
+  95% of builds by  Tue 2027-03-09 09:02
+
+Chance of being finished by the end of the day
+  Thu 2027-03-04    3.2% ▋···················
+  Fri 2027-03-05   52.3% ██████████▌·········
+  Sat 2027-03-06   52.3% ██████████▌·········
+  Sun 2027-03-07   52.3% ██████████▌·········
+  LOAD-IN ----->   83.6% ████████████████▊···
+  Mon 2027-03-08   94.9% ███████████████████·
+  Tue 2027-03-09  >99.9% ████████████████████
+  Wed 2027-03-10    100% ████████████████████
+
 How often each job was critical
-  Trial fit               100% ████████████████████
-  Load truck              100% ████████████████████
-  Buy lumber and steel   99.5% ███████████████████▉
-  Weld staircase         52.3% ██████████▌·········
-…
+  Load truck        100% ████████████████████
+  Weld staircase   59.4% ███████████▉········
+  Paint floor      40.7% ████████▏···········
+  Floor dries      40.7% ████████▏···········
 ```
+
+The set was ready in 83.6% of the simulated builds. A job is *critical* in a build if it's on a chain
+of jobs that would, all by itself, finish as late as the whole build did. So the staircase held up
+more of these builds than the floor did.
+
+`--runs N` sets the number of builds, and `--seed N` chooses other random draws. At 10,000 builds,
+the chance may be a point or so away from another seed's.
+
+## Shortening a job
 
 To see what a simpler staircase or paint job would buy, shorten jobs by a length of time or a
-whole percentage. Both forecasts use the same draws, and are shown side by side.
+whole percentage. Both forecasts use the same draws, and are shown side by side. This tries two cuts
+on a larger plan, which comes with the program:
 
     tmp/main examples/tempest.plan --shorten "Weld staircase=1d" --shorten "Paint flats=25%"
 
@@ -37,12 +86,9 @@ Chance of being ready for load-in on Thu 2027-03-18 13:00 (seed 1)
 A cut leaves the crew at least a minute's work. To see what dropping a job would buy, cut it by 100%
 or by its worst duration. It then takes no time, needs nobody, and doesn't wait for the crew.
 
-`--runs N` sets the number of builds, and `--seed N` chooses other draws. At 10,000 builds, the chance
-may be a point or so away from another seed's. The exit code is 1 for a mistake in the plan, 2 for a
-bad option, a failure to read or write or a missing main.foreign, and 3 if Python's draws were
-missing or bad.
-
 ## The plan
+
+A plan begins with its dates and the shop's calendar, and its jobs follow.
 
 ```
 # Lines that begin with # are comments.
@@ -52,19 +98,12 @@ workdays: Mon, Wed to Sat
 hours: 10:00 to 18:00
 days off: 2027-03-05, 2027-03-08 to 2027-03-10
 
-job: Weld staircase
-  takes: 3d 4d 7d
-
-job: Paint floor
+job: Prime floor
   takes: 90min 6h 1.5d
 
-job: Floor dries
-  after: Paint floor
+job: Primer dries
+  after: Prime floor
   dries: 12h 1d 2d
-
-job: Load truck
-  after: Weld staircase, Floor dries
-  takes: 2h 3h 5h
 ```
 
 - `start` and `load-in` are needed. Without a time, they mean the hour at which the shop opens. The
@@ -78,14 +117,16 @@ job: Load truck
 - A job that `takes` time has at least a minute of work in every build, however little is drawn, and
   that minute waits for the shop's hours. But one whose worst is 0 minutes is a marker, such as
   "Floor ready", which takes no time and doesn't wait for the crew.
+- `after` names the jobs that have to be done before this one can begin.
 - Jobs that don't wait for each other run side by side, however many there are, unless they need
   the same person.
 
 Durations follow the PERT distribution: a beta that runs from the best to the worst and peaks at the
-likeliest. Python's `random.betavariate` makes the draws, in a sandbox. A job is *critical* in a build
-if it's on a chain of jobs that would, all by itself, finish as late as the whole build did.
+likeliest. Python's `random.betavariate` makes the draws, in a sandbox.
 
 ## People
+
+If only some people can do a job, list them, and say who each job needs.
 
 ```
 start: 2027-03-01
@@ -229,6 +270,52 @@ Chance of being ready for load-in on Mon 2027-03-22 13:00 (seed 1)
   a build later. Another order may use a call better, and `after` lets you choose it.
 - A job's people still have to share a weekday on which the shop works, whatever calls there are.
 
+## When there's no forecast
+
+The program says why on standard error. Its exit code is 1 if the trouble is in the plan, and a
+mistake on one line comes with that line's number. The code is 2 for a bad option, a failure to read
+or write or a missing main.foreign, and 3 if Python's draws were missing or bad.
+
+### Jobs that wait in a circle
+
+If `after` lines lead from a job back to itself, none of those jobs could ever begin. Adding
+`after: Load truck` below `job: Paint floor` in the first plan gives this:
+
+```
+set-ready: show.plan: jobs wait in a circle: "Paint floor" waits for "Load truck", which waits for "Floor dries", which waits for "Paint floor"
+```
+
+Remove one of those links. The program shows as many circles as it takes to name every job that's on
+one, and leaves out jobs that are only stuck behind one.
+
+### A build that runs past the year 9999
+
+The calendar ends with the year 9999, and there's no forecast if any simulated build runs past it.
+The likely cause is a mistyped duration, or a job for someone who has left for good:
+
+```
+start: 2027-03-01
+load-in: 2027-03-12
+
+person: Sam
+  away: 2027-03-15 to 9999-12-31
+
+job: Paint
+  who: Sam
+  takes: 2d 5d 14d
+```
+
+```
+set-ready: show.plan: "Paint", which needs Sam, can run past the year 9999
+```
+
+The message names one job that ran past that year although all that it waits for didn't. It names
+that job's people in the order of their `person:` lines, as in "Dana, Lee and Sam".
+
+If any job has a `who`, the build that settles [the running order](#the-running-order) has to end by
+9999 too, and that build has no work calls. A plan with no `who` has no order to settle, so it may
+need its calls to finish.
+
 ## Limits
 
 - Times use the 24-hour clock, so `hours: 1:00 to 9:00` begins at 1 a.m.
@@ -239,36 +326,38 @@ Chance of being ready for load-in on Mon 2027-03-22 13:00 (seed 1)
 
 ## What's proved
 
-The proofs begin with the plan and the options as they were read, and with the numbers that Python
-returned. They end with the forecast that's handed to the report, and they don't promise that a plan
-gets one.
+Stet's compiler proves the following for every plan that gets a forecast. The proofs don't cover
+reading the plan and the options, or writing the report, and they don't promise that a plan gets a
+forecast. Those things are [only tested](#whats-only-tested).
 
-They take each person's running order as given. Settling it is only tested, and **another order may
-finish sooner.** Editing the plan can change the order, so a shorter estimate can make the odds
+They also take each person's running order as given. Settling it is only tested, and **another order
+may finish sooner.** Editing the plan can change the order, so a shorter estimate can make the odds
 worse. `--shorten` can't, since it keeps the order.
 
 The calendar:
 - Crew work only moves in the shop's hours on its open days, and drying moves in every minute.
   The open days are the work calls, and the workdays that aren't days off.
-- Merging the ranges of days off, or of work calls, loses no day, adds none and counts none twice.
+- However ranges of days off or of work calls overlap, each of their days counts once, and no other
+  day does.
 - A work call changes no date but its own, for the shop or for any job's people.
-- With its calls taken out, as they are to settle the order, a calendar has just the days of a plan
-  that never had any.
+- When the calls are left out, as they are to settle the running order, the shop and each job's
+  people have the same days as in a plan with no calls.
 - A job with people moves just while the shop is open and all of them are in. At a work call that's
   everyone who isn't away. No job ever moves on a day when one of its people is away.
 
 The draws:
-- Nothing is drawn until the plan has been accepted.
-- Python's answer is accepted just when it has as many draws as were asked for, and each is a finite
-  number from 0 to 1. Each keeps its value, to a billionth. None is skipped or replaced, and nothing
-  from Python gets past this check.
+- Nothing is drawn until the plan has been read and its running order settled.
+- Python's answer passes its check just when it has as many draws as were asked for, and each is a
+  finite number from 0 to 1. Each keeps its value, to a billionth. None is skipped or replaced, and
+  no draw is used without that check.
 - A forecast has as many builds as were asked for. In each, a job takes its own draw for that build
   and seed, scaled to a duration from its best to its worst. Crew work that would come to nothing
   gets a minute, unless it's a marker.
 
 Every build, as planned or shortened:
-- Putting the jobs in order loses none, adds none, and changes no job's estimate, kind, people or
-  `after` links. A job waits for just those links, and for the job before it for each of its people.
+- The jobs that are simulated are the plan's, with none lost or added. Each keeps its durations, its
+  people and its `after` links, and whether it's crew work or drying. A job waits for just those
+  links, and for the job before it for each of its people.
 - Each job does all its work after the jobs that it waits for, and finishes as early as those waits
   and its calendar allow.
 - No crew job is finished without a minute's work in the shop's hours, unless it's a marker or was
@@ -281,8 +370,8 @@ Every build, as planned or shortened:
   their absence, and for no other. In that minute the shop was open, they were away, and their
   unfinished job stood still.
 
-`--shorten`:
-- Both sides use the same draws and orders, and differ only by the cuts. A dropped job also needs
+Shortening a job:
+- Both forecasts use the same draws and orders, and differ only by the cuts. A dropped job also needs
   nobody.
 - A cut takes off what it says, to the nearest minute. It leaves crew work at least a minute, unless
   it drops the job.
@@ -294,34 +383,39 @@ The figures:
   by" is the first by which that many had ended.
 - A share is written as 100% only if it's all of the builds, and as 0% only if it's none. It's never
   written as 100.0% or 0.0%.
-- That the report prints the right figure in each place, even the chance of making load-in, is only
-  tested.
 
 ## What's checked on every run
 
-That each job comes after those it waits for, so that no circle is ever simulated. Stet also keeps a
-guard on each index, sum and `require` that it hasn't proved safe, and stops the program, with exit
-code 101, if one fails.
+Before it simulates anything, the program checks that it has put each job in order just once, after
+all the jobs that it waits for. So no circle is ever simulated. It also checks any arithmetic or
+lookup that wasn't proved safe. If one of these checks fails, the program has a bug, and it stops
+with exit code 101.
 
 ## What's only tested
 
-- Reading the plan and the options, including the dates of the work calls, who each job needs and
-  when they're in, and that no line below a job or a person changes the shop's calendar.
-- Settling the running order, that it never makes a circle, and that adding a work call never
+- The plan and the options are read as this page says, including the work calls, who each job needs
+  and when they're in. No line below a job or a person changes the shop's calendar.
+- The running order is settled as this page says, and never makes a circle. Adding a work call never
   changes it or makes a build later.
-- That the report of a plan with no people says nothing about them, and has the figures that it had
-  before people could be named. Likewise, that a plan with no work calls gets the report that it got
-  before there were any.
-- That a job whose people share no weekday with the shop is refused, whatever calls there are.
-- Naming circles, naming a job that runs past the year 9999, and that a sound plan does get a
-  forecast.
-- What Python is asked for and what it returns: that the draws follow PERT's whole distribution,
-  that jobs are drawn independently, and that a seed repeats them, so that "As planned" is the same
-  with and without `--shorten`.
-- That there's no forecast, and exit code 3, if Python dies while it's drawing or never answers, and
-  that a run that's suspended and resumed gives the same report.
-- The report: which figure goes in which row, the order of the rows, the days that are charted, the
-  digits of a percentage, the bars, each person's rows and the wording. On small generated plans,
-  with and without people and work calls, the whole command's tables are compared with those of a
-  slow model, which settles the orders an hour at a time and tries every chain of jobs.
-- The examples on this page, which test/readme.sh runs as they're shown.
+- A sound plan gets a forecast. A circle, a build that runs past the year 9999 and a job whose people
+  share no weekday with the shop are each refused, with the right message.
+- The draws follow PERT's whole distribution, and jobs are drawn independently. A seed repeats its
+  draws, so "As planned" is the same with and without `--shorten`.
+- There's no forecast, and the exit code is 3, if Python dies while it's drawing or never answers.
+  A run that's suspended and resumed gives the same report.
+- The report has the right figure in each place, even the chance of making load-in. The order of its
+  rows, the days that it charts, the digits of its percentages, its bars and its wording are right
+  too, and it says nothing about people if the plan has none.
+- On small random plans, with and without people and work calls, the report agrees with a slow, plain
+  version of the program, which goes an hour at a time and tries every chain of jobs.
+- The examples on this page run as they're shown.
+
+## Running the checks
+
+`stet prove --thorough` checks the proofs. `stet test --thorough --scripts` runs the tests in src/,
+and the scripts in test/, which try the built program. A subject's tests are in the .tests file
+that's named for it, and the whole reports that they expect are in src/reports/.
+
+Neither runs slow/paused.sh, because it takes over a minute. It suspends real runs for 65 seconds,
+as Ctrl-Z does, and checks that they still give the same report, and that a Python which has stopped
+is still given up on. After `stet build`, run it as `PROGRAM=tmp/main slow/paused.sh`.

@@ -34,35 +34,50 @@ sys.exit(0 if re.fullmatch(pattern, out) else 1)
 END
 }
 
-run_command 1
-expect_block 1
+# Checks that show.plan is refused with the README's Nth block.
+expect_refusal() {
+  code=0
+  tmp/main show.plan 2> out || code=$?
+  test "$code" = 1
+  expect_block "$1"
+}
 
-run_command 2
+block 1 > show.plan
+run_command 1
 expect_block 2
 
-block 3 > sample.plan
+run_command 2
+expect_block 3
+
+block 4 > sample.plan
 tmp/main sample.plan > out
 grep -q 'load-in on Fri 2027-03-12 13:00' out
 
-block 4 > people.plan
+block 5 > people.plan
 tmp/main people.plan > out
-expect_block 5
+expect_block 6
 
 awk '{ print } $0 == "job: Paint floor" { print "after: Paint flats" }' people.plan > overruled.plan
 tmp/main overruled.plan > out
-expect_block 6
+expect_block 7
 
-block 7 > away.plan
+block 8 > away.plan
 tmp/main away.plan > out
-expect_block 8
+expect_block 9
 
 tmp/main examples/crew.plan > out
 grep -q 'As planned   87.7% ' out
 
-block 9 | cat - examples/crew.plan > called.plan
+block 10 | cat - examples/crew.plan > called.plan
 tmp/main called.plan > out
-expect_block 10
+expect_block 11
+
+block 1 | awk '{ print } $0 == "job: Paint floor" { print "after: Load truck" }' > show.plan
+expect_refusal 12
+
+block 13 > show.plan
+expect_refusal 14
 
 # An example that's added to the README has to be added here too.
 test "$(grep -c '^    tmp/main ' "$readme")" = 2
-test "$(grep -c '^```' "$readme")" = 20
+test "$(grep -c '^```' "$readme")" = 28
