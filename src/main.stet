@@ -96,15 +96,18 @@ fn make_report(options: Options) -> Text {
   }
 
   parsed = plan.parse(io.read_text(options.plan.path()))
+  deadline = parsed.load_in
+
+  // This takes the plan, so a large calendar isn't held twice.
   build = running_order.settle(parsed)
   if options.shorten.is_empty() {
     planned = forecast.simulate_builds(build, options.runs, options.seed)
-    return report.of_forecast(build, parsed.load_in, options.seed, planned)
+    return report.of_forecast(build, deadline, options.seed, planned)
   }
 
   changes = shortening.parse(build, options.shorten)
   compared = comparison.compare(build, changes.cuts, options.runs, options.seed)
-  report.of_comparison(build, parsed.load_in, options.seed, changes.summary, compared)
+  report.of_comparison(build, deadline, options.seed, changes.summary, compared)
 }
 
 fn circle_text(names: [Text]) -> Text {

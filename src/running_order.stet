@@ -9,7 +9,7 @@ import ./walk { Walk }
 
 // The build whose network has each person's jobs in their running order. Fails with
 // network.Circles or with PastYear9999.
-pub fn settle(plan: Plan) -> Build {
+pub fn settle(take plan: Plan) -> Build {
   claim if succeeds {
     result.calendar == plan.calendar
       and result.people == plan.people
@@ -28,12 +28,8 @@ pub fn settle(plan: Plan) -> Build {
     Order.unchanged(plan.jobs.size)
   }
 
-  Build {
-    calendar: plan.calendar,
-    start: plan.start,
-    network: Network(plan.jobs, turns),
-    people: plan.people,
-  }
+  jobs_in_order = Network(plan.jobs, turns)
+  Build { calendar: plan.calendar, start: plan.start, network: jobs_in_order, people: plan.people }
 }
 
 // The order in which the jobs get their people, when each takes its likeliest duration.
